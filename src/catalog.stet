@@ -1,0 +1,52 @@
+// The survey catalog, and the one kind of match that needs no confirmation.
+import unicode
+import ./lengths { Level }
+import ./sheet
+
+// A mark with no `height` can be levelled to, but can't open or close a loop.
+pub data Mark { name: Text, height: Level? }
+
+// `keys` has the folded name of each mark.
+pub type Catalog { pub readonly marks: List<Mark>, pub readonly keys: List<Text> }
+  where keys.size == marks.size
+  claim every index, mark in @marks { @keys[index] == fold(mark.name) }
+
+// Returns a name with its case folded and its spaces removed.
+pub fn fold(name: Str) -> Text { unicode.name_key(unicode.words(name).join("")) }
+
+pub fn Catalog.new(take marks: List<Mark>) -> Catalog {
+  keys = marks.map(mark => fold(mark.name))
+  Catalog { marks, keys }
+}
+
+// Returns the position of the mark that has this name once both are folded, if just one has.
+pub fn Catalog.exact_match(self, name: Str) -> Size? {
+  claim if result is some(found) { found < @marks.size and @is_only_match(found, name) }
+  claim every index in 0..@marks.size {
+    if @is_only_match(index, name) { result == index }
+  }
+
+  key = fold(name)
+  first = try @keys.find_where(other => other == key)
+  if @keys.find_last_where(other => other == key) == first { first } else { none }
+}
+
+// Whether the mark at `index`, and no other, has this name once both are folded.
+pub spec fn Catalog.is_only_match(self, index: Int, name: Str) -> Bool {
+  every other, mark in @marks { (fold(mark.name) == fold(name)) == (other == index) }
+}
+
+const columns: [Str] = ["mark", "height"]
+
+pub fn parse(text: Str) -> Catalog {
+  var marks = List<Mark>(), lines = Map<Text, Int>()
+  for row in sheet.read_rows(text, columns) {
+    name = row.text("mark")
+    if name.is_empty() { fail row.mistake("the mark has no name") }
+    if lines.get(name) is some(line) { fail row.mistake("\"{name}\" is already on line {line}") }
+    lines[name] = row.line
+    marks.push(Mark { name, height: row.level("height") })
+  }
+
+  Catalog.new(marks)
+}

@@ -1,0 +1,37 @@
+import ./sheet { Mistake }
+
+test "a catalog is read as a spreadsheet writes it" {
+  text = "\u{feff}Height, Mark ,Remarks\r\n100.25,  BM   12A ,\"wall, east\"\r\n,,\r\n,Gate,\r\n"
+  expect parse(text).marks
+    == [Mark { name: "BM 12A", height: 100.25 }, Mark { name: "Gate", height: none }]
+}
+
+test "a mistake in a catalog is reported with its line" {
+  expect parse("") fails Mistake { line: 1, message: "the header has no column \"mark\"" }
+  expect parse("mark\nA") fails Mistake { line: 1, message: "the header has no column \"height\"" }
+  expect parse("mark,height\n,1") fails Mistake { line: 2, message: "the mark has no name" }
+  expect parse("mark,height\nA,1\n\nA,2") fails Mistake {
+    line: 4,
+    message: "\"A\" is already on line 2",
+  }
+
+  expect parse("mark,height\nA,1.00005") fails Mistake {
+    line: 2,
+    message: "the height \"1.00005\" isn't a number of metres with at most 4 decimals",
+  }
+
+  expect parse("mark,height\nA,1,5") fails Mistake { line: 2, .. }
+}
+
+test "only case and spaces are folded" {
+  marks = parse("mark,height\nBM 12,\nBM 12A,\nÉglise,")
+  expect marks.exact_match(each("BM 12A", "bm12a", "B M 1 2 a", "bm\u{a0}12\ta")) == 1
+  expect marks.exact_match(each("éGLISE", "e\u{301}glise")) == 2
+  expect marks.exact_match(each("Benchmark 12 A", "BM-12A", "BM 012A", "BM 1", "Eglise", ""))
+    is none
+}
+
+test "a name that folds to two marks matches neither" {
+  marks = parse("mark,height\nBM 1 23,\nBM 12 3,")
+  expect marks.exact_match(each("bm123", "BM 1 23")) is none
+}
