@@ -1,0 +1,142 @@
+// The field book: loops of staff readings, as the crew wrote them.
+import time
+import ./lengths { Level }
+import ./sheet { Mistake, Row }
+
+// A time as it's written. One without a date is placed on the first day of 1970.
+pub data Stamp { text: Text, ms: Milliseconds, has_date: Bool }
+pub type Milliseconds = Int where time.min_millis <= it <= time.max_millis
+
+// One stand of the staff. A reading that wasn't taken there is zero, and a turning point that
+// wasn't named has an empty `station`.
+pub data Entry {
+  line: Int,
+  time: Stamp,
+  station: Text,
+  backsight: Level,
+  intermediate: Level,
+  foresight: Level,
+}
+
+// The first entry is the opening check, and the last is the closing check.
+pub data Loop { name: Text, entries: List<Entry> } where is_loop(entries)
+
+fn is_loop(entries: [Entry]) -> Bool {
+  if entries.size < 2 { return false }
+  opening = entries[0]
+  closing = entries[entries.size - 1]
+  opening.intermediate == 0
+    and opening.foresight == 0
+    and opening.time.ms < closing.time.ms
+    and entries.all(entry => opening.time.ms <= entry.time.ms <= closing.time.ms)
+}
+
+pub fn Loop.opening(self) -> read Entry { @entries[0] }
+pub fn Loop.closing(self) -> read Entry { @entries[@entries.size - 1] }
+
+table Place | needs: Str {
+  opening   | "a loop opens with a backsight alone"
+  middle    | "inside a loop, a row has a foresight and a backsight, or an intermediate alone"
+  closing   | "a loop closes with a foresight alone"
+}
+
+table has_right_readings(
+  place: Place,
+  backsight: Bool,
+  intermediate: Bool,
+  foresight: Bool,
+) -> Bool {
+  :opening | true  | false | false => true
+  :middle  | true  | false | true  => true
+  :middle  | false | true  | false => true
+  :closing | false | false | true  => true
+  _        | _     | _     | _     => false
+}
+
+const columns: [Str] = ["loop", "time", "station", "backsight", "intermediate", "foresight"]
+
+pub fn parse(text: Str) -> List<Loop> {
+  rows = sheet.read_rows(text, columns)
+  if rows.is_empty() {
+    fail Mistake { line: 1, message: "the book has no readings" }
+  }
+
+  if rows.first_where(row => row.text("loop").is_empty()) is some(row) {
+    fail row.mistake("the row doesn't say which loop it's in")
+  }
+
+  var names = Set<Text>()
+  rows.chunks_by(row => row.text("loop")).map(run => {
+    name = run[0].text("loop")
+    if not names.add(name) {
+      fail run[0].mistake("the rows of loop {name} aren't together")
+    }
+
+    parse_loop(name, run)
+  })
+}
+
+fn parse_loop(name: Str, rows: [Row]) -> Loop {
+  last = rows.size - 1
+  if last == 0 {
+    fail rows[0].mistake("loop {name} needs an opening and a closing check")
+  }
+
+  var entries = List<Entry>()
+  for index, row in rows {
+    place: Place = if index == 0 { :opening } else if index == last { :closing } else { :middle }
+    entry = parse_entry(row, place)
+    if entries.last() is some(previous) {
+      if entry.time.has_date != previous.time.has_date {
+        fail row.mistake("in one loop, either every time has a date or none has")
+      }
+
+      if entry.time.ms < previous.time.ms {
+        fail row.mistake("the time is before the row above's (past midnight, times need dates)")
+      }
+    }
+
+    entries.push(entry)
+  }
+
+  if entries[0].time.ms == entries[last].time.ms {
+    fail rows[last].mistake("loop {name} closes when it opens, so drift can't be spread by time")
+  }
+
+  Loop { name, entries }
+}
+
+fn parse_entry(row: Row, place: Place) -> Entry {
+  written = row.text("time")
+  stamp = parse_stamp(written)
+    else fail row.mistake("the time \"{written}\" isn't like 08:30, 08:30:15 or 2027-01-05 08:30")
+  station = row.text("station")
+  if station.is_empty() and place != :middle {
+    fail row.mistake("the {place.name} check has no station")
+  }
+
+  back = row.level("backsight")
+  between = row.level("intermediate")
+  fore = row.level("foresight")
+  if not has_right_readings(place, back is not none, between is not none, fore is not none) {
+    fail row.mistake(place.needs)
+  }
+
+  Entry {
+    line: row.line,
+    time: stamp,
+    station,
+    backsight: back else 0,
+    intermediate: between else 0,
+    foresight: fore else 0,
+  }
+}
+
+fn parse_stamp(text: Str) -> Stamp? {
+  (first, second) = text.cut_last(if text.has('T') { 'T' } else { ' ' })
+  day = if second is none { Moment.epoch() } else { (try time.Date.parse(first)).start_of_day() }
+  clock = second else first
+  padded = if clock.find(':') == 1 { "0{clock}" } else { "{clock}" }
+  ms = day.ms() + (try time.TimeOfDay.parse(padded)).ms_since_midnight()
+  Stamp { text, ms, has_date: second is not none }
+}
