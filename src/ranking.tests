@@ -1,0 +1,56 @@
+const district = "BM 1;BM 2;BM 2A;BM 12;BM 12B;BM 12A;BM 112A;TBM 12A;BM 14;Benchmark 7;Church Street Bolt 3;Mill Bridge"
+
+fn offered(marks: Str, name: Str) -> List<Text> {
+  known = catalog.parse("mark,height\n{marks.replace(";", ",\n")},")
+  closest(known, name).map(index => known.marks[index].name)
+}
+
+test "a name that's spelled out or punctuated finds its mark" {
+  expect offered(district, each("Benchmark 12 A", "B.M. 12A", "BM-12a", "12A"))[0] == "BM 12A"
+}
+
+test "a shortened name finds its mark" {
+  expect offered(district, each("Ch St 3", "church"))[0] == "Church Street Bolt 3"
+  expect offered(district, "BM 7")[0] == "Benchmark 7"
+}
+
+test "a name with a slip finds its mark" {
+  expect offered(district, each("Mill Brigde", "Nill Bridge", "Mil Brydge"))[0] == "Mill Bridge"
+  expect offered(district, each("BN 12A", "BM l2A", "BM 21A")).first_items(2).has("BM 12A")
+}
+
+test "a letter that looks like a digit is read as one" {
+  expect offered(district, each("BM l2A", "BM I2A"))[0] == "BM 12A"
+  expect offered("BM 1;BM 10", "BM 1O")[0] == "BM 10"
+}
+
+test "five marks are offered, or all that there are" {
+  expect offered(district, each("BM", "zzz", "")).size == 5
+  expect offered("A;B", "zzz") == ["A", "B"]
+  expect closest(catalog.parse("mark,height"), "A").is_empty()
+}
+
+test "every mark that folds the same is offered" {
+  expect offered("abcd;abc;Abc;aBc;abC;a bc;ab c", "ABC")
+    == ["abc", "Abc", "aBc", "abC", "a bc", "ab c"]
+}
+
+test "slips are counted" {
+  for (written, mark, slips) in [
+    ("", "ab", 2),
+    ("ab", "", 2),
+    ("ab", "ba", 1),
+    ("kitten", "sitting", 3),
+    ("abcd", "badc", 2),
+  ] {
+    expect slips_between(written.char_list(), mark.char_list()) == slips
+  }
+}
+
+test "a search for any mark's own name puts it first" (name: Text) {
+  known = Catalog.new([
+    catalog.Mark { name: "{name}x", height: none },
+    catalog.Mark { name, height: none },
+  ])
+  expect closest(known, name) == [1, 0]
+}
