@@ -5,6 +5,7 @@ import system
 import ./book
 import ./catalog
 import ./names
+import ./operator { NoAnswer }
 import ./report
 import ./sheet { Mistake }
 import ./survey
@@ -48,8 +49,9 @@ fn main() -> u8 {
   options = cli.read<Options>("stationmatch") catch e { return cli.report(e) }
   is_finished = process(options) catch failure {
     return match failure {
-      :bad_input(message) => stop(2, message)
-      :lost_output(message) => stop(3, message)
+      Failure(:bad_input(message)) => stop(2, message)
+      Failure(:lost_output(message)) => stop(3, message)
+      NoAnswer(e) => stop(3, "no report, as a question wasn't answered: {e.reason}")
     }
   }
 

@@ -1,13 +1,16 @@
 // Decides which catalog mark, if any, each of the book's station names stands for.
 import ./book { Loop }
 import ./catalog { Catalog, Mark }
+import ./display
+import ./operator
+import ./ranking
 
 // A mark is given by its position in the catalog.
-pub type Match = exact(Size) | skipped
+pub type Match = exact(Size) | confirmed(Size) | skipped
 
 pub fn Match.mark(self) -> Size? {
   match self {
-    :exact(index) => index
+    :exact(index) | :confirmed(index) => index
     :skipped => none
   }
 }
@@ -34,10 +37,64 @@ pub fn spellings(loops: [Loop]) -> Map<Text, List<Int>> {
 }
 
 pub fn settle(known: Catalog, written: Map<Text, List<Int>>) -> Names {
+  claim if succeeds {
+    every name, _ in written { result.matches.has(name) }
+  }
+
+  claim if succeeds {
+    every name, found in result.matches { is_justified(known, name, found) }
+  }
+
   var matches = Map<Text, Match>()
-  for name, _ in written {
-    matches[name] = if known.exact_match(name) is some(index) { :exact(index) } else { :skipped }
+  for name, lines in written {
+    matches[name] = if known.exact_match(name) is some(index) {
+      :exact(index)
+    } else if ask_for_mark(known, name, lines) is some(index) {
+      :confirmed(index)
+    } else {
+      :skipped
+    }
   }
 
   Names { matches }
+}
+
+// Whether a match is exact, or else is what the operator answered when asked about this very name.
+spec fn is_justified(known: Catalog, name: Str, found: Match) -> Bool {
+  match found {
+    :exact(index) => index < known.marks.size and known.is_only_match(index, name)
+    :confirmed(index) => any ask_for_mark(_, asked, _) returned answer {
+      asked == name and answer == index
+    }
+    :skipped => any ask_for_mark(_, asked, _) returned answer { asked == name and answer is none }
+  }
+}
+
+// Returns the mark that the operator confirms, or none if they skip the name. No answer is a
+// default, so a stray Enter confirms nothing.
+fn ask_for_mark(known: Catalog, name: Str, lines: [Int]) -> Size? {
+  operator.say("")
+  operator.say(
+    "Which mark is \"{name}\" ({display.numbered("line", lines.map(line => "{line}"))})?"
+  )
+  var offered = offer(known, name)
+  loop {
+    answer = operator.ask("Type a number to confirm it, /NAME to look for another, or s to skip.")
+    if operator.chosen(answer, offered.size) is some(choice) { return offered[choice] }
+    if answer.lower_ascii() is "s" | "skip" { return none }
+    if answer.strip_prefix("/") is some(search) {
+      offered = offer(known, if search.is_blank() { name } else { search })
+    }
+  }
+}
+
+// Shows the marks that are closest to a name, and returns them in that order.
+fn offer(known: Catalog, name: Str) -> List<Size> {
+  offered = ranking.closest(known, name)
+  operator.list(offered.map(index => describe(known.marks[index])))
+  offered
+}
+
+fn describe(mark: Mark) -> Text {
+  if mark.height is some(height) { "{mark.name} ({height} m)" } else { mark.name }
 }

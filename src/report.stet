@@ -17,6 +17,7 @@ fn names_section(known: Catalog, settled: Names) -> Text {
   for name, found in settled.matches {
     rows.push(match found {
       :exact(index) => [name, known.marks[index].name, "exact"]
+      :confirmed(index) => [name, known.marks[index].name, "confirmed"]
       :skipped => [name, "", "skipped"]
     })
   }
