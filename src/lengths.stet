@@ -7,6 +7,8 @@ pub type Millimetres = Decimal(1)
 // room in 64 bits for the sums and differences that are made of these.
 pub type Level = Metres where -100_000_000_000_000 <= it <= 100_000_000_000_000
 
+pub type Tolerance = Millimetres where it >= 0, "can't be negative"
+
 // Returns none for anything finer than a tenth of a millimetre, which would have to be rounded.
 pub fn parse_level(text: Str) -> Level? {
   // `read` takes an exponent, but in a hand-written book "1.2e3" is a slip.

@@ -1,22 +1,28 @@
-// stationmatch CATALOG BOOK
+// stationmatch CATALOG BOOK [--tolerance MM]
 import cli
 import io
 import system
 import ./book
 import ./catalog
+import ./lengths { Tolerance }
 import ./names
 import ./operator { NoAnswer }
+import ./repeats
 import ./report
 import ./sheet { Mistake }
 import ./survey
 
-// Matches a field book's station names to the survey catalog, and reduces its loops.
+// Matches a field book's station names to the survey catalog, reduces its loops and compares
+// repeats.
 data Options {
-  catalog_file: cli.File,  // CSV with the columns mark and height
-  book_file: cli.File,     // CSV with loop, time, station, backsight, intermediate and foresight
+  catalog_file: cli.File,    // CSV with the columns mark and height
+  book_file: cli.File,       // CSV with loop, time, station, backsight, intermediate and foresight
+  tolerance: Tolerance = 3,  // how far a station's values may differ, in millimetres
 }
 
-Options is cli.Cli { catalog_file as "CATALOG", book_file as "BOOK" }
+Options is cli.Cli {
+  catalog_file as "CATALOG", book_file as "BOOK", tolerance as "-t --tolerance MM"
+}
 
 // Why there's no report. Each case holds the message for the operator.
 type Failure = bad_input(Text) | lost_output(Text)
@@ -28,17 +34,19 @@ fn load<T: Owned>(file: cli.File, parse: fn(Str) -> T fails Mistake) -> T {
   }
 }
 
-// Returns whether the book is finished with, which is when every loop was reduced.
+// Returns whether the book is finished with, which is when every loop was reduced and every
+// station has a height.
 fn process(options: Options) -> Bool {
   known = load(options.catalog_file, text => catalog.parse(text))
   loops = load(options.book_file, text => book.parse(text))
   settled = names.settle(known, names.spellings(loops))
   levelled = loops.map(run => survey.level(run, known, settled))
-  io.write_stdout(report.render(known, settled, levelled)) catch e {
+  findings = repeats.compare(survey.occupations(levelled, known, settled), options.tolerance)
+  io.write_stdout(report.render(known, settled, levelled, findings, options.tolerance)) catch e {
     fail Failure.lost_output("the report is incomplete: {e.unquoted()}")
   }
 
-  levelled.all(one => one.outcome is :reduced(_))
+  levelled.all(one => one.outcome is :reduced(_)) and findings.all(one => one.height() is not none)
 }
 
 fn stop(exit_code: u8, message: Str) -> u8 {

@@ -30,6 +30,11 @@ test "a book whose names all match is reduced with no questions" with scenarios 
            3  08:15  church step   101.0000      +1.0     100.9990
            4  09:00  bm12a         100.0040      +4.0     100.0000
 
+        Stations, with a tolerance of 3.0 mm
+        Station      Height m  Catalog m  Values  Spread mm  Result
+        BM 12A       100.0000   100.0000       2        0.0  agreed
+        Church Step  100.9990                  1        0.0  not repeated
+
         """,
     }
   })
@@ -139,5 +144,13 @@ test "on a terminal, an answer can be edited, and Ctrl-C or Ctrl-D gives up" wit
     started.type_text(keys)
     expect started.wait_for_exit(1s) == exit_code
     expect started.terminal_output().contains("BM 12B  confirmed") == (exit_code == 0)
+  })
+}
+
+test "a tolerance is millimetres, to a tenth" with scenarios {
+  with_book(plain_loop, () => {
+    expect run_command("marks book -t 0.5").stdout.contains("a tolerance of 0.5 mm")
+    ran = run_command("marks book --tolerance={each("-1", "0.05", "3mm")}")
+    expect ran.exit_code == 2 and ran.stdout == "" and ran.stderr.contains("--tolerance")
   })
 }

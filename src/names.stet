@@ -18,11 +18,7 @@ pub fn Match.mark(self) -> Size? {
 // The match for each spelling in the book, in the order that they first appear.
 pub type Names { pub readonly matches: Map<Text, Match> }
 
-pub fn Names.mark_for(self, known: Catalog, name: Str) -> read Mark? {
-  from known
-
-  known.marks[try @matches.get(name)?.mark()]
-}
+pub fn Names.mark_for(self, name: Str) -> Size? { @matches.get(name)?.mark() }
 
 // Returns the lines that each spelling is on.
 pub fn spellings(loops: [Loop]) -> Map<Text, List<Int>> {

@@ -3,12 +3,21 @@ import unicode
 import ./catalog { Catalog }
 import ./display
 import ./drift { Reduction }
+import ./lengths { Tolerance }
 import ./names { Names }
+import ./repeats { Finding }
 import ./survey { Levelled, Obstacle }
 
-pub fn render(known: Catalog, settled: Names, loops: [Levelled]) -> Text {
+pub fn render(
+  known: Catalog,
+  settled: Names,
+  loops: [Levelled],
+  findings: [Finding],
+  tolerance: Tolerance,
+) -> Text {
   var sections: List<Text> = [names_section(known, settled)]
   for levelled in loops { sections.push(loop_section(levelled)) }
+  if not findings.is_empty() { sections.push(stations_section(known, findings, tolerance)) }
   sections.join("\n")
 }
 
@@ -60,4 +69,32 @@ fn loop_table(levelled: Levelled, reduction: Reduction) -> Text {
   }
 
   unicode.format_table(rows, [:right, :left, :left, :right, :right, :right])
+}
+
+fn stations_section(known: Catalog, findings: [Finding], tolerance: Tolerance) -> Text {
+  var rows: List<List<Text>> = [
+    ["Station", "Height m", "Catalog m", "Values", "Spread mm", "Result"],
+  ]
+  for finding in findings {
+    first = finding.values[0]
+    mark = if first.station is :mark(index) { some(known.marks[index]) } else { none }
+    rows.push([
+      if mark is none { "{first.name} (skipped)" } else { first.name },
+      if finding.height() is some(height) { "{height}" } else { "" },
+      if mark?.height is some(height) { "{height}" } else { "" },
+      "{finding.values.size}",
+      display.millimetres(repeats.spread(finding.values)),
+      result_of(finding),
+    ])
+  }
+
+  "Stations, with a tolerance of {tolerance} mm\n"
+    + unicode.format_table(rows, [:left, :right, :right, :right, :right])
+}
+
+fn result_of(finding: Finding) -> Text {
+  match finding.verdict {
+    :agreed => if finding.values.size == 1 { "not repeated" } else { "agreed" }
+    :disagreed => "disagreed"
+  }
 }
