@@ -154,3 +154,86 @@ test "a tolerance is millimetres, to a tenth" with scenarios {
     expect ran.exit_code == 2 and ran.stdout == "" and ran.stderr.contains("--tolerance")
   })
 }
+
+// Church Step is 101.000 and then 101.008. Mill Bridge is 100.500 and then 100.501.
+const two_loops = """
+  1,08:00,BM 12A,1.5,,
+  1,08:10,Church Step,,0.5,
+  1,08:20,Mill Bridge,,1,
+  1,09:00,BM 12A,,,1.5
+  2,10:00,BM 12A,1.5,,
+  2,10:10,CHURCH STEP,,0.492,
+  2,10:20,Mill Bridge,,0.999,
+  2,11:00,BM 12A,,,1.5
+  """
+
+// Returns the report's row for a station, with single spaces between its cells.
+fn station_row(ran: CommandResult, name: Str) -> Text {
+  row = ran.stdout.lines().last_where(line => line.starts_with(name)) else panic("no such row")
+  row.words().list().join(" ")
+}
+
+test "a repeat beyond tolerance is asked about, and one within it isn't" with scenarios {
+  with_book(two_loops, () => {
+    ran = run_command("marks book", input: "2\n")
+    expect ran.stderr == """
+
+      The values for "Church Step" differ by 8.0 mm, and the tolerance is 3.0 mm.
+        1  Keep 101.0000 m (loop 1; line 3)
+        2  Keep 101.0080 m (loop 2; line 7)
+        3  Flag loop 1 for re-running
+        4  Flag loop 2 for re-running
+        5  Flag all 2 loops for re-running
+      Type the number of your choice.
+
+      """
+    expect ran.exit_code == 0
+    expect station_row(ran, "Church Step") == "Church Step 101.0080 2 8.0 kept line 7"
+    expect station_row(ran, "Mill Bridge") == "Mill Bridge 100.5005 2 1.0 agreed"
+    expect run_command("marks book -t 8").stderr == ""
+    expect run_command("marks book", input: "\n0\n6\ns\n").exit_code == 3
+  })
+}
+
+test "a flagged loop leaves the station without a height, and marks the others" with scenarios {
+  with_book(two_loops, () => {
+    (answer, loops) = each(("3", "loop 1"), ("4", "loop 2"), ("5", "loops 1, 2"))
+    ran = run_command("marks book", input: answer)
+    expect ran.exit_code == 1
+    expect ran.stdout.contains("Loop 1: misclosure 0.0 mm, FLAGGED") == (answer != "4")
+    expect ran.stdout.contains("Loop 2: misclosure 0.0 mm, FLAGGED") == (answer != "3")
+    expect station_row(ran, "Church Step") == "Church Step 2 8.0 re-run {loops}"
+    expect station_row(ran, "Mill Bridge").ends_with("agreed, from flagged {loops}")
+    expect station_row(ran, "BM 12A").ends_with("agreed")
+  })
+}
+
+test "flagging a loop doesn't spare its other repeats their questions" with scenarios {
+  with_book(two_loops, () => {
+    ran = run_command("marks book -t 0.9", input: "4\n2\n")
+    expect station_row(ran, "Mill Bridge").ends_with("kept line 8, from flagged loop 2")
+  })
+}
+
+test "a visit to a known mark is compared with the checks on it" with scenarios {
+  with_book("1,08:00,BM 12A,1.5,,\n1,08:30,Benchmark 12 A,,1.49,\n1,09:00,bm12a,,,1.5", () => {
+    ran = run_command("marks book", input: "1\n1\n")
+    expect ran.stderr.ends_with("""
+        1  Keep 100.0000 m, the catalog's height (loop 1; lines 2, 4)
+        2  Keep 100.0100 m (loop 1; line 3)
+        3  Flag loop 1 for re-running
+      Type the number of your choice.
+
+      """)
+    expect station_row(ran, "BM 12A") == "BM 12A 100.0000 100.0000 3 10.0 kept line 2"
+  })
+}
+
+test "skipped names are compared with each other, and unnamed points aren't" with scenarios {
+  rows = "1,8:00,BM 12A,1,,\n1,8:10,TP 1,,2,\n1,8:20,,,3,\n1,8:30,,,4,\n1,8:40,tp1,,5,\n"
+  with_book(rows + "1,9:00,BM 12A,,,1", () => {
+    ran = run_command("marks book", input: "s\ns\n2\n")
+    expect ran.exit_code == 0 and ran.stderr.count("The values for") == 1
+    expect station_row(ran, "TP 1") == "TP 1 (skipped) 96.0000 2 3000.0 kept line 6"
+  })
+}

@@ -1,26 +1,109 @@
-// Compares the corrected values of each station.
+// Compares the corrected values of each station, and has the operator settle those that disagree.
+import ./display
+import ./dispute { Decision }
 import ./lengths { Metres, Tolerance }
 import ./survey { Occupation }
 
-pub type Verdict = agreed | disagreed
+pub type Verdict = agreed | decided(Decision)
 
 // All of one station's values, and what came of comparing them.
 pub data Finding { values: List<Occupation>, verdict: Verdict } where values.size > 0
 
 // Returns a finding for each station, in the order that they first appear.
 pub fn compare(occupations: [Occupation], tolerance: Tolerance) -> List<Finding> {
-  occupations.group_by(one => one.station).map((_, values) => Finding {
-    values,
-    verdict: if is_beyond(values, tolerance) { :disagreed } else { :agreed },
-  })
+  // A station with two values that disagree is asked about.
+  claim if succeeds {
+    every a in occupations {
+      every b in occupations {
+        if a.station == b.station and disagree(a, b, tolerance) {
+          any dispute.ask(values, _) returned _ { values.has(a) and values.has(b) }
+        }
+      }
+    }
+  }
+
+  // No station is asked about twice.
+  claim before dispute.ask(values, _) {
+    every dispute.ask(earlier, _) returned _ { earlier[0].station != values[0].station }
+  }
+
+  // A question is only about a station with two such values, and is given all of its values.
+  claim before dispute.ask(values, _) {
+    values == occupations.filter(one => one.station == values[0].station) and any a in values {
+      any b in values { disagree(a, b, tolerance) }
+    }
+  }
+
+  // A finding has all of its station's values, so none that disagrees is left out of a verdict.
+  claim if succeeds {
+    every finding in result {
+      finding.values == occupations.filter(one => one.station == finding.values[0].station)
+    }
+  }
+
+  claim if succeeds {
+    every finding in result { is_justified(finding, tolerance) }
+  }
+
+  var findings = List<Finding>()
+  stations = occupations.group_by(one => one.station)
+  prove every station, values in stations { values.size > 0 and values[0].station == station }
+  for _, values in stations {
+    invariant every station, group in stations {
+      if not _rest.has(station) and is_beyond(group, tolerance) {
+        any dispute.ask(asked, _) returned _ { identical(asked, group) }
+      }
+    }
+
+    invariant every dispute.ask(asked, _) returned _ {
+      asked.size > 0 and not _rest.has(asked[0].station)
+    }
+
+    verdict: Verdict = if is_beyond(values, tolerance) {
+      gap = "{display.millimetres(spread(values))} mm, and the tolerance is {tolerance} mm"
+      :decided(dispute.ask(values, gap))
+    } else {
+      :agreed
+    }
+
+    findings.push(Finding { values, verdict })
+  }
+
+  findings
 }
 
-// Returns none if the station is left without a height.
+// Whether the values all agree, or else the verdict is the operator's answer about those values.
+spec fn is_justified(finding: Finding, tolerance: Tolerance) -> Bool {
+  match finding.verdict {
+    :agreed => every a in finding.values {
+      every b in finding.values { not disagree(a, b, tolerance) }
+    }
+    :decided(decision) => any dispute.ask(values, _) returned answer {
+      values == finding.values and answer == decision
+    }
+  }
+}
+
+// Returns none if the station has to wait for a loop to be run again.
 pub fn Finding.height(self) -> Metres? {
+  claim if @verdict is :decided(:keep(kept)) { result == kept.height }
+  claim (result is none) == (@verdict is :decided(:rerun(_)))
+
   match @verdict {
     :agreed => agreed_height(@values)
-    :disagreed => none
+    :decided(:keep(kept)) => kept.height
+    :decided(:rerun(_)) => none
   }
+}
+
+// Returns the names of the loops that the operator flagged for re-running.
+pub fn flagged_loops(findings: [Finding]) -> Set<Text> {
+  var flagged = Set<Text>()
+  for finding in findings {
+    if finding.verdict is :decided(:rerun(loops)) { flagged.extend(loops) }
+  }
+
+  flagged
 }
 
 // The difference between the highest value and the lowest.
@@ -44,11 +127,17 @@ spec fn disagree(a: Occupation, b: Occupation, tolerance: Tolerance) -> Bool {
   a.height.units - b.height.units > tolerance.units
 }
 
-// The mean, except that a mark that loops were hung on stays at its known height.
-fn agreed_height(values: [Occupation]) -> Metres {
+// Returns the values that make a station's height when all of them agree. A mark that a loop was
+// checked on stays at its known height.
+pub fn basis(values: [Occupation]) -> List<Occupation> {
+  if values.first_where(one => one.is_check) is some(check) { [check] } else { values }
+}
+
+fn agreed_height(values: [Occupation]) -> Metres { mean(basis(values)) }
+
+fn mean(values: [Occupation]) -> Metres {
   require values.size > 0
 
-  if values.first_where(one => one.is_check) is some(check) { return check.height }
   total = values.sum(one => i128(one.height.units))
   count = i128(values.size)
 

@@ -2,11 +2,12 @@
 import unicode
 import ./catalog { Catalog }
 import ./display
+import ./dispute
 import ./drift { Reduction }
 import ./lengths { Tolerance }
 import ./names { Names }
 import ./repeats { Finding }
-import ./survey { Levelled, Obstacle }
+import ./survey { Levelled, Obstacle, Occupation }
 
 pub fn render(
   known: Catalog,
@@ -15,9 +16,13 @@ pub fn render(
   findings: [Finding],
   tolerance: Tolerance,
 ) -> Text {
+  flagged = repeats.flagged_loops(findings)
   var sections: List<Text> = [names_section(known, settled)]
-  for levelled in loops { sections.push(loop_section(levelled)) }
-  if not findings.is_empty() { sections.push(stations_section(known, findings, tolerance)) }
+  for levelled in loops { sections.push(loop_section(levelled, flagged)) }
+  if not findings.is_empty() {
+    sections.push(stations_section(known, findings, flagged, tolerance))
+  }
+
   sections.join("\n")
 }
 
@@ -34,13 +39,15 @@ fn names_section(known: Catalog, settled: Names) -> Text {
   "Names\n" + unicode.format_table(rows, [])
 }
 
-fn loop_section(levelled: Levelled) -> Text {
+fn loop_section(levelled: Levelled, flagged: Set<Text>) -> Text {
   run = levelled.run
   match levelled.outcome {
     :not_reduced(obstacle) => display.line("Loop {run.name}: not reduced, as {explain(obstacle)}")
     :reduced(reduction) => {
       misclosure = display.signed_millimetres(reduction.misclosure)
-      display.line("Loop {run.name}: misclosure {misclosure} mm") + loop_table(levelled, reduction)
+      flag = if flagged.has(run.name) { ", FLAGGED for re-running" } else { "" }
+      display.line("Loop {run.name}: misclosure {misclosure} mm{flag}")
+        + loop_table(levelled, reduction)
     }
   }
 }
@@ -71,7 +78,12 @@ fn loop_table(levelled: Levelled, reduction: Reduction) -> Text {
   unicode.format_table(rows, [:right, :left, :left, :right, :right, :right])
 }
 
-fn stations_section(known: Catalog, findings: [Finding], tolerance: Tolerance) -> Text {
+fn stations_section(
+  known: Catalog,
+  findings: [Finding],
+  flagged: Set<Text>,
+  tolerance: Tolerance,
+) -> Text {
   var rows: List<List<Text>> = [
     ["Station", "Height m", "Catalog m", "Values", "Spread mm", "Result"],
   ]
@@ -84,7 +96,7 @@ fn stations_section(known: Catalog, findings: [Finding], tolerance: Tolerance) -
       if mark?.height is some(height) { "{height}" } else { "" },
       "{finding.values.size}",
       display.millimetres(repeats.spread(finding.values)),
-      result_of(finding),
+      result_of(finding, flagged),
     ])
   }
 
@@ -92,9 +104,20 @@ fn stations_section(known: Catalog, findings: [Finding], tolerance: Tolerance) -
     + unicode.format_table(rows, [:left, :right, :right, :right, :right])
 }
 
-fn result_of(finding: Finding) -> Text {
+fn result_of(finding: Finding, flagged: Set<Text>) -> Text {
   match finding.verdict {
-    :agreed => if finding.values.size == 1 { "not repeated" } else { "agreed" }
-    :disagreed => "disagreed"
+    :agreed => {
+      outcome = if finding.values.size == 1 { "not repeated" } else { "agreed" }
+      outcome + warning(repeats.basis(finding.values), flagged)
+    }
+    :decided(:keep(kept)) => "kept line {kept.line}" + warning([kept], flagged)
+    :decided(:rerun(loops)) => "re-run {display.numbered("loop", loops)}"
   }
+}
+
+// Says so if a height comes from a loop that was flagged over some other station. A check's value
+// is the catalog's, and so isn't in doubt.
+fn warning(basis: [Occupation], flagged: Set<Text>) -> Text {
+  loops = dispute.loops_of(basis.filter(one => not one.is_check and flagged.has(one.loop_name)))
+  if loops.is_empty() { "" } else { ", from flagged {display.numbered("loop", loops)}" }
 }
