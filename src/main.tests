@@ -237,3 +237,80 @@ test "skipped names are compared with each other, and unnamed points aren't" wit
     expect station_row(ran, "TP 1") == "TP 1 (skipped) 96.0000 2 3000.0 kept line 6"
   })
 }
+
+// ## A model of the whole program, in whole tenths of a millimetre
+
+// `station` is what the spelling comes to when the operator gives `answer`.
+table Spelling    | written: Str     | station: Str    | answer: Str {
+  bench           | "bm12a"          | "BM 12A"        | ""
+  bench_in_full   | "Benchmark 12 A" | "BM 12A"        | "1\n"
+  church          | "CHURCH STEP"    | "Church Step"   | ""
+  church_in_short | "Ch Step"        | "Church Step"   | "1\n"
+  peg             | "Peg"            | "Peg (skipped)" | "s\n"
+  unnamed         | ""               | ""              | ""
+}
+
+// A stop with no backsight is an intermediate sight.
+data Stop { spelling: Spelling, minutes: Minutes, sight: u8, backsight: u8? }
+data Circuit { stops: List<Stop>, backsight: u8, foresight: u8 } where stops.size <= 6
+type Minutes = Int where 0 <= it <= 7
+
+fn metres(tenths: Int) -> Text { "{tenths / 10_000}.{(tenths % 10_000).zero_pad(4)}" }
+
+// Adds a circuit's rows to the book, and returns each of its stations with its corrected height.
+fn write_circuit(edit rows: Text, name: Int, circuit: Circuit) -> List<(Text, Int)> {
+  rows.add("{name},08:00,BM 12A,{metres(circuit.backsight)},,\n")
+
+  // This goes by rise and fall, where the program goes by the height of the instrument.
+  var stands: List<(Text, Int, Int)> = [("BM 12A", 0, 1_000_000)]
+  var minute = 0, height = 1_000_000, previous = Int(circuit.backsight)
+  for one in circuit.stops {
+    minute += one.minutes
+    height += previous - one.sight
+    previous = one.backsight else one.sight
+    stands.push((one.spelling.station, minute, height))
+    sight = metres(one.sight)
+    readings = if one.backsight is some(back) { "{metres(back)},,{sight}" } else { ",{sight}," }
+    rows.add("{name},08:{minute.zero_pad(2)},{one.spelling.written},{readings}\n")
+  }
+
+  // With a length of 47 minutes, no correction falls half way between two tenths.
+  rows.add("{name},08:47,BM 12A,,,{metres(circuit.foresight)}\n")
+  height += previous - circuit.foresight
+  stands.push(("BM 12A", 47, height))
+  stands.map(((station, at, raw)) => {
+    (station, raw - (2 * (height - 1_000_000) * at + 47).floor_div(94))
+  })
+}
+
+test "the questions and the heights are those of a simple model" (
+  first: Circuit,
+  second: Circuit,
+  tolerance: u8,
+) with scenarios {
+  var rows = ""
+  visits = write_circuit(edit rows, 1, first) + write_circuit(edit rows, 2, second)
+  spellings = Set.of((first.stops + second.stops).map(one => one.spelling)).keys()
+  answers = spellings.map(one => one.answer).join("") + "1\n".repeat(3)
+  with_book(rows, () => {
+    ran = run_command("marks book -t {tolerance / 10}.{tolerance % 10}", input: answers)
+    expect ran.exit_code == 0
+    expect ran.stderr.count("Which mark") == spellings.count(one => one.answer != "")
+    for station in ["BM 12A", "Church Step", "Peg (skipped)"] {
+      heights = visits.filter(visit => visit.0 == station).map(visit => visit.1)
+      disagrees = heights.any(a => heights.any(b => a - b > tolerance))
+      expect ran.stderr.count("The values for \"{station.trim_suffix(" (skipped)")}\"")
+        == if disagrees { 1 } else { 0 }
+      if heights.is_empty() { continue }
+
+      // The operator always keeps the first value.
+      height = if disagrees or station == "BM 12A" {
+        heights[0]
+      } else {
+        heights.sum().mul_div(1, heights.size, :half_even) else panic("the heights are small")
+      }
+
+      expect station_row(ran, station).starts_with("{station} {metres(height)} ")
+    }
+  })
+}
