@@ -34,6 +34,13 @@ pub fn compare(occupations: [Occupation], tolerance: Tolerance) -> List<Finding>
     }
   }
 
+  // No value is dropped.
+  claim if succeeds {
+    every one in occupations {
+      any finding in result { finding.values.has(one) }
+    }
+  }
+
   // A finding has all of its station's values, so none that disagrees is left out of a verdict.
   claim if succeeds {
     every finding in result {
@@ -53,6 +60,10 @@ pub fn compare(occupations: [Occupation], tolerance: Tolerance) -> List<Finding>
       if not _rest.has(station) and is_beyond(group, tolerance) {
         any dispute.ask(asked, _) returned _ { identical(asked, group) }
       }
+    }
+
+    invariant every station, group in stations {
+      _rest.has(station) or any finding in findings { identical(finding.values, group) }
     }
 
     invariant every dispute.ask(asked, _) returned _ {
