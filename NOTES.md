@@ -13,3 +13,18 @@
 3. Heights are held in tenths of a millimetre, and nothing that I typed is rounded.
 4. I'm asked exactly once about every station whose values differ beyond tolerance, and never about one whose values agree.
 5. A station whose values disagree gets no height but the one that I chose.
+
+## Other rules
+- Folding removes every space, and ignores case in any alphabet. Punctuation, accents and leading zeros still count.
+- Each spelling is asked about once in a run, and the answer covers that spelling alone. Answers aren't saved.
+- The five closest marks are offered, however far off they are, or more if more than five fold to the name. `/` alone brings the first list back.
+- No question has a default. An answer that isn't one of the choices is asked for again.
+- A catalog can't list a name twice, but may have names that fold alike.
+- A loop's rows are together, and its times never go back. It has to close later than it opens. Either all of its times have dates or none has, and they have no time zone.
+- A reading may be negative, for an inverted staff. A reading or a height beyond 10^14 m can't be held, and is refused.
+- A loop whose opening or closing name was skipped, or has no height in the catalog, isn't reduced, and none of its stations are compared. A height from one loop is never used to open another.
+- The misclosure is the reduced closing height less the known one, and the report's "Drift" is what was taken off a height. No misclosure is too large to spread.
+- Corrections and means are rounded to the nearest tenth of a millimetre, with a half going to the even one.
+- Values that differ by exactly the tolerance agree. A station whose values agree gets their mean, unless a loop was checked on it, in which case it keeps the catalog's height.
+- Opening and closing checks count as occupations. Otherwise the catalog's height is only shown beside the result, and isn't compared with it.
+- Flagging a loop leaves the station that was asked about without a height. The loop's other stations are still compared and keep their heights, with a note in the report if those come from the flagged loop.
