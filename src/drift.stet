@@ -97,7 +97,8 @@ spec fn levelled(entries: [Entry], opening: Level, index: Int) -> Int {
     - entries[index].intermediate.units
 }
 
-spec fn fits(entries: [Entry], opening: Level) -> Bool {
+// Whether every height that the readings give is small enough to hold.
+pub spec fn fits(entries: [Entry], opening: Level) -> Bool {
   every index in 0..entries.size {
     -1_000_000_000_000_000_000 <= levelled(entries, opening, index) <= 1_000_000_000_000_000_000
   }
