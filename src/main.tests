@@ -252,6 +252,18 @@ test "a visit to a known mark is compared with the checks on it" with scenarios 
   })
 }
 
+test "a mark keeps its catalog height, whether a line only opens or only closes on it"
+    with scenarios {
+  with_book(
+    "1,8:00,BM 12A,2,,\n1,8:10,BM 12A,,1.998,\n1,8:20,BM 12B,,0.498,\n1,9:00,BM 12B,,,0.5",
+    () => {
+      ran = run_command("marks book")
+      expect station_row(ran, "BM 12A") == "BM 12A 100.0000 100.0000 2 2.0 agreed"
+      expect station_row(ran, "BM 12B") == "BM 12B 101.5000 101.5000 2 2.0 agreed"
+    },
+  )
+}
+
 test "skipped names are compared with each other, and unnamed points aren't" with scenarios {
   rows = "1,8:00,BM 12A,1,,\n1,8:10,TP 1,,2,\n1,8:20,,,3,\n1,8:30,,,4,\n1,8:40,tp1,,5,\n"
   with_book(rows + "1,9:00,BM 12A,,,1", () => {

@@ -9,7 +9,9 @@ import ./names { Names }
 pub type Obstacle = skipped_check(Entry) | no_known_height(Entry) | too_large
 
 pub type Outcome = reduced(Reduction) | not_reduced(Obstacle)
+
 pub data Levelled { run: Loop, outcome: Outcome }
+  where if outcome is :reduced(found) { found.points.size == run.entries.size } else { true }
 
 pub fn level(run: Loop, known: Catalog, settled: Names) -> Levelled {
   spec last = run.entries.size - 1
@@ -79,6 +81,26 @@ pub data Occupation {
 
 // Returns an occupation for each named entry of the loops that were reduced, in the book's order.
 pub fn occupations(loops: [Levelled], known: Catalog, settled: Names) -> List<Occupation> {
+  // No value is dropped.
+  claim every levelled in loops {
+    every index in 0..levelled.run.entries.size {
+      if has_value(levelled, index) {
+        any one in result { is_value_of(one, levelled, index, known, settled) }
+      }
+    }
+  }
+
+  // None is made up, or counted twice.
+  claim every one in result {
+    any levelled in loops {
+      any index in 0..levelled.run.entries.size {
+        is_value_of(one, levelled, index, known, settled)
+      }
+    }
+  }
+
+  claim result.size == loops.sum(levelled => value_count(levelled))
+
   var found = List<Occupation>()
   for levelled in loops {
     :reduced(reduction) = levelled.outcome else continue
@@ -102,4 +124,49 @@ pub fn occupations(loops: [Levelled], known: Catalog, settled: Names) -> List<Oc
   }
 
   found
+}
+
+// Whether an entry is named, and in a loop that was reduced.
+spec fn has_value(levelled: Levelled, index: Int) -> Bool {
+  levelled.outcome is :reduced(_)
+    and levelled.run.entries.get(index) is some(entry)
+    and entry.station != ""
+}
+
+spec fn value_count(levelled: Levelled) -> Int {
+  if levelled.outcome is :reduced(_) {
+    levelled.run.entries.count(entry => entry.station != "")
+  } else {
+    0
+  }
+}
+
+// Whether an occupation is this entry's corrected height, for the station that it was matched to.
+spec fn is_value_of(
+  one: Occupation,
+  levelled: Levelled,
+  index: Int,
+  known: Catalog,
+  settled: Names,
+) -> Bool {
+  :reduced(found) = levelled.outcome else return false
+  entry = levelled.run.entries.get(index) else return false
+  point = found.points[index]
+  entry.station != ""
+    and is_station_of(one, entry, known, settled)
+    and one.loop_name == levelled.run.name
+    and one.line == entry.line
+    and one.height.units == point.reduced.units - point.correction.units
+    and one.is_check == (index == 0 or index == found.points.size - 1)
+}
+
+spec fn is_station_of(one: Occupation, entry: Entry, known: Catalog, settled: Names) -> Bool {
+  match one.station {
+    :mark(at) => attached_mark(entry, settled) == at
+      and at < known.marks.size
+      and one.name == known.marks[at].name
+    :unattached(key) => attached_mark(entry, settled) is none
+      and key == catalog.fold(entry.station)
+      and one.name == entry.station
+  }
 }
