@@ -99,6 +99,14 @@ spec fn is_justified(finding: Finding, tolerance: Tolerance) -> Bool {
 pub fn Finding.height(self) -> Metres? {
   claim if @verdict is :decided(:keep(kept)) { result == kept.height }
   claim (result is none) == (@verdict is :decided(:rerun(_)))
+  claim if @verdict is :agreed {
+    result is some(height)
+      and if @values.any(one => one.is_check) {
+        any one in @values { one.is_check and one.height == height }
+      } else {
+        is_nearest_mean(height, @values)
+      }
+  }
 
   match @verdict {
     :agreed => agreed_height(@values)
@@ -109,6 +117,12 @@ pub fn Finding.height(self) -> Metres? {
 
 // Returns the names of the loops that the operator flagged for re-running.
 pub fn flagged_loops(findings: [Finding]) -> Set<Text> {
+  claim every name: Text {
+    result.has(name) == any finding in findings {
+      finding.verdict is :decided(:rerun(loops)) and loops.has(name)
+    }
+  }
+
   var flagged = Set<Text>()
   for finding in findings {
     if finding.verdict is :decided(:rerun(loops)) { flagged.extend(loops) }
@@ -148,6 +162,10 @@ fn agreed_height(values: [Occupation]) -> Metres { mean(basis(values)) }
 
 fn mean(values: [Occupation]) -> Metres {
   require values.size > 0
+  claim is_nearest_mean(result, values)
+
+  // The harm would be a height that's above or below everything that was measured.
+  claim values.any(one => one.height <= result) and values.any(one => one.height >= result)
 
   total = values.sum(one => i128(one.height.units))
   count = i128(values.size)
@@ -156,4 +174,10 @@ fn mean(values: [Occupation]) -> Metres {
   whole = Int(total / count / 2 * 2)
   rest = Int(total - i128(whole) * count)
   Metres.units(whole + (rest.mul_div(1, values.size, :half_even) else panic("the rest is small")))
+}
+
+// Whether a height is within half a tenth of a millimetre of the values' mean.
+spec fn is_nearest_mean(height: Metres, values: [Occupation]) -> Bool {
+  total = values.sum(one => one.height.units)
+  -values.size <= 2 * (height.units * values.size - total) <= values.size
 }
