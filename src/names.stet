@@ -69,12 +69,31 @@ spec fn is_justified(known: Catalog, name: Str, found: Match) -> Bool {
 // Returns the mark that the operator confirms, or none if they skip the name. No answer is a
 // default, so a stray Enter confirms nothing.
 fn ask_for_mark(known: Catalog, name: Str, lines: [Int]) -> Size? {
+  claim before operator.list(_) {
+    any operator.say(line) returned _ { line.starts_with("Which mark is \"{name}\" (") }
+  }
+
+  // The list that an answer is read against was shown before that answer was typed.
+  claim if succeeds {
+    after operator.list(_) returned _ { operator.ask called }
+  }
+
+  claim if succeeds {
+    if result is some(index) {
+      index < known.marks.size and operator.was_picked(describe(known.marks[index]))
+    } else {
+      last operator.ask returned answer and answer.lower_ascii() is "s" | "skip"
+    }
+  }
+
   operator.say("")
   operator.say(
     "Which mark is \"{name}\" ({display.numbered("line", lines.map(line => "{line}"))})?"
   )
   var offered = offer(known, name)
   loop {
+    invariant is_on_show(known, offered)
+
     answer = operator.ask("Type a number to confirm it, /NAME to look for another, or s to skip.")
     if operator.chosen(answer, offered.size) is some(choice) { return offered[choice] }
     if answer.lower_ascii() is "s" | "skip" { return none }
@@ -86,11 +105,24 @@ fn ask_for_mark(known: Catalog, name: Str, lines: [Int]) -> Size? {
 
 // Shows the marks that are closest to a name, and returns them in that order.
 fn offer(known: Catalog, name: Str) -> List<Size> {
+  claim is_on_show(known, result)
+
   offered = ranking.closest(known, name)
   operator.list(offered.map(index => describe(known.marks[index])))
   offered
 }
 
+// Whether the latest list was of these marks, in this order.
+spec fn is_on_show(known: Catalog, offered: [Size]) -> Bool {
+  last operator.list(labels) returned _
+    and labels.size == offered.size
+    and every at, index in offered {
+      index < known.marks.size and labels[at] == describe(known.marks[index])
+    }
+}
+
 fn describe(mark: Mark) -> Text {
+  claim result == mark.name or mark.height is some(height) and result == "{mark.name} ({height} m)"
+
   if mark.height is some(height) { "{mark.name} ({height} m)" } else { mark.name }
 }

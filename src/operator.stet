@@ -15,13 +15,33 @@ pub fn say(line: Str) { io.print_error(printf.replace_control_chars(line)) }
 
 // Prints choices, numbered from 1.
 pub fn list(choices: [Text]) {
+  claim say.calls.size == choices.size
+  claim before say(line) {
+    say.calls.size < choices.size and is_numbered(line, say.calls.size + 1, choices[say.calls.size])
+  }
+
   width = "{choices.size}".size
   for index, choice in choices { say("  {"{index + 1}".pad_start(width)}  {choice}") }
+}
+
+// Whether a line is some spaces, the number, two spaces and the label.
+spec fn is_numbered(line: [u8], number: Int, label: [u8]) -> Bool {
+  shown = signed_decimal(number) + "  " + label
+  line.size >= shown.size and line == repeated_byte(' ', line.size - shown.size) + shown
+}
+
+// Whether the latest answer is the number that's beside this label in the latest list.
+pub spec fn was_picked(label: Str) -> Bool {
+  last list(labels) returned _
+    and last ask returned answer
+    and answer.parse_digits(10) is some(number)
+    and labels.get(number - 1) == label
 }
 
 // Returns the position of the choice that an answer gives the number of.
 pub fn chosen(answer: Str, count: Size) -> Size? {
   claim if result is some(index) { index < count and answer.parse_digits(10) == index + 1 }
+  claim if answer.parse_digits(10) is some(number) and 1 <= number <= count { result is not none }
 
   number = try answer.parse_digits(10)
   if 1 <= number <= count { Size.of(number - 1) } else { none }
