@@ -13,6 +13,28 @@ pub fn ask(values: [Occupation], gap: Str) -> Decision {
   require values.size > 0
   claim if succeeds and result is :keep(kept) { values.has(kept) }
 
+  // There's one list, which is shown before any answer is read. It offers every value and every
+  // loop, under the station's name.
+  claim operator.list.calls.size <= 1
+  claim before operator.ask(_) { operator.list called }
+  claim before operator.list(labels) {
+    every one in values {
+      labels.any(label => is_keep_label(label, one))
+        and labels.has("Flag loop {one.loop_name} for re-running")
+    }
+  }
+
+  claim before operator.list(_) {
+    last operator.say(line) returned _
+      and line == "The values for \"{values[0].name}\" differ by {gap}."
+  }
+
+  claim if succeeds {
+    any label: Text {
+      operator.was_picked(label) and is_label_for(label, result, values)
+    }
+  }
+
   choices = keep_choices(values) + rerun_choices(values)
   operator.say("")
   operator.say("The values for \"{values[0].name}\" differ by {gap}.")
@@ -23,8 +45,35 @@ pub fn ask(values: [Occupation], gap: Str) -> Decision {
   }
 }
 
+// Whether a decision does just what its label says.
+spec fn is_label_for(label: Str, decision: Decision, values: [Occupation]) -> Bool {
+  match decision {
+    :keep(kept) => is_keep_label(label, kept)
+    :rerun([name]) =>
+      label == "Flag loop {name} for re-running" and values.any(one => one.loop_name == name)
+    :rerun(loops) =>
+      label == "Flag all {loops.size} loops for re-running" and are_loops_of(loops, values)
+  }
+}
+
+spec fn is_keep_label(label: Str, one: Occupation) -> Bool {
+  label.starts_with("Keep {one.height} m")
+}
+
+spec fn are_loops_of(loops: [Text], values: [Occupation]) -> Bool {
+  loops.all_distinct(name => name)
+    and values.all(one => loops.has(one.loop_name))
+    and loops.all(name => values.any(one => one.loop_name == name))
+}
+
 // Equal values share a choice, since a mark that many loops are checked on has many of them.
 fn keep_choices(values: [Occupation]) -> List<Choice> {
+  claim every choice in result {
+    choice.decision is :keep(kept) and values.has(kept) and is_keep_label(choice.label, kept)
+  }
+
+  claim every one in values { result.any(choice => is_keep_label(choice.label, one)) }
+
   values.group_by(one => one.height).map((height, equal) => {
     loops = display.numbered("loop", loops_of(equal))
     lines = display.numbered("line", equal.map(one => "{one.line}"))
@@ -34,6 +83,14 @@ fn keep_choices(values: [Occupation]) -> List<Choice> {
 }
 
 fn rerun_choices(values: [Occupation]) -> List<Choice> {
+  claim every choice in result {
+    choice.decision is :rerun(_) and is_label_for(choice.label, choice.decision, values)
+  }
+
+  claim every one in values {
+    result.any(choice => choice.label == "Flag loop {one.loop_name} for re-running")
+  }
+
   loops = loops_of(values)
   var choices =
     loops.map(name => Choice { label: "Flag loop {name} for re-running", decision: :rerun([name]) })
@@ -50,5 +107,7 @@ fn rerun_choices(values: [Occupation]) -> List<Choice> {
 
 // Returns the loops that these values came from, once each.
 pub fn loops_of(values: [Occupation]) -> List<Text> {
+  claim are_loops_of(result, values)
+
   Set.of(values.map(one => one.loop_name)).keys()
 }

@@ -231,6 +231,22 @@ test "a flagged loop leaves the station without a height, and marks the others" 
   })
 }
 
+test "flagging all the loops flags each that visited the station, and no other" with scenarios {
+  var rows = ""
+  for name in 1..=5 {
+    station = if name == 3 { "Mill Bridge" } else { "Church Step" }
+    rows.add("{name},8:00,BM 12A,1,,\n{name},8:30,{station},,{name % 2},\n{name},9:00,BM 12A,,,1\n")
+  }
+
+  with_book(rows, () => {
+    ran = run_command("marks book", input: "7\n")
+    expect ran.exit_code == 1 and ran.stderr.contains("  7  Flag all 4 loops for re-running\n")
+    expect ran.stdout.lines().filter(line => line.contains("FLAGGED")).map(line => "{line[..6]}")
+      == ["Loop 1", "Loop 2", "Loop 4", "Loop 5"]
+    expect station_row(ran, "Church Step") == "Church Step 4 1000.0 re-run loops 1, 2, 4 and 1 more"
+  })
+}
+
 test "flagging a loop doesn't spare its other repeats their questions" with scenarios {
   with_book(two_loops, () => {
     ran = run_command("marks book -t 0.9", input: "4\n2\n")
