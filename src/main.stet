@@ -4,6 +4,7 @@ import io
 import system
 import ./book
 import ./catalog
+import ./dispute
 import ./lengths { Tolerance }
 import ./names
 import ./operator { NoAnswer }
@@ -24,6 +25,12 @@ Options is cli.Cli {
   catalog_file as "CATALOG", book_file as "BOOK", tolerance as "-t --tolerance MM"
 }
 
+// There's no other way for a question to be asked, or for a name or a repeat to be settled.
+claim never uses operator.ask except [names.settle, dispute.ask]
+claim never uses dispute.ask except [repeats.compare]
+claim never uses names.settle except [process]
+claim never uses repeats.compare except [process]
+
 // Why there's no report. Each case holds the message for the operator.
 type Failure = bad_input(Text) | lost_output(Text)
 
@@ -37,6 +44,35 @@ fn load<T: Owned>(file: cli.File, parse: fn(Str) -> T fails Mistake) -> T {
 // Returns whether the book is finished with, which is when every loop was reduced and every
 // station has a height.
 fn process(options: Options) -> Bool {
+  claim names.settle.calls.size <= 1 and repeats.compare.calls.size <= 1
+
+  // Each step is given all that the steps before it found, and nothing else.
+  claim before names.settle(known, written) {
+    last catalog.parse returned parsed
+      and identical(known, parsed)
+      and last book.parse returned loops
+      and identical(written, names.spellings(loops))
+  }
+
+  claim before report.render(known, settled, levelled, findings, tolerance) {
+    tolerance == options.tolerance
+      and is_levelled(levelled, known, settled)
+      and last repeats.compare(values, limit) returned compared
+      and values == survey.occupations(levelled, known, settled)
+      and limit == tolerance
+      and compared == findings
+  }
+
+  claim before io.write_stdout(bytes) { last report.render returned text and bytes == text.bytes }
+  claim if succeeds { io.write_stdout returned _ }
+
+  claim if succeeds {
+    last report.render(_, _, levelled, findings, _) returned _
+      and result
+        == (levelled.all(one => one.outcome is :reduced(_))
+          and not findings.any(one => one.verdict is :decided(:rerun(_))))
+  }
+
   known = load(options.catalog_file, text => catalog.parse(text))
   loops = load(options.book_file, text => book.parse(text))
   settled = names.settle(known, names.spellings(loops))
@@ -49,11 +85,33 @@ fn process(options: Options) -> Bool {
   levelled.all(one => one.outcome is :reduced(_)) and findings.all(one => one.height() is not none)
 }
 
+// Whether these are all of the book's loops, levelled with the names that the operator settled.
+spec fn is_levelled(
+  levelled: [survey.Levelled],
+  known: catalog.Catalog,
+  settled: names.Names,
+) -> Bool {
+  last names.settle(marks, _) returned answered
+    and identical(marks, known)
+    and identical(answered, settled)
+    and last book.parse returned loops
+    and levelled.size == loops.size
+    and every index, run in loops { levelled[index] == survey.level(run, known, settled) }
+}
+
 fn stop(exit_code: u8, message: Str) -> u8 {
   io.report(exit_code, "stationmatch: {system.unquoted_line(message)}")
 }
 
 fn main() -> u8 {
+  claim process.calls.size <= 1
+  claim before process(options) {
+    last cli.read<Options> returned given and identical(options, given)
+  }
+
+  claim (result == 0) == (process returned true) or not process called
+  claim if process returned false { result == 1 }
+
   options = cli.read<Options>("stationmatch") catch e { return cli.report(e) }
   is_finished = process(options) catch failure {
     return match failure {

@@ -22,6 +22,13 @@ pub fn Names.mark_for(self, name: Str) -> Size? { @matches.get(name)?.mark() }
 
 // Returns the lines that each spelling is on.
 pub fn spellings(loops: [Loop]) -> Map<Text, List<Int>> {
+  claim every name: Text {
+    result.has(name)
+      == (name != "" and any run in loops {
+        any entry in run.entries { entry.station == name }
+      })
+  }
+
   var lines = Map<Text, List<Int>>()
   for run in loops {
     for entry in run.entries {
