@@ -27,6 +27,16 @@ pub fn render(
 }
 
 fn names_section(known: Catalog, settled: Names) -> Text {
+  claim before unicode.format_table(rows, _) {
+    rows.size == settled.matches.size + 1 and every at, entry in settled.matches.entry_list() {
+      rows[at + 1] is [written, mark, _] and written == entry.key and match entry.value {
+        :exact(index) | :confirmed(index) =>
+          index < known.marks.size and mark == known.marks[index].name
+        :skipped => mark == ""
+      }
+    }
+  }
+
   var rows: List<List<Text>> = [["Written as", "Mark", "Match"]]
   for name, found in settled.matches {
     rows.push(match found {
@@ -62,6 +72,16 @@ fn explain(obstacle: Obstacle) -> Text {
 }
 
 fn loop_table(levelled: Levelled, reduction: Reduction) -> Text {
+  claim before unicode.format_table(rows, _) {
+    rows.size == levelled.run.entries.size + 1 and every at, entry in levelled.run.entries {
+      rows[at + 1] is [line, _, station, _, _, corrected]
+        and line == "{entry.line}"
+        and station == entry.station
+        and reduction.points.get(at) is some(point)
+        and corrected == "{point.corrected()}"
+    }
+  }
+
   var rows: List<List<Text>> = [["Line", "Time", "Station", "Reduced m", "Drift mm", "Corrected m"]]
   for index, entry in levelled.run.entries {
     point = reduction.points[index]
@@ -84,6 +104,14 @@ fn stations_section(
   flagged: Set<Text>,
   tolerance: Tolerance,
 ) -> Text {
+  claim before unicode.format_table(rows, _) {
+    rows.size == findings.size + 1 and every at, finding in findings {
+      rows[at + 1] is [station, shown, ..]
+        and station.starts_with(finding.values[0].name)
+        and if finding.height() is some(height) { shown == "{height}" } else { shown == "" }
+    }
+  }
+
   var rows: List<List<Text>> = [
     ["Station", "Height m", "Catalog m", "Values", "Spread mm", "Result"],
   ]
