@@ -31,6 +31,17 @@ test "only case and spaces are folded" {
     is none
 }
 
+// The claims about matching call `fold`, so they'd still hold if it dropped too much.
+test "no ASCII character but a space is dropped, and only a letter's case is changed" {
+  for code in 33..127 {
+    written = "{Char(u8(code))}"
+    folded = "{Char(u8(if 65 <= code <= 90 { code + 32 } else { code }))}"
+    expect fold("{written}B {written}1{written}{written} ") == "{folded}b{folded}1{folded}{folded}"
+  }
+}
+
+test "a long name is folded to its end" { expect fold("Ab 0".repeat(500)) == "ab0".repeat(500) }
+
 test "a name that folds to two marks matches neither" {
   marks = parse("mark,height\nBM 1 23,\nBM 12 3,")
   expect marks.exact_match(each("bm123", "BM 1 23")) is none

@@ -26,6 +26,13 @@ test "a level is refused, and not rounded or guessed" {
   expect parse_level(each("1.23456", "", "1,5", "1.2e3", "1E1", "x", "100000000000001")) is none
 }
 
+test "a level is just what was typed, or is refused" (whole: u32, fraction: u16, is_below: Bool) {
+  tenths = Int(fraction) % 10_000
+  typed = "{if is_below { "-" } else { "" }}{whole}.{tenths.zero_pad(4)}"
+  expect parse_level(typed)?.units == (Int(whole) * 10_000 + tenths) * if is_below { -1 } else { 1 }
+  expect parse_level(typed + each("1", "5", "9", "00000000000000000001")) is none
+}
+
 test "every level reads back as it's printed" (level: Level) {
   expect parse_level("{level}") == level
 }

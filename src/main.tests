@@ -291,77 +291,238 @@ test "skipped names are compared with each other, and unnamed points aren't" wit
 
 // ## A model of the whole program, in whole tenths of a millimetre
 
-// `station` is what the spelling comes to when the operator gives `answer`.
-table Spelling    | written: Str     | station: Str    | answer: Str {
-  bench           | "bm12a"          | "BM 12A"        | ""
-  bench_in_full   | "Benchmark 12 A" | "BM 12A"        | "1\n"
-  church          | "CHURCH STEP"    | "Church Step"   | ""
-  church_in_short | "Ch Step"        | "Church Step"   | "1\n"
-  peg             | "Peg"            | "Peg (skipped)" | "s\n"
-  unnamed         | ""               | ""              | ""
+// The heights are close, so that a line between the two marks has values that may agree.
+const close_marks = "mark,height\nBM 12A,100\nBM 12B,100.003\nChurch Step,\nMill Bridge,\n"
+
+table known_height(mark: Str) -> Int? {
+  "BM 12A" => 1_000_000
+  "BM 12B" => 1_000_030
+  else     => none
+}
+
+// `exact` is the mark that a spelling matches without a question, if there is one.
+table Spelling    | written: Str     | folded: Str    | exact: Str {
+  bench           | "bm12a"          | "bm12a"        | "BM 12A"
+  other_bench     | "BM 12B"         | "bm12b"        | "BM 12B"
+  bench_in_full   | "Benchmark 12 A" | "benchmark12a" | ""
+  church          | "CHURCH STEP"    | "churchstep"   | "Church Step"
+  church_in_short | "Ch Step"        | "chstep"       | ""
+  peg             | "Peg"            | "peg"          | ""
+  spaced_peg      | "P E G"          | "peg"          | ""
+  unnamed         | ""               | ""             | ""
 }
 
 // A stop with no backsight is an intermediate sight.
 data Stop { spelling: Spelling, minutes: Minutes, sight: u8, backsight: u8? }
-data Circuit { stops: List<Stop>, backsight: u8, foresight: u8 } where stops.size <= 6
+
+data Circuit { opening: Check, closing: Check, stops: List<Stop>, backsight: u8, foresight: u8 }
+  where stops.size <= 6
+
 type Minutes = Int where 0 <= it <= 7
+type Check = Spelling where it is :bench | :other_bench | :bench_in_full
+type Circuits = List<Circuit> where 1 <= it.size <= 4
+
+// One row of the book, with its height above the opening check.
+data Stand { spelling: Spelling, line: Int, minute: Int, rise: Int }
+
+// `station` is the mark's name, or else the folded spelling, and `name` is what the report calls
+// it.
+data Visit { station: Text, name: Text, circuit: Int, line: Int, height: Int, is_check: Bool }
+
+// `keeps` is the value that a choice keeps, and `flags` is the circuits that it flags.
+data Offer { label: Text, keeps: Visit?, flags: List<Int> }
 
 fn metres(tenths: Int) -> Text { "{tenths / 10_000}.{(tenths % 10_000).zero_pad(4)}" }
+fn millimetres(tenths: Int) -> Text { "{tenths / 10}.{tenths % 10}" }
 
-// Adds a circuit's rows to the book, and returns each of its stations with its corrected height.
-fn write_circuit(edit rows: Text, name: Int, circuit: Circuit) -> List<(Text, Int)> {
-  rows.add("{name},08:00,BM 12A,{metres(circuit.backsight)},,\n")
+fn signed(tenths: Int) -> Text {
+  (if tenths > 0 { "+" } else if tenths < 0 { "-" } else { "" }) + millimetres(tenths.abs())
+}
+
+fn single_spaced(text: Str) -> List<Text> {
+  text.lines().map(line => line.words().list().join(" ")).filter(line => line != "")
+}
+
+// Adds a circuit's rows to the book.
+fn write_circuit(edit rows: Text, name: Int, circuit: Circuit) -> List<Stand> {
+  first_line = rows.count("\n") + 2
+  rows.add("{name},08:00,{circuit.opening.written},{metres(circuit.backsight)},,\n")
 
   // This goes by rise and fall, where the program goes by the height of the instrument.
-  var stands: List<(Text, Int, Int)> = [("BM 12A", 0, 1_000_000)]
-  var minute = 0, height = 1_000_000, previous = Int(circuit.backsight)
+  var stands: List<Stand> = [
+    Stand { spelling: circuit.opening, line: first_line, minute: 0, rise: 0 },
+  ]
+  var minute = 0, rise = 0, previous = Int(circuit.backsight)
   for one in circuit.stops {
     minute += one.minutes
-    height += previous - one.sight
+    rise += previous - one.sight
     previous = one.backsight else one.sight
-    stands.push((one.spelling.station, minute, height))
+    stands.push(Stand { spelling: one.spelling, line: first_line + stands.size, minute, rise })
     sight = metres(one.sight)
     readings = if one.backsight is some(back) { "{metres(back)},,{sight}" } else { ",{sight}," }
     rows.add("{name},08:{minute.zero_pad(2)},{one.spelling.written},{readings}\n")
   }
 
   // With a length of 47 minutes, no correction falls half way between two tenths.
-  rows.add("{name},08:47,BM 12A,,,{metres(circuit.foresight)}\n")
-  height += previous - circuit.foresight
-  stands.push(("BM 12A", 47, height))
-  stands.map(((station, at, raw)) => {
-    (station, raw - (2 * (height - 1_000_000) * at + 47).floor_div(94))
+  rows.add("{name},08:47,{circuit.closing.written},,,{metres(circuit.foresight)}\n")
+  rise += previous - circuit.foresight
+  stands.push(Stand { spelling: circuit.closing, line: first_line + stands.size, minute: 47, rise })
+  stands
+}
+
+// Returns the labels under a question, which have to be numbered in order.
+fn labels_under(questions: Str, heading: Str) -> List<Text> {
+  expect questions.count(heading) == 1
+  rest = questions.cut_text(heading).1 else panic("the heading is there")
+  shown = single_spaced(rest.cut_text("\nType ").0)
+  List.filled_by(shown.size - 1, at => {
+    "{shown[at + 1].strip_prefix("{at + 1} ") else panic("a choice has the wrong number")}"
   })
 }
 
-test "the questions and the heights are those of a simple model" (
-  first: Circuit,
-  second: Circuit,
-  tolerance: u8,
-) with scenarios {
-  var rows = ""
-  visits = write_circuit(edit rows, 1, first) + write_circuit(edit rows, 2, second)
-  spellings = Set.of((first.stops + second.stops).map(one => one.spelling)).keys()
-  answers = spellings.map(one => one.answer).join("") + "1\n".repeat(3)
-  with_book(rows, () => {
-    ran = run_command("marks book -t {tolerance / 10}.{tolerance % 10}", input: answers)
-    expect ran.exit_code == 0
-    expect ran.stderr.count("Which mark") == spellings.count(one => one.answer != "")
-    for station in ["BM 12A", "Church Step", "Peg (skipped)"] {
-      heights = visits.filter(visit => visit.0 == station).map(visit => visit.1)
-      disagrees = heights.any(a => heights.any(b => a - b > tolerance))
-      expect ran.stderr.count("The values for \"{station.trim_suffix(" (skipped)")}\"")
-        == if disagrees { 1 } else { 0 }
-      if heights.is_empty() { continue }
+// Adds a circuit's rows to the report, and returns its visits, or none if it can't be reduced.
+fn reduce_circuit(
+  edit report: List<Text>,
+  circuit: Int,
+  stands: [Stand],
+  attached: Map<Spelling, Text>,
+) -> List<Visit>? {
+  last = stands[stands.size - 1]
+  opening = try known_height(try attached.get(stands[0].spelling))
+  misclosure = opening + last.rise - try known_height(try attached.get(last.spelling))
+  report.push("Loop {circuit}: misclosure {signed(misclosure)} mm")
+  var visits = List<Visit>()
+  for Stand { spelling, line, minute, rise } in stands {
+    drift = (2 * misclosure * minute + 47).floor_div(94)
+    height = opening + rise - drift
+    figures = "{metres(opening + rise)} {signed(drift)} {metres(height)}"
+    report.append(single_spaced("{line} 08:{minute.zero_pad(2)} {spelling.written} {figures}"))
+    if spelling == :unnamed { continue }
+    visits.push(Visit {
+      station: attached.get(spelling) else spelling.folded,
+      name: attached.get(spelling) else "{spelling.written} (skipped)",
+      circuit,
+      line,
+      height,
+      is_check: line == stands[0].line or line == last.line,
+    })
+  }
 
-      // The operator always keeps the first value.
-      height = if disagrees or station == "BM 12A" {
-        heights[0]
-      } else {
-        heights.sum().mul_div(1, heights.size, :half_even) else panic("the heights are small")
+  visits
+}
+
+// Returns what should be offered for a station whose values disagree, with how each label begins.
+fn offers_for(visits: [Visit]) -> List<Offer> {
+  var offers = List<Offer>()
+  for visit in visits {
+    if offers.any(offer => offer.keeps?.height == visit.height) { continue }
+    is_known = visits.any(other => other.is_check and other.height == visit.height)
+    label = "Keep {metres(visit.height)} m{if is_known { ", the catalog's height" } else { "" }} ("
+    offers.push(Offer { label, keeps: visit, flags: [] })
+  }
+
+  circuits = Set.of(visits.map(visit => visit.circuit)).keys()
+  for one in circuits {
+    offers.push(Offer { label: "Flag loop {one} ", keeps: none, flags: [one] })
+  }
+
+  if circuits.size > 1 {
+    offers.push(Offer { label: "Flag all {circuits.size} loops ", keeps: none, flags: circuits })
+  }
+
+  offers
+}
+
+// Returns a station's height, given the offer that was picked if its values disagree.
+fn height_of(visits: [Visit], picked: Offer?) -> Int? {
+  if picked is some(offer) { return offer.keeps?.height }
+  if visits.any(visit => visit.is_check) { return known_height(visits[0].station) }
+  visits.sum(visit => visit.height).mul_div(1, visits.size, :half_even)
+}
+
+// `name_picks` has the answer for each spelling, and `value_picks` the one for each station.
+test "the questions and the report are those of a simple model, whatever is answered" (
+  circuits: Circuits,
+  tolerance: u8,
+  name_picks: [u8; 8],
+  value_picks: [u8; 8],
+) with scenarios {
+  var rows = "", stands = List<List<Stand>>()
+  for name, circuit in circuits { stands.push(write_circuit(edit rows, name, circuit)) }
+  spellings = Set.of(stands.join([]).map(one => one.spelling)).keys().filter(one => one != :unnamed)
+  inexact = spellings.filter(one => one.exact == "")
+  command = "marks book -t {millimetres(tolerance)}"
+  with_book(rows, () => {
+    write_file("marks", close_marks)
+
+    // The order of the marks isn't modelled, so a first run shows what's beside each number.
+    var answers = inexact.map(one => "{"1234s"[name_picks[Int(one)] % 5..][..1]}\n").join("")
+    questions = run_command(command, input: answers).stderr
+    var attached = Map<Spelling, Text>(), report = List<Text>()
+    for one in spellings {
+      if one.exact != "" {
+        attached[one] = one.exact
+        report.push("{one.written} {one.exact} exact")
+        continue
       }
 
-      expect station_row(ran, station).starts_with("{station} {metres(height)} ")
+      labels = labels_under(questions, "Which mark is \"{one.written}\"")
+      if labels.get(name_picks[Int(one)] % 5) is some(label) {
+        attached[one] = label.cut_text(" (").0
+        report.push("{one.written} {attached[one]} confirmed")
+      } else {
+        report.push("{one.written} skipped")
+      }
+    }
+
+    var visits = List<Visit>(), is_finished = true
+    for name, circuit in stands {
+      if reduce_circuit(edit report, name, circuit, attached) is some(found) {
+        visits.append(found)
+      } else {
+        report.push("Loop {name}: not reduced")
+        is_finished = false
+      }
+    }
+
+    var disputes = List<(Text, List<Offer>)>(), flagged = Set<Int>()
+    for at, values in visits.group_by(visit => visit.station).values() {
+      spread = values.flat_map(a => values.map(b => a.height - b.height)).max() else 0
+      var picked: Offer? = none
+      if spread > tolerance {
+        offers = offers_for(values)
+        choice = value_picks[at] % offers.size
+        answers.add("{choice + 1}\n")
+        picked = offers[choice]
+        flagged.extend(offers[choice].flags)
+        name = values[0].name.trim_suffix(" (skipped)")
+        disputes.push(("The values for \"{name}\" differ by {millimetres(spread)} mm", offers))
+      }
+
+      heights = [height_of(values, picked), known_height(values[0].station)]
+      shown = heights.filter_map(height => height.map(tenths => "{metres(tenths)} ")).join("")
+      report.push("{values[0].name} {shown}{values.size} {millimetres(spread)} ")
+    }
+
+    ran = run_command(command, input: answers)
+    expect ran.exit_code == if is_finished and flagged.is_empty() { 0 } else { 1 }
+    expect ran.stderr.count("Which mark") == inexact.size
+    expect ran.stderr.count("The values for") == disputes.size
+    for (heading, offers) in disputes {
+      labels = labels_under(ran.stderr, heading)
+      expect labels.size == offers.size
+      for at, offer in offers { expect labels[at].starts_with(offer.label) }
+    }
+
+    printed = single_spaced(ran.stdout).filter(line => {
+      not ["Names", "Written as ", "Line Time ", "Station"].any(title => line.starts_with(title))
+    })
+
+    expect printed.size == report.size
+    for at, row in report { expect printed[at].starts_with(row) }
+    for name in 0..circuits.size {
+      expect printed.any(line => line.starts_with("Loop {name}:") and line.contains("FLAGGED"))
+        == flagged.has(name)
     }
   })
 }
