@@ -20,7 +20,7 @@
 - The five closest marks are offered, however far off they are, or more if more than five fold to the name. `/` alone brings the first list back.
 - No question has a default. An answer that isn't one of the choices is asked for again.
 - A catalog can't list a name twice, but may have names that fold alike.
-- A loop's rows are together, and its times never go back. It has to close later than it opens. Either all of its times have dates or none has, and they have no time zone.
+- A loop's rows are together, and its times never go back. It has to close later than it opens. Either all of its times have dates or none has, and they have no time zone. A time that's finer than a millisecond is refused.
 - A reading may be negative, for an inverted staff. A reading or a height beyond 10^14 m can't be held, and is refused.
 - A loop whose opening or closing name was skipped, or has no height in the catalog, isn't reduced, and none of its stations are compared. A height from one loop is never used to open another.
 - The misclosure is the reduced closing height less the known one, and the report's "Drift" is what was taken off a height. No misclosure is too large to spread.

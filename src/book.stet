@@ -136,6 +136,14 @@ fn parse_stamp(text: Str) -> Stamp? {
   (first, second) = text.cut_last(if text.has('T') { 'T' } else { ' ' })
   day = if second is none { Moment.epoch() } else { (try time.Date.parse(first)).start_of_day() }
   clock = second else first
+
+  // `TimeOfDay.parse` would drop whatever is finer than a millisecond.
+  if clock.cut('.').1 is some(fraction)
+      and fraction.bytes.find_last_where(digit => digit != '0') is some(at)
+      and at >= 3 {
+    return none
+  }
+
   padded = if clock.find(':') == 1 { "0{clock}" } else { "{clock}" }
   ms = day.ms() + (try time.TimeOfDay.parse(padded)).ms_since_midnight()
   Stamp { text, ms, has_date: second is not none }

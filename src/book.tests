@@ -68,6 +68,13 @@ test "a time that isn't one is refused" {
     == "2: the time \"{written}\" isn't like 08:30, 08:30:15 or 2027-01-05 08:30"
 }
 
+test "a time that's finer than a millisecond is refused, and not rounded" {
+  written = each("08:00:00.0019", "2027-01-05 08:00:00.000001")
+  expect mistake_in("1,{written},A,1,,\n1,23:00,A,,,1")
+    == "2: the time \"{written}\" isn't like 08:30, 08:30:15 or 2027-01-05 08:30"
+  expect parse_stamp(each("00:00:01.25", "00:00:01.250000"))?.ms == 1250
+}
+
 test "the earliest and the latest times are read" {
   expect mistake_in("1,0000-01-01 00:00,A,1,,\n1,9999-12-31 23:59:59.999,A,,,1") == "none"
 }
