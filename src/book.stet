@@ -56,6 +56,11 @@ table has_right_readings(
 const columns: [Str] = ["loop", "time", "station", "backsight", "intermediate", "foresight"]
 
 pub fn parse(text: Str) -> List<Loop> {
+  // No row is left out of a loop.
+  claim if succeeds {
+    last sheet.read_rows returned rows and result.sum(run => run.entries.size) == rows.size
+  }
+
   rows = sheet.read_rows(text, columns)
   if rows.is_empty() {
     fail Mistake { line: 1, message: "the book has no readings" }
@@ -77,6 +82,17 @@ pub fn parse(text: Str) -> List<Loop> {
 }
 
 fn parse_loop(name: Str, rows: [Row]) -> Loop {
+  claim if succeeds {
+    result.entries.size == rows.size
+      and every index, entry in result.entries { is_entry_of(entry, rows[index]) }
+  }
+
+  claim if succeeds {
+    every index in 1..result.entries.size {
+      result.entries[index - 1].time.ms <= result.entries[index].time.ms
+    }
+  }
+
   last = rows.size - 1
   if last == 0 {
     fail rows[0].mistake("loop {name} needs an opening and a closing check")
@@ -84,6 +100,8 @@ fn parse_loop(name: Str, rows: [Row]) -> Loop {
 
   var entries = List<Entry>()
   for index, row in rows {
+    invariant entries.size == index and every at, done in entries { is_entry_of(done, rows[at]) }
+
     place: Place = if index == 0 { :opening } else if index == last { :closing } else { :middle }
     entry = parse_entry(row, place)
     if entries.last() is some(previous) {
@@ -106,7 +124,20 @@ fn parse_loop(name: Str, rows: [Row]) -> Loop {
   Loop { name, entries }
 }
 
+spec fn is_entry_of(entry: Entry, row: Row) -> Bool {
+  entry.line == row.line
+    and entry.station == row.text("station")
+    and row.level("backsight") returns back
+    and entry.backsight == (back else 0)
+    and row.level("intermediate") returns between
+    and entry.intermediate == (between else 0)
+    and row.level("foresight") returns fore
+    and entry.foresight == (fore else 0)
+}
+
 fn parse_entry(row: Row, place: Place) -> Entry {
+  claim if succeeds { is_entry_of(result, row) }
+
   written = row.text("time")
   stamp = parse_stamp(written)
     else fail row.mistake("the time \"{written}\" isn't like 08:30, 08:30:15 or 2027-01-05 08:30")

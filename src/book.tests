@@ -30,6 +30,11 @@ test "a book is split into its loops" {
   expect loops[1].closing().time.ms - loops[1].opening().time.ms == 1_200_000
 }
 
+test "a row that's the same as the one above is still an entry" {
+  loops = parse_rows("1,8:00,A,1,,\n1,8:10,B,,1,\n1,8:10,B,,1,\n1,9:00,A,,,1")
+  expect loops[0].entries.map(entry => entry.line) == [2, 3, 4, 5]
+}
+
 test "a loop's rows are together, from one check to another" {
   expect mistake_in("") == "1: the book has no readings"
   expect mistake_in("1,08:00,A,1,,") == "2: loop 1 needs an opening and a closing check"
@@ -54,6 +59,8 @@ test "a row inside a loop is a turning point or an intermediate sight" {
 }
 
 test "time goes forward in a loop" {
+  expect mistake_in("1,08:00,A,1,,\n1,08:40,B,,1,\n1,08:20,C,,1,\n1,09:00,A,,,1")
+    == "4: the time is before the row above's (past midnight, times need dates)"
   expect mistake_in("1,23:50,A,1,,\n1,00:10,A,,,1")
     == "3: the time is before the row above's (past midnight, times need dates)"
   expect mistake_in("1,08:00,A,1,,\n1,08:00,A,,,1")

@@ -39,6 +39,14 @@ pub spec fn Catalog.is_only_match(self, index: Int, name: Str) -> Bool {
 const columns: [Str] = ["mark", "height"]
 
 pub fn parse(text: Str) -> Catalog {
+  claim if succeeds {
+    last sheet.read_rows returned rows
+      and result.marks.size == rows.size
+      and every index, mark in result.marks {
+        mark.name == rows[index].text("mark") and mark.height == rows[index].level("height")
+      }
+  }
+
   var marks = List<Mark>(), lines = Map<Text, Int>()
   for row in sheet.read_rows(text, columns) {
     name = row.text("mark")

@@ -6,6 +6,11 @@ test "a catalog is read as a spreadsheet writes it" {
     == [Mark { name: "BM 12A", height: 100.25 }, Mark { name: "Gate", height: none }]
 }
 
+test "a mark may be at the datum, or below it" {
+  expect parse("mark,height\nA,0\nB,-2.5").marks
+    == [Mark { name: "A", height: 0 }, Mark { name: "B", height: -2.5 }]
+}
+
 test "a mistake in a catalog is reported with its line" {
   expect parse("") fails Mistake { line: 1, message: "the header has no column \"mark\"" }
   expect parse("mark\nA") fails Mistake { line: 1, message: "the header has no column \"height\"" }
