@@ -50,6 +50,14 @@ fn names_section(known: Catalog, settled: Names) -> Text {
 }
 
 fn loop_section(levelled: Levelled, flagged: Set<Text>) -> Text {
+  claim before display.line(heading) {
+    if levelled.outcome is :reduced(_) {
+      heading.ends_with(
+        if flagged.has(levelled.run.name) { " mm, FLAGGED for re-running" } else { " mm" }
+      )
+    }
+  }
+
   run = levelled.run
   match levelled.outcome {
     :not_reduced(obstacle) => display.line("Loop {run.name}: not reduced, as {explain(obstacle)}")

@@ -26,3 +26,12 @@ test "$(grep -c '^Benchmark \([0-9]*\)  *BM \1  *confirmed$' report)" = 50
 test "$(grep -c '^The values for' questions)" = 10000
 test "$(grep -c ' 100.0000 .* 10.0  kept line' report)" = 10000
 test "$(grep -c ' agreed$' report)" = 10000
+
+# The same again, with all four of a mark's loops flagged in answer to each repeat.
+awk 'BEGIN { for (n = 0; n < 10050; n++) print (n < 50 ? 1 : 7) }' > answers
+code=0
+"$PROGRAM" marks book < answers > report 2> questions || code=$?
+
+test "$code" = 1
+test "$(grep -c '^Loop .*, FLAGGED for re-running$' report)" = 10000
+test "$(grep -c '^BM [0-9]*  *100.0000  *4  *10.0  re-run loops .* and 1 more$' report)" = 10000
