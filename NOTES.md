@@ -13,6 +13,8 @@
 3. Heights are held in tenths of a millimetre, and nothing that I typed is rounded.
 4. I'm asked exactly once about every station whose values differ beyond tolerance, and never about one whose values agree.
 5. A station whose values disagree gets no height but the one that I chose.
+6. The mark that's attached, the value that's kept or the loop that's flagged is the one that was shown beside the number that I typed.
+7. Every named entry of a reduced loop is compared, under the mark that its name was attached to and no other.
 
 ## Other rules
 - Folding removes every space, and ignores case in any alphabet. Punctuation, accents and leading zeros still count.

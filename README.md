@@ -38,9 +38,17 @@ Both are UTF-8 CSV with a header, and other columns are ignored. Heights and rea
 | 3 | A question wasn't answered, or the report couldn't be written |
 
 ## What's proved and what's tested
-Proved:
-- A name is attached to a mark only if it folds to that mark and no other, or that mark came back from the question about that very name. The folding itself, and turning what you type into a choice, are only tested.
-- A loop's heights follow exactly from its readings. Each correction is the misclosure's share by time, to the nearest tenth of a millimetre. It's zero at the opening check and the whole misclosure at the closing check, so both come out at their known heights. Looking those heights up is only tested.
-- A station with two values that differ beyond tolerance is asked about exactly once, and no other station is. Its height is then the one of its values that was kept, or none if a loop was flagged in answer. Gathering the values from the loops, and telling which station each belongs to, are only tested.
+Proved, with where each proof stops:
+- **Names.** Every name in the book is settled. It's attached to a mark only if it folds to that mark and no other, or if you were asked about that very name and typed the number beside that mark in the latest list. It's skipped only if you said so. The folding itself, and which marks are offered, are only tested.
+- **Loops.** A loop is reduced just when both of its checks are attached to marks with heights, and its own heights aren't too large to hold. They follow exactly from its readings. Each correction is the misclosure's share by time, to the nearest tenth of a millimetre. It's zero at the opening check and the whole misclosure at the closing check, so each comes out at the catalog's height for its own mark.
+- **The values that are compared.** Each named entry of a reduced loop gives one value, and there are no others. It's the entry's corrected height, and goes to the mark that its spelling was attached to, or to its folded name if it was skipped.
+- **Repeats.** A station with two values that differ beyond tolerance is asked about exactly once in a run, and no other station is. Each of its values and each of its loops is offered. The value that's kept, or the loop that's flagged, is the one beside the number that you typed, and "Flag all" flags every loop that gave it a value. The loops and lines in brackets after a value, and the figures in the question, are only tested.
+- **Heights.** Such a station's height is the value that you kept, or none if you flagged a loop. Any other station has the value of a check on it, or if there's none, its values' mean to the nearest tenth of a millimetre.
+- **The report.** It's made from those same results. The tables' rows show each name's mark, each entry's corrected height and each station's height, and a loop's heading says whether it was flagged. The other columns, and putting the tables together into the printed page, are only tested. Once the options are read, the exit code is 0 just when the report was written, every loop was reduced and none was flagged.
+- **The files.** Each row of the catalog becomes a mark. Each row of a loop becomes an entry with that row's station and readings, and a loop's times never go back. Reading the CSV, splitting the book into loops, and reading numbers and times without rounding them are only tested.
 
-Also only tested: reading the files, the order in which marks are offered, the mean of values that agree, and the printed report. Whole runs are compared with a simple model, and a script runs a book of 100,000 rows.
+The proofs about questions go from the lines that are handed over for printing to the answer that's handed back. Printing those lines, and reading yours from a terminal or a pipe, are only tested. So is the way that a half is rounded. Nothing is proved about a run that panics.
+
+Checked as the program runs: a loop has both its checks and takes some time, a reduced loop has a height for each entry, and a station has at least one value.
+
+Whole runs are compared with a simple model, on books of up to four loops or lines, with any choice at each question. A script runs a book of 100,000 rows.
