@@ -84,6 +84,31 @@ test "a file that's missing or wrong is named" with scenarios {
   })
 }
 
+test "ditto marks don't hide the row between them" with scenarios {
+  with_book(plain_loop, () => {
+    write_file(
+      "ditto_marks",
+      "mark,type,height\nChurch Step,bolt,\nBM 12A,\",100\nBM 12B,\",101.5\n",
+    )
+    write_file(
+      "ditto_book",
+      """
+        loop,time,station,backsight,intermediate,foresight,remarks
+        1,08:00,BM 12A,1,,,windy
+        1,08:10,Church Step,,0.5,,"
+        1,08:20,Church Step,,0.55,,"
+        1,09:00,BM 12A,,,1,
+        """,
+    )
+    (files, at_fault) =
+      each(("marks ditto_book", "ditto_book"), ("ditto_marks book", "ditto_marks"))
+    expect run_command(files) == CommandResult {
+      exit_code: 2,
+      stderr: "stationmatch: {at_fault}: line 3: a quote (\") runs on into another row\n",
+    }
+  })
+}
+
 test "a report that can't be written is a failure" with scenarios {
   with_book(plain_loop, () => {
     started = start_command("marks book")
