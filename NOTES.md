@@ -21,6 +21,7 @@
 - Each spelling is asked about once in a run, and the answer covers that spelling alone. Answers aren't saved.
 - The five closest marks are offered, however far off they are, or more if more than five fold to the name. `/` alone brings the first list back.
 - No question has a default. An answer that isn't one of the choices is asked for again.
+- A quoted cell may have several lines, but a file is refused if one takes in what looks like another row, as two ditto marks (`"`) do. A line looks like a row if it has enough cells, and one is a number or is empty.
 - A catalog can't list a name twice, but may have names that fold alike.
 - A loop's rows are together, and its times never go back. It has to close later than it opens. Either all of its times have dates or none has, and they have no time zone. A time that's finer than a millisecond is refused.
 - A reading may be negative, for an inverted staff. A reading or a height beyond 10^14 m can't be held, and is refused.

@@ -33,6 +33,7 @@ pub fn read_rows(text: Str, columns: [Str]) -> List<Row> {
 
 fn parse(text: Str, columns: [Str]) -> List<Row> {
   var reader = csv.named_reader(text, ',')
+  if row_like_lines(reader.names).any(at => at > 0) { fail runaway_quote(reader.line) }
   reader.rename_columns(name => name.trim().lower_ascii())
   positions = columns.map(column => {
     reader.names.find_where(name => name == column)
@@ -41,6 +42,7 @@ fn parse(text: Str, columns: [Str]) -> List<Row> {
 
   var rows = List<Row>()
   while reader.next() {
+    if row_like_lines(reader.row).size > 1 { fail runaway_quote(reader.line) }
     cells = positions.map(position => unicode.words(reader.row[position]).join(" "))
     if cells.any(cell => not cell.is_empty()) {
       rows.push(Row { line: reader.line, cells, columns })
@@ -48,4 +50,25 @@ fn parse(text: Str, columns: [Str]) -> List<Row> {
   }
 
   rows
+}
+
+// To CSV, two ditto marks or other stray quotes are one cell, which swallows the rows between them.
+// This returns the positions of a record's lines that look like rows of their own.
+fn row_like_lines(record: [Text]) -> List<Int> {
+  var found = List<Int>()
+  for at, line in record.join(",").lines() {
+    if looks_like_row(line, record.size) { found.push(at) }
+  }
+
+  found
+}
+
+// A line of a remark has too few commas for a row, or else only words between them.
+fn looks_like_row(line: Str, width: Int) -> Bool {
+  line.count(",") >= width - 1
+    and line.split(',').any(cell => cell.is_blank() or lengths.parse_level(cell.trim()) is not none)
+}
+
+fn runaway_quote(line: Int) -> Mistake {
+  Mistake { line, message: "a quote (\") runs on into another row" }
 }
