@@ -6,6 +6,10 @@ test "a catalog is read as a spreadsheet writes it" {
     == [Mark { name: "BM 12A", height: 100.25 }, Mark { name: "Gate", height: none }]
 }
 
+test "columns that are ignored may have the same name" {
+  expect parse("mark,note,height,Note\nA,bolt,1,wall").marks == [Mark { name: "A", height: 1 }]
+}
+
 test "a mark may be at the datum, or below it" {
   expect parse("mark,height\nA,0\nB,-2.5").marks
     == [Mark { name: "A", height: 0 }, Mark { name: "B", height: -2.5 }]
