@@ -42,3 +42,41 @@ test "a remark may have several lines, in any column" {
   )
   expect read_rows(text, wanted).map(row => row.text("mark") + row.text("height")) == ["A1", "B2"]
 }
+
+// Few names are drawn, so that they often repeat.
+table Heading | written: Str {
+  dist        | "dist"
+  capitals    | " DIST"
+  remarks     | "remarks"
+  blank       | ""
+}
+
+data OtherColumn { heading: Heading, position: u8, cell: Text }
+
+test "other columns make no difference to what's read" (others: List<OtherColumn>) {
+  var header: List<Text> = ["mark", "height"], cells: List<Text> = ["A", "1.5"]
+  for other in others {
+    at = Int(other.position) % (header.size + 1)
+    header.insert(at, other.heading.written)
+
+    // Cells with several lines have their own tests, above.
+    cells.insert(at, "\"{other.cell.lines().join(" ").replace("\"", "\"\"")}\"")
+  }
+
+  rows = read_rows("{header.join(",")}\n{cells.join(",")}", wanted)
+  expect rows.map(row => (row.line, row.text("mark"), row.text("height"))) == [(2, "A", "1.5")]
+}
+
+test "a column that's read can't be there twice" {
+  expect read_rows(
+    each("mark,height,height\nA,1,2", "mark,height, Mark\nA,1,B"),
+    wanted,
+  ) fails Mistake { line: 1, .. }
+}
+
+test "a row has as many cells as the header" {
+  expect read_rows(
+    "mark,height,remarks\n{each("A", "A,1", "A,1,5,wall", "A,1,,")}",
+    wanted,
+  ) fails Mistake { line: 2, message: "a row has a different number of cells than the header" }
+}
