@@ -32,17 +32,20 @@ pub fn read_rows(text: Str, columns: [Str]) -> List<Row> {
 }
 
 fn parse(text: Str, columns: [Str]) -> List<Row> {
-  var reader = csv.named_reader(text, ',')
-  if row_like_lines(reader.names).any(at => at > 0) { fail runaway_quote(reader.line) }
-  reader.rename_columns(name => name.trim().lower_ascii())
-  positions = columns.map(column => {
-    reader.names.find_where(name => name == column)
-      else fail Mistake { line: 1, message: "the header has no column \"{column}\"" }
-  })
+  // `csv.named_reader` would refuse a repeated name, even among the columns that are ignored.
+  var reader = csv.reader(text, ',')
+  header: List<Text> = if reader.next() { reader.row } else { [] }
+  if row_like_lines(header).any(at => at > 0) { fail runaway_quote(reader.line) }
+  names = header.map(name => name.trim().lower_ascii())
+  positions = columns.map(column => position_of(column, names, reader.line))
 
   var rows = List<Row>()
   while reader.next() {
     if row_like_lines(reader.row).size > 1 { fail runaway_quote(reader.line) }
+    if reader.row.size != header.size {
+      fail csv.ParseError { line: reader.line, kind: :wrong_cell_count }
+    }
+
     cells = positions.map(position => unicode.words(reader.row[position]).join(" "))
     if cells.any(cell => not cell.is_empty()) {
       rows.push(Row { line: reader.line, cells, columns })
@@ -50,6 +53,15 @@ fn parse(text: Str, columns: [Str]) -> List<Row> {
   }
 
   rows
+}
+
+fn position_of(column: Str, names: [Text], line: Int) -> Size {
+  if names.count(name => name == column) > 1 {
+    fail Mistake { line, message: "the header has more than one column \"{column}\"" }
+  }
+
+  names.find_where(name => name == column)
+    else fail Mistake { line, message: "the header has no column \"{column}\"" }
 }
 
 // To CSV, two ditto marks or other stray quotes are one cell, which swallows the rows between them.
