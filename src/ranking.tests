@@ -24,6 +24,10 @@ test "a letter that looks like a digit is read as one" {
   expect offered("BM 1;BM 10", "BM 1O")[0] == "BM 10"
 }
 
+test "a number that's written without its leading zeros finds its mark" {
+  expect offered("BM 0012;BM 1200;BM 1201;BM 1202;BM 1203;BM 1204", "BM 12")[0] == "BM 0012"
+}
+
 test "five marks are offered, or all that there are" {
   expect offered(district, each("BM", "zzz", "")).size == 5
   expect offered("A;B", "zzz") == ["A", "B"]
