@@ -28,6 +28,34 @@ test "a number that's written without its leading zeros finds its mark" {
   expect offered("BM 0012;BM 1200;BM 1201;BM 1202;BM 1203;BM 1204", "BM 12")[0] == "BM 0012"
 }
 
+type MarkNumber = Int where 0 <= it <= 120
+type Width = Int where 1 <= it <= 4
+
+table Prefix  | written: Str {
+  plain       | "BM "
+  dotted      | "B.M."
+  hyphenated  | "bm-"
+  spelled_out | "Benchmark "
+  left_out    | ""
+}
+
+test "a mark comes before those with other numbers, however either name is written" (
+  number: MarkNumber,
+  listed: (Prefix, Width),
+  typed: (Prefix, Width),
+) {
+  // The catalog also has each number that's one digit longer, and each that's near.
+  var numbers = Set.of([Int(number)])
+  for digit in 0..=9 {
+    numbers.extend([number * 10 + digit, number * 100 + digit, number + digit, digit])
+    numbers.add("{digit}{number}".to_int() else never)
+  }
+
+  marks = numbers.keys().sorted().map(other => "{listed.0.written}{other.zero_pad(listed.1)}")
+  expect offered(marks.join(";"), "{typed.0.written}{number.zero_pad(typed.1)}")[0]
+    == "{listed.0.written}{number.zero_pad(listed.1)}"
+}
+
 test "five marks are offered, or all that there are" {
   expect offered(district, each("BM", "zzz", "")).size == 5
   expect offered("A;B", "zzz") == ["A", "B"]
