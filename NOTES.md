@@ -17,7 +17,7 @@
 7. Every named entry of a reduced loop is compared, under the mark that its name was attached to and no other.
 
 ## Other rules
-- Folding removes every space, and ignores case in any alphabet. Punctuation, accents and leading zeros still count.
+- Folding removes every space, and ignores case in any alphabet. Punctuation, accents and leading zeros still count, so `BM 12` is asked about, and `BM 0012` is offered for it.
 - Each spelling is asked about once in a run, and the answer covers that spelling alone. Answers aren't saved.
 - The five closest marks are offered, however far off they are, or more if more than five fold to the name. `/` alone brings the first list back.
 - No question has a default. An answer that isn't one of the choices is asked for again.

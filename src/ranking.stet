@@ -8,13 +8,13 @@ const shortlist_size = 5
 // How a mark's folded name relates to the one that was written, with the likeliest first.
 type Likeness =
   | same
-  | look_alike   // They differ only as l and 1, or O and 0, do.
+  | look_alike   // They differ only as l and 1, or O and 0, do, or in leading zeros.
   | abbreviated  // One has the other's letters in order, and they have the same digits.
   | one_slip     // A character is wrong, missing or extra, or two are swapped.
   | partial      // One has the other's letters in order.
   | distant
 
-data Candidate { index: Size, likeness: Likeness, score: Int, slips: Int }
+data Candidate { index: Size, likeness: Likeness, score: Int, slips: Int, has_other_digits: Bool }
 
 // Returns the positions of the closest marks, best first. Every mark with the same folded name is
 // among them, however many there are, so that searching for a mark's name always finds it.
@@ -22,11 +22,11 @@ pub fn closest(known: Catalog, name: Str) -> List<Size> {
   claim every index in result { index < known.marks.size }
 
   key = catalog.fold(name)
-  query = fuzzy.query(key)
+  query = fuzzy.query(unpadded(key))
   var candidates =
     List.filled_by(known.keys.size, index => { compare(key, query, index, known.keys[index]) })
 
-  candidates.sort_by(one => (Int(one.likeness), -one.score, one.slips))
+  candidates.sort_by(one => (Int(one.likeness), -one.score, one.slips, one.has_other_digits))
   count = max(shortlist_size, candidates.count(one => one.likeness == :same))
   candidates.first_items(count).map(one => one.index)
 }
@@ -34,14 +34,18 @@ pub fn closest(known: Catalog, name: Str) -> List<Size> {
 fn compare(key: Str, query: fuzzy.Query, index: Size, mark_key: Str) -> Candidate {
   claim result.index == index
 
+  written = unpadded(key)
+  mark = unpadded(mark_key)
+
   // Crews both shorten names and spell them out, so either name may be the one inside the other.
-  score = query.score(mark_key) else fuzzy.query(mark_key).score(key)
-  slips = slips_between(key.char_list(), mark_key.char_list())
-  likeness: Likeness = if slips == 0 {
+  score = query.score(mark) else fuzzy.query(mark).score(written)
+  slips = slips_between(written.char_list(), mark.char_list())
+  has_other_digits = digits(written) != digits(mark)
+  likeness: Likeness = if key == mark_key {
     :same
-  } else if shapes(key) == shapes(mark_key) {
+  } else if written == mark or shapes(key) == shapes(mark_key) {
     :look_alike
-  } else if score is not none and digits(key) == digits(mark_key) {
+  } else if score is not none and not has_other_digits {
     :abbreviated
   } else if slips == 1 {
     :one_slip
@@ -52,7 +56,26 @@ fn compare(key: Str, query: fuzzy.Query, index: Size, mark_key: Str) -> Candidat
   }
 
   // A slip that leaves the letters in order is no likelier than one that doesn't.
-  Candidate { index, likeness, score: if likeness == :one_slip { 0 } else { score else 0 }, slips }
+  Candidate {
+    index,
+    likeness,
+    score: if likeness == :one_slip { 0 } else { score else 0 },
+    slips,
+    has_other_digits,
+  }
+}
+
+// Drops each number's leading zeros, which a catalog often has and a crew often leaves out.
+fn unpadded(key: Str) -> Text {
+  var kept = "", is_leading_zero = false, is_in_number = false
+  for letter in key.chars {
+    if is_leading_zero and letter.is_digit() { _ = kept.pop() }
+    is_leading_zero = letter == '0' and (is_leading_zero or not is_in_number)
+    is_in_number = letter.is_digit()
+    kept.push_char(letter)
+  }
+
+  kept
 }
 
 fn shapes(key: Str) -> List<u8> {

@@ -67,6 +67,14 @@ test "every mark that folds the same is offered" {
     == ["abc", "Abc", "aBc", "abC", "a bc", "ab c"]
 }
 
+test "only a number's leading zeros are dropped" {
+  expect unpadded("bm0012a007/100.0-00é") == "bm12a7/100.0-0é"
+}
+
+test "a mark with the same leading zeros comes before one without them" {
+  expect offered("BM 7;BM 007", "bm007") == ["BM 007", "BM 7"]
+}
+
 test "slips are counted" {
   for (written, mark, slips) in [
     ("", "ab", 2),
