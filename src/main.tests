@@ -279,6 +279,24 @@ test "flagging a loop doesn't spare its other repeats their questions" with scen
   })
 }
 
+test "a catalog height that's kept isn't from a flagged loop that saw the same" with scenarios {
+  rows = """
+    1,08:00,BM 12A,2,,
+    1,08:10,BM 12B,,0.5,
+    1,08:20,Church Step,,1,
+    1,08:30,Church Step,,1.1,
+    1,09:00,BM 12A,,,2
+    2,10:00,BM 12B,1,,
+    2,10:10,BM 12B,,1.1,
+    2,11:00,BM 12B,,,1
+    """
+  with_book(rows, () => {
+    ran = run_command("marks book", input: "1\n3\n")
+    expect station_row(ran, "Church Step") == "Church Step 2 100.0 re-run loop 1"
+    expect station_row(ran, "BM 12B") == "BM 12B 101.5000 101.5000 4 100.0 kept line 7"
+  })
+}
+
 test "a visit to a known mark is compared with the checks on it" with scenarios {
   with_book("1,08:00,BM 12A,1.5,,\n1,08:30,Benchmark 12 A,,1.49,\n1,09:00,bm12a,,,1.5", () => {
     ran = run_command("marks book", input: "1\n1\n")
