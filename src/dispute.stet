@@ -13,6 +13,9 @@ pub fn ask(values: [Occupation], gap: Str) -> Decision {
   require values.size > 0
   claim if succeeds and result is :keep(kept) { values.has(kept) }
 
+  // The harm would be the catalog's height being put down to a loop, and doubted along with it.
+  claim if succeeds and result is :keep(kept) { kept.is_check == is_checked_height(kept, values) }
+
   // There's one list, which is shown before any answer is read. It offers every value and every
   // loop, under the station's name.
   claim operator.list.calls.size <= 1
@@ -60,6 +63,10 @@ spec fn is_keep_label(label: Str, one: Occupation) -> Bool {
   label.starts_with("Keep {one.height} m")
 }
 
+spec fn is_checked_height(kept: Occupation, values: [Occupation]) -> Bool {
+  values.any(one => one.is_check and one.height == kept.height)
+}
+
 spec fn are_loops_of(loops: [Text], values: [Occupation]) -> Bool {
   loops.all_distinct(name => name)
     and values.all(one => loops.has(one.loop_name))
@@ -69,7 +76,10 @@ spec fn are_loops_of(loops: [Text], values: [Occupation]) -> Bool {
 // Equal values share a choice, since a mark that many loops are checked on has many of them.
 fn keep_choices(values: [Occupation]) -> List<Choice> {
   claim every choice in result {
-    choice.decision is :keep(kept) and values.has(kept) and is_keep_label(choice.label, kept)
+    choice.decision is :keep(kept)
+      and values.has(kept)
+      and is_keep_label(choice.label, kept)
+      and kept.is_check == is_checked_height(kept, values)
   }
 
   claim every one in values { result.any(choice => is_keep_label(choice.label, one)) }

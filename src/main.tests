@@ -459,9 +459,10 @@ fn offers_for(visits: [Visit]) -> List<Offer> {
   var offers = List<Offer>()
   for visit in visits {
     if offers.any(offer => offer.keeps?.height == visit.height) { continue }
-    is_known = visits.any(other => other.is_check and other.height == visit.height)
-    label = "Keep {metres(visit.height)} m{if is_known { ", the catalog's height" } else { "" }} ("
-    offers.push(Offer { label, keeps: visit, flags: [] })
+    check = visits.first_where(other => other.is_check and other.height == visit.height)
+    known = if check is none { "" } else { ", the catalog's height" }
+    label = "Keep {metres(visit.height)} m{known} ("
+    offers.push(Offer { label, keeps: check else visit, flags: [] })
   }
 
   circuits = Set.of(visits.map(visit => visit.circuit)).keys()
@@ -481,6 +482,27 @@ fn height_of(visits: [Visit], picked: Offer?) -> Int? {
   if picked is some(offer) { return offer.keeps?.height }
   if visits.any(visit => visit.is_check) { return known_height(visits[0].station) }
   visits.sum(visit => visit.height).mul_div(1, visits.size, :half_even)
+}
+
+// With at most four loops, only a list of all four is cut short.
+fn loop_list(circuits: [Int]) -> Text {
+  shown = circuits.first_items(3).map(one => "{one}").join(", ")
+  "loop{if circuits.size > 1 { "s" } else { "" }} {shown}{if circuits.size > 3 { " and 1 more" } else { "" }}"
+}
+
+// Returns how a station was settled, and which flagged loops its height rests on.
+fn result_for(visits: [Visit], picked: Offer?, flagged: Set<Int>) -> Text {
+  var outcome: Text = if visits.size == 1 { "not repeated" } else { "agreed" }
+  var sources = copy visits
+  if picked is some(offer) {
+    kept = offer.keeps else return "re-run {loop_list(offer.flags)}"
+    outcome = "kept line {kept.line}"
+    sources = [kept]
+  }
+
+  doubted = Set.of(sources.map(visit => visit.circuit)).keys().filter(one => flagged.has(one))
+  if doubted.is_empty() or sources.any(visit => visit.is_check) { return outcome }
+  "{outcome}, from flagged {loop_list(doubted)}"
 }
 
 // `name_picks` has the answer for each spelling, and `value_picks` the one for each station.
@@ -529,6 +551,7 @@ test "the questions and the report are those of a simple model, whatever is answ
     }
 
     var disputes = List<(Text, List<Offer>)>(), flagged = Set<Int>()
+    var stations = List<(List<Visit>, Offer?)>()
     for at, values in visits.group_by(visit => visit.station).values() {
       spread = values.flat_map(a => values.map(b => a.height - b.height)).max() else 0
       var picked: Offer? = none
@@ -545,6 +568,7 @@ test "the questions and the report are those of a simple model, whatever is answ
       heights = [height_of(values, picked), known_height(values[0].station)]
       shown = heights.filter_map(height => height.map(tenths => "{metres(tenths)} ")).join("")
       report.push("{values[0].name} {shown}{values.size} {millimetres(spread)} ")
+      stations.push((values, picked))
     }
 
     ran = run_command(command, input: answers)
@@ -563,6 +587,11 @@ test "the questions and the report are those of a simple model, whatever is answ
 
     expect printed.size == report.size
     for at, row in report { expect printed[at].starts_with(row) }
+    for at, (values, picked) in stations {
+      row = report.size - stations.size + at
+      expect printed[row] == report[row] + result_for(values, picked, flagged)
+    }
+
     for name in 0..circuits.size {
       expect printed.any(line => line.starts_with("Loop {name}:") and line.contains("FLAGGED"))
         == flagged.has(name)
