@@ -87,8 +87,9 @@ fn keep_choices(values: [Occupation]) -> List<Choice> {
   values.group_by(one => one.height).map((height, equal) => {
     loops = display.numbered("loop", loops_of(equal))
     lines = display.numbered("line", equal.map(one => "{one.line}"))
-    known = if equal.any(one => one.is_check) { ", the catalog's height" } else { "" }
-    Choice { label: "Keep {height} m{known} ({loops}; {lines})", decision: :keep(equal[0]) }
+    kept = equal.first_where(one => one.is_check) else equal[0]
+    known = if kept.is_check { ", the catalog's height" } else { "" }
+    Choice { label: "Keep {height} m{known} ({loops}; {lines})", decision: :keep(kept) }
   })
 }
 
