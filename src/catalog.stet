@@ -6,17 +6,40 @@ import ./sheet
 // A mark with no `height` can be levelled to, but can't open or close a loop.
 pub data Mark { name: Text, height: Level? }
 
-// `keys` has the folded name of each mark.
-pub type Catalog { pub readonly marks: List<Mark>, pub readonly keys: List<Text> }
-  where keys.size == marks.size
+// `keys` has the folded name of each mark. `positions` has where each key first is, and `repeated`
+// has the keys that are somewhere else too.
+pub type Catalog {
+  pub readonly marks: List<Mark>,
+  pub readonly keys: List<Text>,
+  positions: Map<Text, Size>,
+  repeated: Set<Text>,
+} where keys.size == marks.size
   claim every index, mark in @marks { @keys[index] == fold(mark.name) }
+  claim is_index_of(@positions, @repeated, @keys)
+
+spec fn is_index_of(positions: Map<Text, Size>, repeated: Set<Text>, keys: [Text]) -> Bool {
+  (every key, at in positions { at < keys.size and keys[at] == key })
+    and (every at, key in keys {
+      positions.has(key) and (positions[key] == at or repeated.has(key))
+    })
+    and every key in repeated {
+      any at, other in keys { other == key and positions.get(key) != at }
+    }
+}
 
 // Returns a name with its case folded and its spaces removed.
 pub fn fold(name: Str) -> Text { unicode.name_key(unicode.words(name).join("")) }
 
 pub fn Catalog.new(take marks: List<Mark>) -> Catalog {
   keys = marks.map(mark => fold(mark.name))
-  Catalog { marks, keys }
+  var positions = Map<Text, Size>(), repeated = Set<Text>()
+  for at, key in keys {
+    invariant is_index_of(positions, repeated, keys[..at])
+
+    if positions.has(key) { repeated.add(key) } else { positions[key] = at }
+  }
+
+  Catalog { marks, keys, positions, repeated }
 }
 
 // Returns the position of the mark that has this name once both are folded, if just one has.
@@ -27,8 +50,7 @@ pub fn Catalog.exact_match(self, name: Str) -> Size? {
   }
 
   key = fold(name)
-  first = try @keys.find_where(other => other == key)
-  if @keys.find_last_where(other => other == key) == first { first } else { none }
+  if @repeated.has(key) { none } else { @positions.get(key) }
 }
 
 // Whether the mark at `index`, and no other, has this name once both are folded.
