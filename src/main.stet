@@ -104,7 +104,7 @@ fn stop(exit_code: u8, message: Str) -> u8 {
 }
 
 fn main() -> u8 {
-  claim process.calls.size <= 1
+  claim process.calls.size == if cli.read<Options> returned _ { 1 } else { 0 }
   claim before process(options) {
     last cli.read<Options> returned given and identical(options, given)
   }

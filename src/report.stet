@@ -16,6 +16,24 @@ pub fn render(
   findings: [Finding],
   tolerance: Tolerance,
 ) -> Text {
+  // Each section is made from the results that were given, and each loop has one, in order.
+  claim before names_section(marks, matches) {
+    identical(marks, known) and identical(matches, settled)
+  }
+
+  claim loop_section.calls.size == loops.size
+  claim before loop_section(levelled, shown) {
+    loops.get(loop_section.calls.size) == levelled and shown == repeats.flagged_loops(findings)
+  }
+
+  claim findings.is_empty() or stations_section called
+  claim before stations_section(marks, found, shown, limit) {
+    identical(marks, known)
+      and found == findings
+      and shown == repeats.flagged_loops(findings)
+      and limit == tolerance
+  }
+
   flagged = repeats.flagged_loops(findings)
   var sections: List<Text> = [names_section(known, settled)]
   for levelled in loops { sections.push(loop_section(levelled, flagged)) }
@@ -50,12 +68,18 @@ fn names_section(known: Catalog, settled: Names) -> Text {
 }
 
 fn loop_section(levelled: Levelled, flagged: Set<Text>) -> Text {
+  claim before display.line(heading) { heading.starts_with("Loop {levelled.run.name}: ") }
   claim before display.line(heading) {
     if levelled.outcome is :reduced(_) {
       heading.ends_with(
         if flagged.has(levelled.run.name) { " mm, FLAGGED for re-running" } else { " mm" }
       )
     }
+  }
+
+  claim (loop_table called) == (levelled.outcome is :reduced(_))
+  claim before loop_table(shown, reduction) {
+    shown == levelled and levelled.outcome is :reduced(found) and reduction == found
   }
 
   run = levelled.run
@@ -115,7 +139,10 @@ fn stations_section(
   claim before unicode.format_table(rows, _) {
     rows.size == findings.size + 1 and every at, finding in findings {
       rows[at + 1] is [station, shown, ..]
-        and station.starts_with(finding.values[0].name)
+        and station == match finding.values[0].station {
+          :mark(_) => finding.values[0].name
+          :unattached(_) => "{finding.values[0].name} (skipped)"
+        }
         and if finding.height() is some(height) { shown == "{height}" } else { shown == "" }
     }
   }
