@@ -10,7 +10,7 @@ Matches the station names in a levelling field book to the survey catalog, reduc
     printf '1\n1\n2\n' | ./stationmatch example/catalog.csv example/book.csv --tolerance 5
 
 ## The files
-Both are UTF-8 CSV with a header, and other columns are ignored. Heights and readings are metres, with at most four decimals.
+Both are UTF-8 CSV with a header, and other columns are ignored. Heights and readings are metres, with at most four decimals. Don't use `"` as a ditto mark, since CSV reads it as a quote.
 
 - **The catalog** has `mark` and `height`. The height may be empty.
 - **The book** has `loop`, `time`, `station`, `backsight`, `intermediate` and `foresight`. A loop opens with a backsight and closes with a foresight, each on a mark with a height. Each row between is a turning point, with a foresight and a backsight, or an intermediate sight, and needn't have a name. A time is like `08:30`, `08:30:15` or `2027-01-05 08:30`.
@@ -39,16 +39,16 @@ Both are UTF-8 CSV with a header, and other columns are ignored. Heights and rea
 
 ## What's proved and what's tested
 Proved, with where each proof stops:
-- **Names.** Every name in the book is settled. It's attached to a mark only if it folds to that mark and no other, or if you were asked about that very name and typed the number beside that mark in the latest list. It's skipped only if you said so. The folding itself, and which marks are offered, are only tested.
+- **Names.** Every name in the book is settled. It's attached to a mark only if it folds to that mark and no other, or if you were asked about that very name and typed the number beside that mark in the latest list. It's skipped only if you said so. The folding itself, which marks are offered, and that you're asked only once about a spelling and never about an exact match, are only tested.
 - **Loops.** A loop is reduced just when both of its checks are attached to marks with heights, and its own heights aren't too large to hold. They follow exactly from its readings. Each correction is the misclosure's share by time, to the nearest tenth of a millimetre. It's zero at the opening check and the whole misclosure at the closing check, so each comes out at the catalog's height for its own mark.
 - **The values that are compared.** Each named entry of a reduced loop gives one value, and there are no others. It's the entry's corrected height, and goes to the mark that its spelling was attached to, or to its folded name if it was skipped.
 - **Repeats.** A station with two values that differ beyond tolerance is asked about exactly once in a run, and no other station is. Each of its values and each of its loops is offered. The value that's kept, or the loop that's flagged, is the one beside the number that you typed, and "Flag all" flags every loop that gave it a value. The loops and lines in brackets after a value, and the figures in the question, are only tested.
 - **Heights.** Such a station's height is the value that you kept, or none if you flagged a loop. Any other station has the value of a check on it, or if there's none, its values' mean to the nearest tenth of a millimetre.
-- **The report.** It's made from those same results. The tables' rows show each name's mark, each entry's corrected height and each station's height, and a loop's heading says whether it was flagged. The other columns, and putting the tables together into the printed page, are only tested. Once the options are read, the exit code is 0 just when the report was written, every loop was reduced and none was flagged.
-- **The files.** Each row of the catalog becomes a mark. Each row of a loop becomes an entry with that row's station and readings, and a loop's times never go back. Reading the CSV, splitting the book into loops, and reading numbers and times without rounding them are only tested.
+- **The report.** It's made from those same results. The tables' rows show each name's mark, each entry's corrected height and each station's height, and a loop's heading says whether it was flagged. The other columns, including the notes about flagged loops, and putting the tables together into the printed page, are only tested. Once the options are read, the exit code is 0 just when the report was written, every loop was reduced and none was flagged.
+- **The files.** Each row of the catalog becomes a mark. Each row of a loop becomes an entry with that row's station and readings, and a loop's times never go back. Reading the CSV without losing a row, splitting the book into loops, and reading numbers and times without rounding them are only tested. So is accepting every file that's right.
 
 The proofs about questions go from the lines that are handed over for printing to the answer that's handed back. Printing those lines, and reading yours from a terminal or a pipe, are only tested. So is the way that a half is rounded. Nothing is proved about a run that panics.
 
 Checked as the program runs: a loop has both its checks and takes some time, a reduced loop has a height for each entry, and a station has at least one value.
 
-Whole runs are compared with a simple model, on books of up to four loops or lines, with any choice at each question. A script runs a book of 100,000 rows.
+Whole runs are compared with a simple model, on books of up to four loops or lines, with any choice at each question. Scripts run books of up to 300,000 rows, against up to 300,000 marks.
