@@ -1,15 +1,7 @@
 # Notes
 
 ## Open questions about the spec
-- **Should a large misclosure stop a loop?** None is too large to spread. So a staff that's misread by 1 m moves a station half way round by 500 mm, with no question and exit code 0. Only the loop's heading shows it. The alternative is a limit, beyond which the operator is asked.
-- **Should a sight on a known mark be compared with the catalog?** It isn't, unless a loop in the same book is checked on that mark. So a height that's 900 mm from the catalog's is only shown beside it, as "not repeated". That would hide a wrongly confirmed name. The alternative is to count the catalog's height as one of the values.
-- **What if the operator keeps another value for a mark that loops were checked on?** The mark gets that height, but those loops stay reduced on the catalog's, and their stations have no note. The alternative is to flag them.
-- **Can a loop span a change of the clocks?** Times have no zone, so the hour counts as time that passed, or is lost, and the drift is spread wrongly with no warning. Write such a loop in one zone's time.
-- **What does a field book look like?** The spec gives no format. It's taken to be a level book in CSV, with backsights, intermediate sights and foresights, and the catalog to be a CSV of marks and heights.
-- **What is the tolerance?** The spec gives no figure. It's an option, which is 3.0 mm unless it's given.
-- **Is a station with three or more occupations one repeat or several?** It's taken as one. If any two of its values disagree, there's one question, which shows them all. A question for each pair would let the answers contradict each other.
-- **Must a loop close on the mark that it opened on?** It may close on any mark with a known height, and the misclosure is measured against that one.
-- **Is a skipped name still a station?** Yes. It's attached to no mark, but it's reduced, and compared with the other skipped names that are the same once folded. So a `TP1` that means a different peg in each loop will be asked about. Leave such a point unnamed.
+None.
 
 ## Rules that must always hold
 1. A station name is never attached to a catalog mark without my confirmation, unless it matches that mark, and no other, once case and spaces are folded.
@@ -19,19 +11,30 @@
 5. A station whose values disagree gets no height but the one that I chose.
 6. The mark that's attached, the value that's kept or the loop that's flagged is the one that was shown beside the number that I typed.
 7. Every named entry of a reduced loop is compared, under the mark that its name was attached to and no other.
+8. No row of either file is ever lost without a word.
+9. A loop is flagged just when its misclosure is beyond the limit, or a choice that I picked said so.
+10. A mark that has a catalog height never gets another unless I chose it.
 
 ## Other rules
+- The book is a level book in CSV, with backsights, intermediate sights and foresights, and the catalog is a CSV of marks and heights.
+- The tolerance is 3.0 mm, and the limit on a misclosure is 12.0 mm, unless they're given.
 - Folding removes every space, and ignores case in any alphabet, but doesn't pair the Turkish İ with i, or I with ı. Punctuation, accents and leading zeros still count, so `BM 12` is asked about, and `BM 0012` is offered for it.
 - Each spelling is asked about once in a run, and the answer covers that spelling alone. Answers aren't saved.
+- A skipped name is still a station. It's attached to no mark, but it's reduced, and compared with the other skipped names that are the same once folded. So a `TP1` that means a different peg in each loop is asked about. Leave such a point unnamed.
 - The five closest marks are offered, however far off they are, or more if more than five fold to the name. `/` alone brings the first list back.
 - No question has a default. An answer that isn't one of the choices is asked for again.
 - A quoted cell may have several lines, but a file is refused if one takes in what looks like another row, as two ditto marks (`"`) do. A line looks like a row if it has enough cells, and one is a number or is empty.
 - A catalog can't list a name twice, but may have names that fold alike.
-- A loop's rows are together, and its times never go back. It has to close later than it opens. Either all of its times have dates or none has, and they have no time zone. A time that's finer than a millisecond is refused.
+- A loop's rows are together, and its times never go back. It has to close later than it opens. Either all of its times have dates or none has. They have no time zone, and are taken to be on one clock, so a change of the clocks isn't noticed. A time that's finer than a millisecond is refused.
 - A reading may be negative, for an inverted staff. A reading or a height beyond 10^14 m can't be held, and is refused.
+- A loop may close on any mark with a known height, and the misclosure is measured against that one.
 - A loop whose opening or closing name was skipped, or has no height in the catalog, isn't reduced, and none of its stations are compared. A height from one loop is never used to open another.
 - The misclosure is the reduced closing height less the known one, and the report's "Drift" is what was taken off a height.
+- A loop whose misclosure, of either sign, is beyond the limit is flagged without a question, and exactly the limit passes. It's still reduced, and its stations are still compared. Standard error has a line for it before any question about values, and the report has one under its heading.
 - Corrections and means are rounded to the nearest tenth of a millimetre, with a half going to the even one.
-- Values that differ by exactly the tolerance agree. A station whose values agree gets their mean, unless a loop was checked on it, in which case it keeps the catalog's height.
+- A station is one repeat, however many values it has. If any two disagree, there's one question, which shows them all.
+- If a station has a catalog height, but no reduced loop is checked on it, that height is one more of its values, after the book's. It counts in Values and Spread, and is never offered as a loop to flag. A sight of that very height shares its choice, in the sight's place, and the result is "kept the catalog's height" either way.
+- Values that differ by exactly the tolerance agree. A station whose values agree keeps its catalog height, or gets their mean if it has none.
 - Opening and closing checks count as occupations. Where a check and a sight have the value that's kept, the report gives the check's line.
-- Flagging a loop leaves the station that was asked about without a height. The loop's other stations are still compared and keep their heights, with a note in the report if those come from the flagged loop.
+- Keeping a value that's beyond tolerance of the mark's catalog height flags every reduced loop that opens or closes on that mark, and the choice says so. Nothing is reduced again. Under each such loop's heading, after any line about the limit, there's one line for each such mark, by its name in the catalog, with the opening one first.
+- Choosing to flag a loop in place of keeping a value leaves the station that was asked about without a height. No other flag does. However a loop was flagged, its other stations are still compared and keep their heights, with a note in the report if those come from the flagged loop. A catalog height never has that note.
