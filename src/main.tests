@@ -109,6 +109,27 @@ test "ditto marks don't hide the row between them" with scenarios {
   })
 }
 
+const two_benches = "mark,height\nBM 1,100.0000\nBM 2,101.5000\nPeg,\n"
+
+test "ditto marks don't hide a row that's a cell short" with scenarios {
+  scenarios.run(main, autostart: false, () => {
+    write_file("marks", two_benches)
+    write_file(
+      "book",
+      """
+        loop,time,station,backsight,intermediate,foresight,remark
+        1,08:00,BM 1,1.5,,,
+        1,08:10,Peg,,1.0,,"
+        1,08:30,Peg,,1.05,"
+        1,09:00,BM 1,,,1.5,
+        """,
+    )
+    ran = run_command("marks book")
+    expect ran.exit_code == 2 and ran.stdout == ""
+    expect ran.stderr.starts_with("stationmatch: book: line 3: ")
+  })
+}
+
 test "a report that can't be written is a failure" with scenarios {
   with_book(plain_loop, () => {
     started = start_command("marks book")
