@@ -32,6 +32,32 @@ test "wherever quotes are typed, every line is a row or the file is refused" (
   expect rows.map(row => row.line) == [2, 3, 4]
 }
 
+// A line's cells are all plain but its last, so that it's often a row until its quote is reached.
+data Line { width: Width, last: Quoting, has_cr: Bool }
+type Width = Int where 1 <= it <= 4
+
+fn Line.text(self, mark: Str) -> Text {
+  var cells: List<Text> = [mark, "1.5", "wall", "east"]
+  cells.truncate(@width)
+  edit cell = cells[@width - 1]
+  cell = "{@last.before}{if @last.keeps_text { "{cell}" } else { "" }}{@last.after}"
+  cells.join(",") + if @has_cr { "\r\n" } else { "\n" }
+}
+
+test "each line is a row, or else the first that isn't one is refused" (lines: [Line; 3]) {
+  var text = "mark,height,remarks\n"
+  for at, line in lines { text.add(line.text("BM {at}")) }
+  for at, line in lines {
+    if line.width != 3 or line.last is :unclosed | :unopened | :ditto {
+      expect read_rows(text, wanted) fails Mistake { line: at + 2, .. }
+      return
+    }
+  }
+
+  expect read_rows(text, wanted).map(row => (row.line, row.text("mark")))
+    == [(2, "BM 0"), (3, "BM 1"), (4, "BM 2")]
+}
+
 test "a remark may have several lines, in any column" {
   remark = each("\"On the wall,\nby the gate\"", "\"Bolt\r\n\r\nWall, east side, 1 m up\r\n\"")
   text = each(
