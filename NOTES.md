@@ -23,7 +23,8 @@ None.
 - A skipped name is still a station. It's attached to no mark, but it's reduced, and compared with the other skipped names that are the same once folded. So a `TP1` that means a different peg in each loop is asked about. Leave such a point unnamed.
 - The five closest marks are offered, however far off they are, or more if more than five fold to the name. `/` alone brings the first list back.
 - No question has a default. An answer that isn't one of the choices is asked for again.
-- A quoted cell may have several lines, but a file is refused if one takes in what looks like another row, as two ditto marks (`"`) do. A line looks like a row if it has enough cells, and one is a number or is empty.
+- A line ends with LF or CR LF. A lone CR is refused, even in quotes, where it could hide a row.
+- Blank lines are passed over, and so is a row that has nothing in any column that's read.
 - A catalog can't list a name twice, but may have names that fold alike.
 - A loop's rows are together, and its times never go back. It has to close later than it opens. Either all of its times have dates or none has. They have no time zone, and are taken to be on one clock, so a change of the clocks isn't noticed. A time that's finer than a millisecond is refused.
 - A reading may be negative, for an inverted staff. A reading or a height beyond 10^14 m can't be held, and is refused.

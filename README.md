@@ -10,7 +10,9 @@ Matches the station names in a levelling field book to the survey catalog, reduc
     printf '1\n1\n2\n' | ./stationmatch example/catalog.csv example/book.csv --tolerance 5
 
 ## The files
-Both are UTF-8 CSV with a header, and other columns are ignored. Heights and readings are metres, with at most four decimals. Don't use `"` as a ditto mark, since CSV reads it as a quote.
+Both are UTF-8 CSV with a header, and other columns are ignored. Heights and readings are metres, with at most four decimals.
+
+A row is one line, and so is the header, so a remark can't have several lines. A quote that's still open at the end of its line is refused, with that line's number. Quoted commas and doubled quotes within a line are read. Don't use `"` as a ditto mark, since CSV reads it as a quote.
 
 - **The catalog** has `mark` and `height`. The height may be empty.
 - **The book** has `loop`, `time`, `station`, `backsight`, `intermediate` and `foresight`. A loop opens with a backsight and closes with a foresight, each on a mark with a height. Each row between is a turning point, with a foresight and a backsight, or an intermediate sight, and needn't have a name. A time is like `08:30`, `08:30:15` or `2027-01-05 08:30`.

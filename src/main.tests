@@ -84,6 +84,8 @@ test "a file that's missing or wrong is named" with scenarios {
   })
 }
 
+const open_quote = "a quote (\") is still open at the end of the line"
+
 test "ditto marks don't hide the row between them" with scenarios {
   with_book(plain_loop, () => {
     write_file(
@@ -102,10 +104,8 @@ test "ditto marks don't hide the row between them" with scenarios {
     )
     (files, at_fault) =
       each(("marks ditto_book", "ditto_book"), ("ditto_marks book", "ditto_marks"))
-    expect run_command(files) == CommandResult {
-      exit_code: 2,
-      stderr: "stationmatch: {at_fault}: line 3: a quote (\") runs on into another row\n",
-    }
+    expect run_command(files)
+      == CommandResult { exit_code: 2, stderr: "stationmatch: {at_fault}: line 3: {open_quote}\n" }
   })
 }
 
@@ -124,9 +124,24 @@ test "ditto marks don't hide a row that's a cell short" with scenarios {
         1,09:00,BM 1,,,1.5,
         """,
     )
-    ran = run_command("marks book")
-    expect ran.exit_code == 2 and ran.stdout == ""
-    expect ran.stderr.starts_with("stationmatch: book: line 3: ")
+    expect run_command("marks book")
+      == CommandResult { exit_code: 2, stderr: "stationmatch: book: line 3: {open_quote}\n" }
+  })
+}
+
+test "a remark of several lines is refused, and one with a comma and quotes isn't" with scenarios {
+  with_book("1,08:00,BM 1,1.5,,\n1,09:00,BM 1,,,1.5\n", () => {
+    write_file(
+      "marks",
+      """
+        mark,height,note
+        BM 2,101.5000,"bolt, by the ""Swan""\"
+        BM 1,100.0000,"rivet
+        in the wall"
+        """,
+    )
+    expect run_command("marks book")
+      == CommandResult { exit_code: 2, stderr: "stationmatch: marks: line 3: {open_quote}\n" }
   })
 }
 

@@ -26,33 +26,42 @@ pub fn Row.mistake(self, message: Str) -> Mistake { Mistake { line: @line, messa
 // Returns the rows that aren't blank. The header has to name all of `columns`, in any order and any
 // case. Other columns, such as remarks, are ignored.
 pub fn read_rows(text: Str, columns: [Str]) -> List<Row> {
-  parse(text, columns) catch csv.ParseError(e) {
-    fail Mistake { line: e.line, message: "{e.kind.message()}" }
-  }
-}
-
-fn parse(text: Str, columns: [Str]) -> List<Row> {
-  // `csv.named_reader` would refuse a repeated name, even among the columns that are ignored.
-  var reader = csv.reader(text, ',')
-  header: List<Text> = if reader.next() { reader.row } else { [] }
-  if row_like_lines(header).any(at => at > 0) { fail runaway_quote(reader.line) }
+  lines = text.lines()
+  header_at = lines.find_where(line => not line.is_empty()) else 0
+  header = split_line(lines.get(header_at) else "", header_at + 1)
   names = header.map(name => name.trim().lower_ascii())
-  positions = columns.map(column => position_of(column, names, reader.line))
+  positions = columns.map(column => position_of(column, names, header_at + 1))
 
   var rows = List<Row>()
-  while reader.next() {
-    if row_like_lines(reader.row).size > 1 { fail runaway_quote(reader.line) }
-    if reader.row.size != header.size {
-      fail csv.ParseError { line: reader.line, kind: :wrong_cell_count }
-    }
-
-    cells = positions.map(position => unicode.words(reader.row[position]).join(" "))
-    if cells.any(cell => not cell.is_empty()) {
-      rows.push(Row { line: reader.line, cells, columns })
-    }
+  for at, line in lines {
+    if at <= header_at or line.is_empty() { continue }
+    written = split_line(line, at + 1)
+    if written.size != header.size { fail csv_mistake(at + 1, :wrong_cell_count) }
+    cells = positions.map(position => unicode.words(written[position]).join(" "))
+    if cells.any(cell => not cell.is_empty()) { rows.push(Row { line: at + 1, cells, columns }) }
   }
 
   rows
+}
+
+// Each line has a reader of its own. To one that saw the whole file, two ditto marks would be a
+// quoted cell, which swallows the rows between them.
+fn split_line(text: Str, line: Int) -> List<Text> {
+  // `csv.reader` would drop a byte-order mark, which `lines` has done for the start of the file.
+  var reader = csv.reader_with_blank_lines(text, ',')
+  _ = reader.next() catch e { fail csv_mistake(line, e.kind) }
+
+  // An editor may show a lone CR as the end of a line, so one in quotes could hide a row too.
+  if text.has('\r') { fail csv_mistake(line, :unclosed_quote) }
+  reader.row
+}
+
+fn csv_mistake(line: Int, kind: csv.ErrorKind) -> Mistake {
+  if kind is :unclosed_quote {
+    Mistake { line, message: "a quote (\") is still open at the end of the line" }
+  } else {
+    Mistake { line, message: "{kind.message()}" }
+  }
 }
 
 fn position_of(column: Str, names: [Text], line: Int) -> Size {
@@ -62,25 +71,4 @@ fn position_of(column: Str, names: [Text], line: Int) -> Size {
 
   names.find_where(name => name == column)
     else fail Mistake { line, message: "the header has no column \"{column}\"" }
-}
-
-// To CSV, two ditto marks or other stray quotes are one cell, which swallows the rows between them.
-// This returns the positions of a record's lines that look like rows of their own.
-fn row_like_lines(record: [Text]) -> List<Int> {
-  var found = List<Int>()
-  for at, line in record.join(",").lines() {
-    if looks_like_row(line, record.size) { found.push(at) }
-  }
-
-  found
-}
-
-// A line of a remark has too few commas for a row, or else only words between them.
-fn looks_like_row(line: Str, width: Int) -> Bool {
-  line.count(",") >= width - 1
-    and line.split(',').any(cell => cell.is_blank() or lengths.parse_level(cell.trim()) is not none)
-}
-
-fn runaway_quote(line: Int) -> Mistake {
-  Mistake { line, message: "a quote (\") runs on into another row" }
 }

@@ -58,15 +58,29 @@ test "each line is a row, or else the first that isn't one is refused" (lines: [
     == [(2, "BM 0"), (3, "BM 1"), (4, "BM 2")]
 }
 
-test "a remark may have several lines, in any column" {
-  remark = each("\"On the wall,\nby the gate\"", "\"Bolt\r\n\r\nWall, east side, 1 m up\r\n\"")
-  text = each(
-    "remarks,mark,height\n{remark},A,1\n,B,2",
-    "mark,remarks,height\nA,{remark},1\nB,,2",
-    "mark,height,remarks\nA,1,{remark}\nB,2,",
-    "mark,height,{remark}\nA,1,\nB,2,",
+test "a quote that's open at the end of its line is refused, in any column and in the header" {
+  remark = each(
+    "\"On the wall,\nby the gate\"",
+    "\"Bolt\r\n\r\nWall, east side, 1 m up\r\n\"",
+    "\"Bolt\rC,3,\"",
+    "\"Bolt \"\"",
   )
-  expect read_rows(text, wanted).map(row => row.text("mark") + row.text("height")) == ["A1", "B2"]
+  (line, text) = each(
+    (2, "remarks,mark,height\n{remark},A,1\n,B,2"),
+    (2, "mark,remarks,height\nA,{remark},1\nB,,2"),
+    (2, "mark,height,remarks\nA,1,{remark}\nB,2,"),
+    (5, "\nmark,height,remarks\nA,1,\n\nB,2,{remark}"),
+    (1, "mark,height,{remark}\nA,1,\nB,2,"),
+  )
+  expect read_rows(text, wanted) fails Mistake {
+    line,
+    message: "a quote (\") is still open at the end of the line",
+  }
+}
+
+test "quoted commas and doubled quotes are read within a line" {
+  rows = read_rows("\"mark\",height,\"a, b\"\n\"Bolt, \"\"Swan\"\"\",\"1\",\"\"\"\"", wanted)
+  expect rows.map(row => (row.text("mark"), row.text("height"))) == [("Bolt, \"Swan\"", "1")]
 }
 
 // Few names are drawn, so that they often repeat.
@@ -85,8 +99,9 @@ test "other columns make no difference to what's read" (others: List<OtherColumn
     at = Int(other.position) % (header.size + 1)
     header.insert(at, other.heading.written)
 
-    // Cells with several lines have their own tests, above.
-    cells.insert(at, "\"{other.cell.lines().join(" ").replace("\"", "\"\"")}\"")
+    // A cell with several lines is refused, as a test above shows.
+    one_line = other.cell.replace("\n", " ").replace("\r", " ")
+    cells.insert(at, "\"{one_line.replace("\"", "\"\"")}\"")
   }
 
   rows = read_rows("{header.join(",")}\n{cells.join(",")}", wanted)
