@@ -5,7 +5,7 @@ Matches the station names in a levelling field book to the survey catalog, reduc
     stet build -o stationmatch
     ./stationmatch example/catalog.csv example/book.csv > report.txt
 
-`--tolerance MM` sets how far a station's values may differ, which is 3.0 mm otherwise. The report goes to standard output and the questions to standard error. Answers are whole lines, so they can be piped in:
+`--tolerance MM` sets how far a station's values may differ, which is 3.0 mm otherwise. `--misclosure MM` sets how far a loop may misclose, either way, which is 12.0 mm otherwise. A loop beyond that is flagged for re-running without a question. The report goes to standard output and the questions to standard error. Answers are whole lines, so they can be piped in:
 
     printf '1\n1\n2\n' | ./stationmatch example/catalog.csv example/book.csv --tolerance 5
 
@@ -15,7 +15,7 @@ Both are UTF-8 CSV with a header, and other columns are ignored. Heights and rea
 A row is one line, and so is the header, so a remark can't have several lines. A quote that's still open at the end of its line is refused, with that line's number. Quoted commas and doubled quotes within a line are read. Don't use `"` as a ditto mark, since CSV reads it as a quote.
 
 - **The catalog** has `mark` and `height`. The height may be empty.
-- **The book** has `loop`, `time`, `station`, `backsight`, `intermediate` and `foresight`. A loop opens with a backsight and closes with a foresight, each on a mark with a height. Each row between is a turning point, with a foresight and a backsight, or an intermediate sight, and needn't have a name. A time is like `08:30`, `08:30:15` or `2027-01-05 08:30`.
+- **The book** has `loop`, `time`, `station`, `backsight`, `intermediate` and `foresight`. A loop opens with a backsight and closes with a foresight, each on a mark with a height. Each row between is a turning point, with a foresight and a backsight, or an intermediate sight, and needn't have a name. A time is like `08:30`, `08:30:15` or `2027-01-05 08:30`. A loop's times must all be on one clock, so if the clocks change during a loop, write it all in the time that it opened in.
 
 ## The questions
     Which mark is "Benchmark 12 A" (line 7)?

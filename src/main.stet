@@ -1,10 +1,11 @@
-// stationmatch CATALOG BOOK [--tolerance MM]
+// stationmatch CATALOG BOOK [--tolerance MM] [--misclosure MM]
 import cli
 import io
 import system
 import ./book
 import ./catalog
 import ./dispute
+import ./flags
 import ./lengths { Tolerance }
 import ./names
 import ./operator { NoAnswer }
@@ -16,13 +17,17 @@ import ./survey
 // Matches a field book's station names to the survey catalog, reduces its loops and compares
 // repeats.
 data Options {
-  catalog_file: cli.File,    // CSV with the columns mark and height
-  book_file: cli.File,       // CSV with loop, time, station, backsight, intermediate and foresight
+  catalog_file: cli.File,  // CSV with the columns mark and height
+  book_file: cli.File,  // CSV with loop, time, station, backsight, intermediate and foresight
   tolerance: Tolerance = 3,  // how far a station's values may differ, in millimetres
+  misclosure: Tolerance = 12,  // how far a loop may misclose, in millimetres
 }
 
 Options is cli.Cli {
-  catalog_file as "CATALOG", book_file as "BOOK", tolerance as "-t --tolerance MM"
+  catalog_file as "CATALOG",
+  book_file as "BOOK",
+  tolerance as "-t --tolerance MM",
+  misclosure as "--misclosure MM"
 }
 
 // There's no other way for a question to be asked, or for a name or a repeat to be settled.
@@ -41,8 +46,8 @@ fn load<T: Owned>(file: cli.File, parse: fn(Str) -> T fails Mistake) -> T {
   }
 }
 
-// Returns whether the book is finished with, which is when every loop was reduced and every
-// station has a height.
+// Returns whether the book is finished with, which is when every loop was reduced and none was
+// flagged.
 fn process(options: Options) -> Bool {
   claim names.settle.calls.size <= 1 and repeats.compare.calls.size <= 1
 
@@ -54,8 +59,12 @@ fn process(options: Options) -> Bool {
       and identical(written, names.spellings(loops))
   }
 
-  claim before report.render(known, settled, levelled, findings, tolerance) {
+  claim before report.render(known, settled, levelled, findings, tolerance, misclosure) {
     tolerance == options.tolerance
+      and misclosure == options.misclosure
+      and last flags.warn_of_misclosures(warned_of, warned_at) returned _
+      and warned_of == levelled
+      and warned_at == misclosure
       and is_levelled(levelled, known, settled)
       and last repeats.compare(values, limit) returned compared
       and values == survey.occupations(levelled, known, settled)
@@ -63,13 +72,14 @@ fn process(options: Options) -> Bool {
       and compared == findings
   }
 
+  claim before repeats.compare(_, _) { flags.warn_of_misclosures returned _ }
   claim before io.write_stdout(bytes) { last report.render returned text and bytes == text.bytes }
   claim if succeeds { io.write_stdout returned _ }
 
   claim if succeeds {
-    last report.render(_, _, levelled, findings, _) returned _
+    last report.render(_, _, levelled, findings, _, limit) returned _
       and result
-        == (levelled.all(one => one.outcome is :reduced(_))
+        == (levelled.all(one => one.outcome is :reduced(_) and not flags.miscloses(one, limit))
           and not findings.any(one => one.verdict is :decided(:rerun(_))))
   }
 
@@ -77,12 +87,15 @@ fn process(options: Options) -> Bool {
   loops = load(options.book_file, text => book.parse(text))
   settled = names.settle(known, names.spellings(loops))
   levelled = loops.map(run => survey.level(run, known, settled))
+  flags.warn_of_misclosures(levelled, options.misclosure)
   findings = repeats.compare(survey.occupations(levelled, known, settled), options.tolerance)
-  io.write_stdout(report.render(known, settled, levelled, findings, options.tolerance)) catch e {
+  page = report.render(known, settled, levelled, findings, options.tolerance, options.misclosure)
+  io.write_stdout(page) catch e {
     fail Failure.lost_output("the report is incomplete: {e.unquoted()}")
   }
 
-  levelled.all(one => one.outcome is :reduced(_)) and findings.all(one => one.height() is not none)
+  levelled.all(one => one.outcome is :reduced(_))
+    and flags.flagged_loops(levelled, findings, options.misclosure).is_empty()
 }
 
 // Whether these are all of the book's loops, levelled with the names that the operator settled.

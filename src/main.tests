@@ -368,6 +368,118 @@ test "skipped names are compared with each other, and unnamed points aren't" wit
   })
 }
 
+// ## Heights that mustn't pass as good ones
+
+fn with_two_benches(rows: Str, scene: fn()) {
+  with_book(rows, () => {
+    write_file("marks", two_benches)
+    scene()
+  })
+}
+
+fn limit_warning(name: Str, misclosure: Str, limit: Str) -> Text {
+  "Loop {name} is flagged for re-running, as its misclosure of {misclosure} mm is beyond the limit "
+    + "of {limit} mm.\n"
+}
+
+test "a staff that's misread by 1 m flags its loop without a question" with scenarios {
+  with_two_benches("1,08:00,BM 1,1.5,,\n1,08:30,Peg,,1.0,\n1,09:00,BM 1,,,0.5\n", () => {
+    expect run_command("marks book") == CommandResult {
+      exit_code: 1,
+      stderr: limit_warning("1", "+1000.0", "12.0"),
+      stdout: """
+        Names
+        Written as  Mark  Match
+        BM 1        BM 1  exact
+        Peg         Peg   exact
+
+        Loop 1: misclosure +1000.0 mm, FLAGGED for re-running
+        Its misclosure is beyond the limit of 12.0 mm.
+        Line  Time   Station  Reduced m  Drift mm  Corrected m
+           2  08:00  BM 1      100.0000       0.0     100.0000
+           3  08:30  Peg       100.5000    +500.0     100.0000
+           4  09:00  BM 1      101.0000   +1000.0     100.0000
+
+        Stations, with a tolerance of 3.0 mm
+        Station  Height m  Catalog m  Values  Spread mm  Result
+        BM 1     100.0000   100.0000       2        0.0  agreed
+        Peg      100.0000                  1        0.0  not repeated, from flagged loop 1
+
+        """,
+    }
+  })
+}
+
+test "a loop at the limit that's given passes, and one beyond it is still compared" with scenarios {
+  rows = """
+    1,08:00,BM 1,1.5,,
+    1,08:30,Peg,,1.0,
+    1,09:00,BM 1,,,1.495
+    2,10:00,BM 1,1.5,,
+    2,10:20,Peg,,1.0032,
+    2,11:00,BM 1,,,1.5051
+    """
+  with_two_benches(rows, () => {
+    expect run_command("marks book --misclosure 5") == CommandResult {
+      exit_code: 1,
+      stderr: limit_warning("2", "-5.1", "5.0"),
+      stdout: """
+        Names
+        Written as  Mark  Match
+        BM 1        BM 1  exact
+        Peg         Peg   exact
+
+        Loop 1: misclosure +5.0 mm
+        Line  Time   Station  Reduced m  Drift mm  Corrected m
+           2  08:00  BM 1      100.0000       0.0     100.0000
+           3  08:30  Peg       100.5000      +2.5     100.4975
+           4  09:00  BM 1      100.0050      +5.0     100.0000
+
+        Loop 2: misclosure -5.1 mm, FLAGGED for re-running
+        Its misclosure is beyond the limit of 5.0 mm.
+        Line  Time   Station  Reduced m  Drift mm  Corrected m
+           5  10:00  BM 1      100.0000       0.0     100.0000
+           6  10:20  Peg       100.4968      -1.7     100.4985
+           7  11:00  BM 1       99.9949      -5.1     100.0000
+
+        Stations, with a tolerance of 3.0 mm
+        Station  Height m  Catalog m  Values  Spread mm  Result
+        BM 1     100.0000   100.0000       4        0.0  agreed
+        Peg      100.4980                  2        1.0  agreed, from flagged loop 2
+
+        """,
+    }
+  })
+}
+
+test "the limit is 12.0 mm of either sign, unless it's given" with scenarios {
+  (foresight, exit_code) = each(("1.488", 0), ("1.512", 0), ("1.4879", 1), ("1.5121", 1))
+  with_two_benches("1,08:00,BM 1,1.5,,\n1,09:00,BM 1,,,{foresight}\n", () => {
+    ran = run_command("marks book")
+    expect ran.exit_code == exit_code and ran.stderr.count("\n") == exit_code
+    expect ran.stdout.count("FLAGGED") == exit_code
+    expect run_command("marks book --misclosure 12.1").exit_code == 0
+    expect run_command("marks book --misclosure 0").exit_code == 1
+  })
+}
+
+test "a limit is millimetres, to a tenth" with scenarios {
+  with_book(plain_loop, () => {
+    ran = run_command("marks book --misclosure={each("-1", "0.05", "3mm")}")
+    expect ran.exit_code == 2 and ran.stdout == "" and ran.stderr.contains("--misclosure")
+  })
+}
+
+test "every loop that's beyond the limit is named before a value is asked about" with scenarios {
+  rows = "A,8:00,BM 1,1,,\nA,8:00,Peg,,1,\nA,9:00,BM 1,,,0.9\n"
+  with_two_benches(rows + "B,9:00,BM 1,1,,\nB,9:00,Peg,,2,\nB,9:30,BM 1,,,1.2\n", () => {
+    ran = run_command("marks book", input: "2\n")
+    warnings = limit_warning("A", "+100.0", "12.0") + limit_warning("B", "-200.0", "12.0")
+    expect ran.exit_code == 1 and ran.stderr.starts_with("{warnings}\nThe values for \"Peg\"")
+    expect station_row(ran, "Peg") == "Peg 99.0000 2 1000.0 kept line 6, from flagged loop B"
+  })
+}
+
 // ## A model of the whole program, in whole tenths of a millimetre
 
 // The heights are close, so that a line between the two marks has values that may agree.
@@ -459,17 +571,24 @@ fn labels_under(questions: Str, heading: Str) -> List<Text> {
   })
 }
 
-// Adds a circuit's rows to the report, and returns its visits, or none if it can't be reduced.
+data Reduced { misclosure: Int, visits: List<Visit> }
+
+// Adds a circuit's rows to the report. Returns none if it can't be reduced.
 fn reduce_circuit(
   edit report: List<Text>,
   circuit: Int,
   stands: [Stand],
   attached: Map<Spelling, Text>,
-) -> List<Visit>? {
+  limit: Int,
+) -> Reduced? {
   last = stands[stands.size - 1]
   opening = try known_height(try attached.get(stands[0].spelling))
   misclosure = opening + last.rise - try known_height(try attached.get(last.spelling))
   report.push("Loop {circuit}: misclosure {signed(misclosure)} mm")
+  if misclosure > limit or misclosure < -limit {
+    report.push("Its misclosure is beyond the limit of {millimetres(limit)} mm.")
+  }
+
   var visits = List<Visit>()
   for Stand { spelling, line, minute, rise } in stands {
     drift = (2 * misclosure * minute + 47).floor_div(94)
@@ -487,7 +606,7 @@ fn reduce_circuit(
     })
   }
 
-  visits
+  Reduced { misclosure, visits }
 }
 
 // Returns what should be offered for a station whose values disagree, with how each label begins.
@@ -545,6 +664,7 @@ fn result_for(visits: [Visit], picked: Offer?, flagged: Set<Int>) -> Text {
 test "the questions and the report are those of a simple model, whatever is answered" (
   circuits: Circuits,
   tolerance: u8,
+  limit: u8,
   name_picks: [u8; 8],
   value_picks: [u8; 8],
 ) with scenarios {
@@ -552,7 +672,7 @@ test "the questions and the report are those of a simple model, whatever is answ
   for name, circuit in circuits { stands.push(write_circuit(edit rows, name, circuit)) }
   spellings = Set.of(stands.join([]).map(one => one.spelling)).keys().filter(one => one != :unnamed)
   inexact = spellings.filter(one => one.exact == "")
-  command = "marks book -t {millimetres(tolerance)}"
+  command = "marks book -t {millimetres(tolerance)} --misclosure {millimetres(limit)}"
   with_book(rows, () => {
     write_file("marks", close_marks)
 
@@ -576,17 +696,21 @@ test "the questions and the report are those of a simple model, whatever is answ
       }
     }
 
-    var visits = List<Visit>(), is_finished = true
+    var visits = List<Visit>(), is_finished = true, flagged = Set<Int>(), warnings = ""
     for name, circuit in stands {
-      if reduce_circuit(edit report, name, circuit, attached) is some(found) {
-        visits.append(found)
+      if reduce_circuit(edit report, name, circuit, attached, limit) is some(found) {
+        visits.append(found.visits)
+        if found.misclosure.abs() > limit {
+          flagged.add(name)
+          warnings.add(limit_warning("{name}", signed(found.misclosure), millimetres(limit)))
+        }
       } else {
         report.push("Loop {name}: not reduced")
         is_finished = false
       }
     }
 
-    var disputes = List<(Text, List<Offer>)>(), flagged = Set<Int>()
+    var disputes = List<(Text, List<Offer>)>()
     var stations = List<(List<Visit>, Offer?)>()
     for at, values in visits.group_by(visit => visit.station).values() {
       spread = values.flat_map(a => values.map(b => a.height - b.height)).max() else 0
@@ -609,6 +733,8 @@ test "the questions and the report are those of a simple model, whatever is answ
 
     ran = run_command(command, input: answers)
     expect ran.exit_code == if is_finished and flagged.is_empty() { 0 } else { 1 }
+    expect ran.stderr.cut_text("The values for").0.contains(warnings)
+    expect ran.stderr.count("is flagged") == warnings.count("\n")
     expect ran.stderr.count("Which mark") == inexact.size
     expect ran.stderr.count("The values for") == disputes.size
     for (heading, offers) in disputes {

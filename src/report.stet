@@ -4,6 +4,7 @@ import ./catalog { Catalog }
 import ./display
 import ./dispute
 import ./drift { Reduction }
+import ./flags
 import ./lengths { Tolerance }
 import ./names { Names }
 import ./repeats { Finding }
@@ -15,6 +16,7 @@ pub fn render(
   loops: [Levelled],
   findings: [Finding],
   tolerance: Tolerance,
+  limit: Tolerance,
 ) -> Text {
   // Each section is made from the results that were given, and each loop has one, in order.
   claim before names_section(marks, matches) {
@@ -22,21 +24,23 @@ pub fn render(
   }
 
   claim loop_section.calls.size == loops.size
-  claim before loop_section(levelled, shown) {
-    loops.get(loop_section.calls.size) == levelled and shown == repeats.flagged_loops(findings)
+  claim before loop_section(levelled, shown, given) {
+    loops.get(loop_section.calls.size) == levelled
+      and shown == flags.flagged_loops(loops, findings, limit)
+      and given == limit
   }
 
   claim findings.is_empty() or stations_section called
-  claim before stations_section(marks, found, shown, limit) {
+  claim before stations_section(marks, found, shown, given) {
     identical(marks, known)
       and found == findings
-      and shown == repeats.flagged_loops(findings)
-      and limit == tolerance
+      and shown == flags.flagged_loops(loops, findings, limit)
+      and given == tolerance
   }
 
-  flagged = repeats.flagged_loops(findings)
+  flagged = flags.flagged_loops(loops, findings, limit)
   var sections: List<Text> = [names_section(known, settled)]
-  for levelled in loops { sections.push(loop_section(levelled, flagged)) }
+  for levelled in loops { sections.push(loop_section(levelled, flagged, limit)) }
   if not findings.is_empty() {
     sections.push(stations_section(known, findings, flagged, tolerance))
   }
@@ -67,7 +71,7 @@ fn names_section(known: Catalog, settled: Names) -> Text {
   "Names\n" + unicode.format_table(rows, [])
 }
 
-fn loop_section(levelled: Levelled, flagged: Set<Text>) -> Text {
+fn loop_section(levelled: Levelled, flagged: Set<Text>, limit: Tolerance) -> Text {
   claim before display.line(heading) { heading.starts_with("Loop {levelled.run.name}: ") }
   claim before display.line(heading) {
     if levelled.outcome is :reduced(_) {
@@ -89,8 +93,18 @@ fn loop_section(levelled: Levelled, flagged: Set<Text>) -> Text {
       misclosure = display.signed_millimetres(reduction.misclosure)
       flag = if flagged.has(run.name) { ", FLAGGED for re-running" } else { "" }
       display.line("Loop {run.name}: misclosure {misclosure} mm{flag}")
+        + reasons(levelled, limit)
         + loop_table(levelled, reduction)
     }
+  }
+}
+
+// Returns the lines under a loop's heading that say why it's flagged.
+fn reasons(levelled: Levelled, limit: Tolerance) -> Text {
+  if flags.is_beyond_limit(levelled, limit) {
+    display.line("Its misclosure is beyond the limit of {limit} mm.")
+  } else {
+    ""
   }
 }
 
