@@ -1,20 +1,20 @@
 // Asks the operator what to do about a station whose values disagree.
 import ./display
 import ./operator
-import ./survey { Occupation }
+import ./survey { Value }
 
 // The operator keeps one of the station's values, or names the loops that have to be run again.
-pub type Decision = keep(Occupation) | rerun(List<Text>)
+pub type Decision = keep(Value) | rerun(List<Text>)
 
 data Choice { label: Text, decision: Decision }
 
 // Takes all of one station's values, and words that say how far apart they are.
-pub fn ask(values: [Occupation], gap: Str) -> Decision {
+pub fn ask(values: [Value], gap: Str) -> Decision {
   require values.size > 0
   claim if succeeds and result is :keep(kept) { values.has(kept) }
 
   // The harm would be the catalog's height being put down to a loop, and doubted along with it.
-  claim if succeeds and result is :keep(kept) { kept.is_check == is_checked_height(kept, values) }
+  claim if succeeds and result is :keep(kept) { kept.is_known() == is_known_height(kept, values) }
 
   // There's one list, which is shown before any answer is read. It offers every value and every
   // loop, under the station's name.
@@ -23,7 +23,9 @@ pub fn ask(values: [Occupation], gap: Str) -> Decision {
   claim before operator.list(labels) {
     every one in values {
       labels.any(label => is_keep_label(label, one))
-        and labels.has("Flag loop {one.loop_name} for re-running")
+        and if one.occupation is some(source) {
+          labels.has("Flag loop {source.loop_name} for re-running")
+        }
     }
   }
 
@@ -49,57 +51,68 @@ pub fn ask(values: [Occupation], gap: Str) -> Decision {
 }
 
 // Whether a decision does just what its label says.
-spec fn is_label_for(label: Str, decision: Decision, values: [Occupation]) -> Bool {
+spec fn is_label_for(label: Str, decision: Decision, values: [Value]) -> Bool {
   match decision {
     :keep(kept) => is_keep_label(label, kept)
     :rerun([name]) =>
-      label == "Flag loop {name} for re-running" and values.any(one => one.loop_name == name)
+      label == "Flag loop {name} for re-running" and values.any(one => is_from(one, name))
     :rerun(loops) =>
       label == "Flag all {loops.size} loops for re-running" and are_loops_of(loops, values)
   }
 }
 
-spec fn is_keep_label(label: Str, one: Occupation) -> Bool {
-  label.starts_with("Keep {one.height} m")
+spec fn is_keep_label(label: Str, one: Value) -> Bool { label.starts_with("Keep {one.height} m") }
+
+spec fn is_known_height(kept: Value, values: [Value]) -> Bool {
+  values.any(one => one.is_known() and one.height == kept.height)
 }
 
-spec fn is_checked_height(kept: Occupation, values: [Occupation]) -> Bool {
-  values.any(one => one.is_check and one.height == kept.height)
+spec fn is_from(one: Value, name: Str) -> Bool {
+  one.occupation is some(source) and source.loop_name == name
 }
 
-spec fn are_loops_of(loops: [Text], values: [Occupation]) -> Bool {
+spec fn are_loops_of(loops: [Text], values: [Value]) -> Bool {
   loops.all_distinct(name => name)
-    and values.all(one => loops.has(one.loop_name))
-    and loops.all(name => values.any(one => one.loop_name == name))
+    and (every one in values {
+      if one.occupation is some(source) { loops.has(source.loop_name) }
+    })
+    and loops.all(name => values.any(one => is_from(one, name)))
 }
 
 // Equal values share a choice, since a mark that many loops are checked on has many of them.
-fn keep_choices(values: [Occupation]) -> List<Choice> {
+fn keep_choices(values: [Value]) -> List<Choice> {
   claim every choice in result {
     choice.decision is :keep(kept)
       and values.has(kept)
       and is_keep_label(choice.label, kept)
-      and kept.is_check == is_checked_height(kept, values)
+      and kept.is_known() == is_known_height(kept, values)
   }
 
   claim every one in values { result.any(choice => is_keep_label(choice.label, one)) }
 
   values.group_by(one => one.height).map((height, equal) => {
-    loops = display.numbered("loop", loops_of(equal))
-    lines = display.numbered("line", equal.map(one => "{one.line}"))
-    kept = equal.first_where(one => one.is_check) else equal[0]
-    known = if kept.is_check { ", the catalog's height" } else { "" }
-    Choice { label: "Keep {height} m{known} ({loops}; {lines})", decision: :keep(kept) }
+    kept = equal.first_where(one => one.is_known()) else equal[0]
+    known = if kept.is_known() { ", the catalog's height" } else { "" }
+    Choice { label: "Keep {height} m{known}{sources(equal)}", decision: :keep(kept) }
   })
 }
 
-fn rerun_choices(values: [Occupation]) -> List<Choice> {
+// Returns the loops and lines that these values came from, in brackets, if any is from the book.
+fn sources(values: [Value]) -> Text {
+  lines = values.filter_map(one => one.occupation.map(source => "{source.line}"))
+  if lines.is_empty() { return "" }
+  " ({display.numbered("loop", loops_of(values))}; {display.numbered("line", lines)})"
+}
+
+fn rerun_choices(values: [Value]) -> List<Choice> {
   claim every choice in result {
     choice.decision is :rerun(_) and is_label_for(choice.label, choice.decision, values)
   }
 
   claim every one in values {
-    result.any(choice => choice.label == "Flag loop {one.loop_name} for re-running")
+    if one.occupation is some(source) {
+      result.any(choice => choice.label == "Flag loop {source.loop_name} for re-running")
+    }
   }
 
   loops = loops_of(values)
@@ -117,8 +130,8 @@ fn rerun_choices(values: [Occupation]) -> List<Choice> {
 }
 
 // Returns the loops that these values came from, once each.
-pub fn loops_of(values: [Occupation]) -> List<Text> {
+pub fn loops_of(values: [Value]) -> List<Text> {
   claim are_loops_of(result, values)
 
-  Set.of(values.map(one => one.loop_name)).keys()
+  Set.of(values.filter_map(one => one.occupation?.loop_name)).keys()
 }

@@ -2,19 +2,19 @@
 import ./display
 import ./dispute { Decision }
 import ./lengths { Metres, Tolerance }
-import ./survey { Occupation }
+import ./survey { Value }
 
 pub type Verdict = agreed | decided(Decision)
 
 // All of one station's values, and what came of comparing them.
-pub data Finding { values: List<Occupation>, verdict: Verdict } where values.size > 0
+pub data Finding { values: List<Value>, verdict: Verdict } where values.size > 0
 
 // Returns a finding for each station, in the order that they first appear.
-pub fn compare(occupations: [Occupation], tolerance: Tolerance) -> List<Finding> {
+pub fn compare(compared: [Value], tolerance: Tolerance) -> List<Finding> {
   // A station with two values that disagree is asked about.
   claim if succeeds {
-    every a in occupations {
-      every b in occupations {
+    every a in compared {
+      every b in compared {
         if a.station == b.station and disagree(a, b, tolerance) {
           any dispute.ask(values, _) returned _ { values.has(a) and values.has(b) }
         }
@@ -29,14 +29,14 @@ pub fn compare(occupations: [Occupation], tolerance: Tolerance) -> List<Finding>
 
   // A question is only about a station with two such values, and is given all of its values.
   claim before dispute.ask(values, _) {
-    values == occupations.filter(one => one.station == values[0].station) and any a in values {
+    values == compared.filter(one => one.station == values[0].station) and any a in values {
       any b in values { disagree(a, b, tolerance) }
     }
   }
 
   // No value is dropped.
   claim if succeeds {
-    every one in occupations {
+    every one in compared {
       any finding in result { finding.values.has(one) }
     }
   }
@@ -44,7 +44,7 @@ pub fn compare(occupations: [Occupation], tolerance: Tolerance) -> List<Finding>
   // A finding has all of its station's values, so none that disagrees is left out of a verdict.
   claim if succeeds {
     every finding in result {
-      finding.values == occupations.filter(one => one.station == finding.values[0].station)
+      finding.values == compared.filter(one => one.station == finding.values[0].station)
     }
   }
 
@@ -53,7 +53,7 @@ pub fn compare(occupations: [Occupation], tolerance: Tolerance) -> List<Finding>
   }
 
   var findings = List<Finding>()
-  stations = occupations.group_by(one => one.station)
+  stations = compared.group_by(one => one.station)
   prove every station, values in stations { values.size > 0 and values[0].station == station }
   for _, values in stations {
     invariant every station, group in stations {
@@ -101,8 +101,8 @@ pub fn Finding.height(self) -> Metres? {
   claim (result is none) == (@verdict is :decided(:rerun(_)))
   claim if @verdict is :agreed {
     result is some(height)
-      and if @values.any(one => one.is_check) {
-        any one in @values { one.is_check and one.height == height }
+      and if @values.any(one => one.is_known()) {
+        any one in @values { one.is_known() and one.height == height }
       } else {
         is_nearest_mean(height, @values)
       }
@@ -132,14 +132,14 @@ pub fn flagged_loops(findings: [Finding]) -> Set<Text> {
 }
 
 // The difference between the highest value and the lowest.
-pub fn spread(values: [Occupation]) -> Metres {
+pub fn spread(values: [Value]) -> Metres {
   require values.size > 0
 
   heights = values.map(one => one.height)
   (heights.max() else never) - (heights.min() else never)
 }
 
-fn is_beyond(values: [Occupation], tolerance: Tolerance) -> Bool {
+fn is_beyond(values: [Value], tolerance: Tolerance) -> Bool {
   require values.size > 0
   claim result == any a in values {
     any b in values { disagree(a, b, tolerance) }
@@ -148,19 +148,19 @@ fn is_beyond(values: [Occupation], tolerance: Tolerance) -> Bool {
   spread(values).units > tolerance.units
 }
 
-spec fn disagree(a: Occupation, b: Occupation, tolerance: Tolerance) -> Bool {
+spec fn disagree(a: Value, b: Value, tolerance: Tolerance) -> Bool {
   a.height.units - b.height.units > tolerance.units
 }
 
-// Returns the values that make a station's height when all of them agree. A mark that a loop was
-// checked on stays at its known height.
-pub fn basis(values: [Occupation]) -> List<Occupation> {
-  if values.first_where(one => one.is_check) is some(check) { [check] } else { values }
+// Returns the values that make a station's height when all of them agree. A mark stays at its known
+// height.
+pub fn basis(values: [Value]) -> List<Value> {
+  if values.first_where(one => one.is_known()) is some(known) { [known] } else { values }
 }
 
-fn agreed_height(values: [Occupation]) -> Metres { mean(basis(values)) }
+fn agreed_height(values: [Value]) -> Metres { mean(basis(values)) }
 
-fn mean(values: [Occupation]) -> Metres {
+fn mean(values: [Value]) -> Metres {
   require values.size > 0
   claim is_nearest_mean(result, values)
 
@@ -177,7 +177,7 @@ fn mean(values: [Occupation]) -> Metres {
 }
 
 // Whether a height is within half a tenth of a millimetre of the values' mean.
-spec fn is_nearest_mean(height: Metres, values: [Occupation]) -> Bool {
+spec fn is_nearest_mean(height: Metres, values: [Value]) -> Bool {
   total = values.sum(one => one.height.units)
   -values.size <= 2 * (height.units * values.size - total) <= values.size
 }

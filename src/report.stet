@@ -8,7 +8,7 @@ import ./flags
 import ./lengths { Tolerance }
 import ./names { Names }
 import ./repeats { Finding }
-import ./survey { Levelled, Obstacle, Occupation }
+import ./survey { Levelled, Obstacle, Value }
 
 pub fn render(
   known: Catalog,
@@ -187,14 +187,22 @@ fn result_of(finding: Finding, flagged: Set<Text>) -> Text {
       outcome = if finding.values.size == 1 { "not repeated" } else { "agreed" }
       outcome + warning(repeats.basis(finding.values), flagged)
     }
-    :decided(:keep(kept)) => "kept line {kept.line}" + warning([kept], flagged)
+    :decided(:keep(kept)) => describe_kept(kept) + warning([kept], flagged)
     :decided(:rerun(loops)) => "re-run {display.numbered("loop", loops)}"
   }
 }
 
-// Says so if a height comes from a loop that was flagged over some other station. A check's value
-// is the catalog's, and so isn't in doubt.
-fn warning(basis: [Occupation], flagged: Set<Text>) -> Text {
-  loops = dispute.loops_of(basis.filter(one => not one.is_check and flagged.has(one.loop_name)))
+fn describe_kept(kept: Value) -> Text {
+  if kept.occupation is some(source) {
+    "kept line {source.line}"
+  } else {
+    "kept the catalog's height"
+  }
+}
+
+// Says so if a height comes from a loop that's flagged. The catalog's height isn't in doubt.
+fn warning(basis: [Value], flagged: Set<Text>) -> Text {
+  loops =
+    dispute.loops_of(basis.filter(one => not one.is_known())).filter(name => flagged.has(name))
   if loops.is_empty() { "" } else { ", from flagged {display.numbered("loop", loops)}" }
 }

@@ -69,18 +69,20 @@ spec fn is_check_of(run: Loop, entry: Entry) -> Bool {
 // What makes two entries the same station: their mark, or their folded name if it was skipped.
 pub type Station = mark(Size) | unattached(Text)
 
-// One corrected value for a station. `name` is its mark's, or the spelling if that was skipped.
-pub data Occupation {
-  station: Station,
-  name: Text,
-  loop_name: Text,
-  line: Int,
-  height: Metres,
-  is_check: Bool,
-}
+// The entry of the book that a value comes from.
+pub data Occupation { loop_name: Text, line: Int, is_check: Bool }
 
-// Returns an occupation for each named entry of the loops that were reduced, in the book's order.
-pub fn occupations(loops: [Levelled], known: Catalog, settled: Names) -> List<Occupation> {
+// One value for a station. `name` is its mark's, or the spelling if that was skipped. A value with
+// no `occupation` is the catalog's own.
+pub data Value { station: Station, name: Text, height: Metres, occupation: Occupation? }
+
+pub fn Value.is_check(self) -> Bool { @occupation is some(source) and source.is_check }
+
+// Whether the value is the catalog's height, as a check's is, and so owes nothing to a reading.
+pub fn Value.is_known(self) -> Bool { @occupation is none or @is_check() }
+
+// Returns a value for each named entry of the loops that were reduced, in the book's order.
+pub fn values_in(loops: [Levelled], known: Catalog, settled: Names) -> List<Value> {
   // No value is dropped.
   claim every levelled in loops {
     every index in 0..levelled.run.entries.size {
@@ -101,24 +103,26 @@ pub fn occupations(loops: [Levelled], known: Catalog, settled: Names) -> List<Oc
 
   claim result.size == loops.sum(levelled => value_count(levelled))
 
-  var found = List<Occupation>()
+  var found = List<Value>()
   for levelled in loops {
     :reduced(reduction) = levelled.outcome else continue
     entries = levelled.run.entries
     for index, entry in entries {
       if entry.station.is_empty() { continue }
       mark = settled.mark_for(entry.station)
-      found.push(Occupation {
+      found.push(Value {
         station: if mark is some(at) {
           :mark(at)
         } else {
           :unattached(catalog.fold(entry.station))
         },
         name: if mark is some(at) { known.marks[at].name } else { entry.station },
-        loop_name: levelled.run.name,
-        line: entry.line,
         height: reduction.points[index].corrected(),
-        is_check: index == 0 or index == entries.size - 1,
+        occupation: Occupation {
+          loop_name: levelled.run.name,
+          line: entry.line,
+          is_check: index == 0 or index == entries.size - 1,
+        },
       })
     }
   }
@@ -141,9 +145,9 @@ spec fn value_count(levelled: Levelled) -> Int {
   }
 }
 
-// Whether an occupation is this entry's corrected height, for the station that it was matched to.
+// Whether a value is this entry's corrected height, for the station that it was matched to.
 spec fn is_value_of(
-  one: Occupation,
+  one: Value,
   levelled: Levelled,
   index: Int,
   known: Catalog,
@@ -151,16 +155,17 @@ spec fn is_value_of(
 ) -> Bool {
   :reduced(found) = levelled.outcome else return false
   entry = levelled.run.entries.get(index) else return false
+  source = one.occupation else return false
   point = found.points[index]
   entry.station != ""
     and is_station_of(one, entry, known, settled)
-    and one.loop_name == levelled.run.name
-    and one.line == entry.line
+    and source.loop_name == levelled.run.name
+    and source.line == entry.line
     and one.height.units == point.reduced.units - point.correction.units
-    and one.is_check == (index == 0 or index == found.points.size - 1)
+    and source.is_check == (index == 0 or index == found.points.size - 1)
 }
 
-spec fn is_station_of(one: Occupation, entry: Entry, known: Catalog, settled: Names) -> Bool {
+spec fn is_station_of(one: Value, entry: Entry, known: Catalog, settled: Names) -> Bool {
   match one.station {
     :mark(at) => attached_mark(entry, settled) == at
       and at < known.marks.size
