@@ -32,6 +32,8 @@ A row is one line, and so is the header, so a remark can't have several lines. A
       5  Flag all 2 loops for re-running
     Type the number of your choice.
 
+A mark's height in the catalog is always among its values, either as a check on it or as one more after the book's. If they all agree, the mark keeps that height.
+
 | Exit code | Meaning |
 |-|-|
 | 0 | Every loop was reduced, and none was flagged |

@@ -67,7 +67,7 @@ fn process(options: Options) -> Bool {
       and warned_at == misclosure
       and is_levelled(levelled, known, settled)
       and last repeats.compare(values, limit) returned compared
-      and values == survey.values_in(levelled, known, settled)
+      and values == survey.values_to_compare(levelled, known, settled)
       and limit == tolerance
       and compared == findings
   }
@@ -88,7 +88,7 @@ fn process(options: Options) -> Bool {
   settled = names.settle(known, names.spellings(loops))
   levelled = loops.map(run => survey.level(run, known, settled))
   flags.warn_of_misclosures(levelled, options.misclosure)
-  findings = repeats.compare(survey.values_in(levelled, known, settled), options.tolerance)
+  findings = repeats.compare(survey.values_to_compare(levelled, known, settled), options.tolerance)
   page = report.render(known, settled, levelled, findings, options.tolerance, options.misclosure)
   io.write_stdout(page) catch e {
     fail Failure.lost_output("the report is incomplete: {e.unquoted()}")

@@ -480,6 +480,104 @@ test "every loop that's beyond the limit is named before a value is asked about"
   })
 }
 
+test "a sight that's 900 mm from the catalog's height is asked about" with scenarios {
+  with_two_benches("1,08:00,BM 1,1.5,,\n1,08:30,BM 2,,0.9,\n1,09:00,BM 1,,,1.5\n", () => {
+    expect run_command("marks book", input: "2\n") == CommandResult {
+      stderr: """
+
+        The values for "BM 2" differ by 900.0 mm, and the tolerance is 3.0 mm.
+          1  Keep 100.6000 m (loop 1; line 3)
+          2  Keep 101.5000 m, the catalog's height
+          3  Flag loop 1 for re-running
+        Type the number of your choice.
+
+        """,
+      stdout: """
+        Names
+        Written as  Mark  Match
+        BM 1        BM 1  exact
+        BM 2        BM 2  exact
+
+        Loop 1: misclosure 0.0 mm
+        Line  Time   Station  Reduced m  Drift mm  Corrected m
+           2  08:00  BM 1      100.0000       0.0     100.0000
+           3  08:30  BM 2      100.6000       0.0     100.6000
+           4  09:00  BM 1      100.0000       0.0     100.0000
+
+        Stations, with a tolerance of 3.0 mm
+        Station  Height m  Catalog m  Values  Spread mm  Result
+        BM 1     100.0000   100.0000       2        0.0  agreed
+        BM 2     101.5000   101.5000       2      900.0  kept the catalog's height
+
+        """,
+    }
+
+    ran = run_command("marks book", input: "1\n")
+    expect ran.exit_code == 0
+    expect station_row(ran, "BM 2") == "BM 2 100.6000 101.5000 2 900.0 kept line 3"
+  })
+}
+
+test "a mark whose sight is just within tolerance keeps the catalog's height" with scenarios {
+  rows = "1,08:00,BM 1,1.5,,\n1,08:20,BM 2,,-0.007,\n1,08:40,Peg,,1.0,\n1,09:00,BM 1,,,1.488\n"
+  with_two_benches(rows, () => {
+    expect run_command("marks book") == CommandResult {
+      stdout: """
+        Names
+        Written as  Mark  Match
+        BM 1        BM 1  exact
+        BM 2        BM 2  exact
+        Peg         Peg   exact
+
+        Loop 1: misclosure +12.0 mm
+        Line  Time   Station  Reduced m  Drift mm  Corrected m
+           2  08:00  BM 1      100.0000       0.0     100.0000
+           3  08:20  BM 2      101.5070      +4.0     101.5030
+           4  08:40  Peg       100.5000      +8.0     100.4920
+           5  09:00  BM 1      100.0120     +12.0     100.0000
+
+        Stations, with a tolerance of 3.0 mm
+        Station  Height m  Catalog m  Values  Spread mm  Result
+        BM 1     100.0000   100.0000       2        0.0  agreed
+        BM 2     101.5000   101.5000       2        3.0  agreed
+        Peg      100.4920                  1        0.0  not repeated
+
+        """,
+    }
+
+    expect run_command("marks book -t 2.9").stderr.contains("\"BM 2\" differ by 3.0 mm")
+
+    // The height is the catalog's, so it isn't from the loop.
+    expect station_row(run_command("marks book --misclosure 0"), "BM 2").ends_with("3.0 agreed")
+  })
+}
+
+test "a sight of the catalog's very height shares its choice, in the sight's place" with scenarios {
+  rows = "1,8:00,BM 1,2,,\n1,8:00,BM 2,,0.5,\n1,8:00,BM 2,,0.6,\n1,9:00,BM 1,,,1\n"
+  with_two_benches(rows, () => {
+    ran = run_command("marks book", input: "1\n")
+    expect ran.stderr.ends_with("""
+        1  Keep 101.5000 m, the catalog's height (loop 1; line 3)
+        2  Keep 101.4000 m (loop 1; line 4)
+        3  Flag loop 1 for re-running
+      Type the number of your choice.
+
+      """)
+    expect station_row(ran, "BM 2") == "BM 2 101.5000 101.5000 3 100.0 kept the catalog's height"
+  })
+}
+
+test "a check in a loop that isn't reduced doesn't stand in for the catalog" with scenarios {
+  rows = "1,8:00,BM 2,1,,\n1,9:00,Peg,,,1\n2,8:00,BM 1,2,,\n2,8:30,BM 2,,0.6,\n2,9:00,BM 1,,,2\n"
+  with_two_benches(rows, () => {
+    ran = run_command("marks book", input: "1\n")
+    expect ran.stderr.contains(
+      "  1  Keep 101.4000 m (loop 2; line 5)\n  2  Keep 101.5000 m, the catalog's height\n"
+    )
+    expect not ran.stdout.contains("FLAGGED")
+  })
+}
+
 // ## A model of the whole program, in whole tenths of a millimetre
 
 // The heights are close, so that a line between the two marks has values that may agree.
@@ -520,8 +618,9 @@ data Stand { spelling: Spelling, line: Int, minute: Int, rise: Int }
 // it.
 data Visit { station: Text, name: Text, circuit: Int, line: Int, height: Int, is_check: Bool }
 
-// `keeps` is the value that a choice keeps, and `flags` is the circuits that it flags.
-data Offer { label: Text, keeps: Visit?, flags: List<Int> }
+// `height` is what a choice keeps, and `keeps` is the visit that gave it, unless the catalog did.
+// `flags` is the circuits that the choice flags.
+data Offer { label: Text, height: Int? = none, keeps: Visit? = none, flags: List<Int> = [] }
 
 fn metres(tenths: Int) -> Text { "{tenths / 10_000}.{(tenths % 10_000).zero_pad(4)}" }
 fn millimetres(tenths: Int) -> Text { "{tenths / 10}.{tenths % 10}" }
@@ -609,55 +708,74 @@ fn reduce_circuit(
   Reduced { misclosure, visits }
 }
 
-// Returns what should be offered for a station whose values disagree, with how each label begins.
+// Returns the catalog's height for a station, if it's one more of its values.
+fn extra_value(visits: [Visit]) -> Int? {
+  if visits.any(visit => visit.is_check) { none } else { known_height(visits[0].station) }
+}
+
+// Returns what should be offered for a station whose values disagree.
 fn offers_for(visits: [Visit]) -> List<Offer> {
   var offers = List<Offer>()
   for visit in visits {
-    if offers.any(offer => offer.keeps?.height == visit.height) { continue }
-    check = visits.first_where(other => other.is_check and other.height == visit.height)
-    known = if check is none { "" } else { ", the catalog's height" }
-    label = "Keep {metres(visit.height)} m{known} ("
-    offers.push(Offer { label, keeps: check else visit, flags: [] })
+    if offers.any(offer => offer.height == visit.height) { continue }
+    equal = visits.filter(other => other.height == visit.height)
+    is_known = visit.height == known_height(visit.station)
+    lines = listed("line", equal.map(other => other.line))
+    known = if is_known { ", the catalog's height" } else { "" }
+    offers.push(Offer {
+      label: "Keep {metres(visit.height)} m{known} ({listed("loop", circuits_of(equal))}; {lines})",
+      height: visit.height,
+      keeps: if is_known { equal.first_where(other => other.is_check) } else { visit },
+    })
   }
 
-  circuits = Set.of(visits.map(visit => visit.circuit)).keys()
+  if extra_value(visits) is some(height) and not visits.any(visit => visit.height == height) {
+    offers.push(Offer { label: "Keep {metres(height)} m, the catalog's height", height })
+  }
+
+  circuits = circuits_of(visits)
   for one in circuits {
-    offers.push(Offer { label: "Flag loop {one} ", keeps: none, flags: [one] })
+    offers.push(Offer { label: "Flag loop {one} for re-running", flags: [one] })
   }
 
   if circuits.size > 1 {
-    offers.push(Offer { label: "Flag all {circuits.size} loops ", keeps: none, flags: circuits })
+    offers.push(Offer { label: "Flag all {circuits.size} loops for re-running", flags: circuits })
   }
 
   offers
 }
 
+fn circuits_of(visits: [Visit]) -> List<Int> { Set.of(visits.map(visit => visit.circuit)).keys() }
+
 // Returns a station's height, given the offer that was picked if its values disagree.
 fn height_of(visits: [Visit], picked: Offer?) -> Int? {
-  if picked is some(offer) { return offer.keeps?.height }
-  if visits.any(visit => visit.is_check) { return known_height(visits[0].station) }
-  visits.sum(visit => visit.height).mul_div(1, visits.size, :half_even)
+  if picked is some(offer) { return offer.height }
+  known_height(visits[0].station)
+    else visits.sum(visit => visit.height).mul_div(1, visits.size, :half_even)
 }
 
-// With at most four loops, only a list of all four is cut short.
-fn loop_list(circuits: [Int]) -> Text {
-  shown = circuits.first_items(3).map(one => "{one}").join(", ")
-  "loop{if circuits.size > 1 { "s" } else { "" }} {shown}{if circuits.size > 3 { " and 1 more" } else { "" }}"
+fn listed(noun: Str, numbers: [Int]) -> Text {
+  shown = numbers.first_items(3).map(one => "{one}").join(", ")
+  rest = if numbers.size > 3 { " and {numbers.size - 3} more" } else { "" }
+  "{noun}{if numbers.size > 1 { "s" } else { "" }} {shown}{rest}"
 }
 
 // Returns how a station was settled, and which flagged loops its height rests on.
 fn result_for(visits: [Visit], picked: Offer?, flagged: Set<Int>) -> Text {
-  var outcome: Text = if visits.size == 1 { "not repeated" } else { "agreed" }
+  known = known_height(visits[0].station)
+  is_alone = visits.size == 1 and extra_value(visits) is none
+  var outcome: Text = if is_alone { "not repeated" } else { "agreed" }
   var sources = copy visits
   if picked is some(offer) {
-    kept = offer.keeps else return "re-run {loop_list(offer.flags)}"
+    if offer.height is none { return "re-run {listed("loop", offer.flags)}" }
+    kept = offer.keeps else return "kept the catalog's height"
     outcome = "kept line {kept.line}"
     sources = [kept]
   }
 
-  doubted = Set.of(sources.map(visit => visit.circuit)).keys().filter(one => flagged.has(one))
-  if doubted.is_empty() or sources.any(visit => visit.is_check) { return outcome }
-  "{outcome}, from flagged {loop_list(doubted)}"
+  doubted = circuits_of(sources).filter(one => flagged.has(one))
+  if doubted.is_empty() or height_of(visits, picked) == known { return outcome }
+  "{outcome}, from flagged {listed("loop", doubted)}"
 }
 
 // `name_picks` has the answer for each spelling, and `value_picks` the one for each station.
@@ -713,7 +831,9 @@ test "the questions and the report are those of a simple model, whatever is answ
     var disputes = List<(Text, List<Offer>)>()
     var stations = List<(List<Visit>, Offer?)>()
     for at, values in visits.group_by(visit => visit.station).values() {
-      spread = values.flat_map(a => values.map(b => a.height - b.height)).max() else 0
+      var compared = values.map(visit => visit.height)
+      if extra_value(values) is some(height) { compared.push(height) }
+      spread = compared.flat_map(a => compared.map(b => a - b)).max() else 0
       var picked: Offer? = none
       if spread > tolerance {
         offers = offers_for(values)
@@ -727,7 +847,7 @@ test "the questions and the report are those of a simple model, whatever is answ
 
       heights = [height_of(values, picked), known_height(values[0].station)]
       shown = heights.filter_map(height => height.map(tenths => "{metres(tenths)} ")).join("")
-      report.push("{values[0].name} {shown}{values.size} {millimetres(spread)} ")
+      report.push("{values[0].name} {shown}{compared.size} {millimetres(spread)} ")
       stations.push((values, picked))
     }
 
@@ -738,9 +858,7 @@ test "the questions and the report are those of a simple model, whatever is answ
     expect ran.stderr.count("Which mark") == inexact.size
     expect ran.stderr.count("The values for") == disputes.size
     for (heading, offers) in disputes {
-      labels = labels_under(ran.stderr, heading)
-      expect labels.size == offers.size
-      for at, offer in offers { expect labels[at].starts_with(offer.label) }
+      expect labels_under(ran.stderr, heading) == offers.map(offer => offer.label)
     }
 
     printed = single_spaced(ran.stdout).filter(line => {

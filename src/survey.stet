@@ -81,8 +81,18 @@ pub fn Value.is_check(self) -> Bool { @occupation is some(source) and source.is_
 // Whether the value is the catalog's height, as a check's is, and so owes nothing to a reading.
 pub fn Value.is_known(self) -> Bool { @occupation is none or @is_check() }
 
+// Returns the book's values, and then the catalog's.
+pub fn values_to_compare(loops: [Levelled], known: Catalog, settled: Names) -> List<Value> {
+  claim result
+    == values_in(loops, known, settled) + catalog_values(values_in(loops, known, settled), known)
+
+  booked = values_in(loops, known, settled)
+  added = catalog_values(booked, known)
+  booked + added
+}
+
 // Returns a value for each named entry of the loops that were reduced, in the book's order.
-pub fn values_in(loops: [Levelled], known: Catalog, settled: Names) -> List<Value> {
+fn values_in(loops: [Levelled], known: Catalog, settled: Names) -> List<Value> {
   // No value is dropped.
   claim every levelled in loops {
     every index in 0..levelled.run.entries.size {
@@ -174,4 +184,57 @@ spec fn is_station_of(one: Value, entry: Entry, known: Catalog, settled: Names) 
       and key == catalog.fold(entry.station)
       and one.name == entry.station
   }
+}
+
+// Returns the catalog's height for each mark that the book has values for, but no check on. A check
+// already brings that height into the comparison.
+fn catalog_values(booked: [Value], known: Catalog) -> List<Value> {
+  claim every one in booked {
+    if lacks_catalog_value(one, booked, known) {
+      any added in result { added.station == one.station }
+    }
+  }
+
+  claim every added in result {
+    is_catalog_value(added, known) and any one in booked {
+      one.station == added.station and lacks_catalog_value(one, booked, known)
+    }
+  }
+
+  claim result.all_distinct(added => added.station)
+
+  var covered = Set.of(booked.filter(one => one.is_check()).map(one => one.station))
+  var found = List<Value>()
+  for one in booked {
+    :mark(at) = one.station else continue
+    height = known.marks[at].height else continue
+    if covered.add(one.station) {
+      found.push(Value {
+        station: one.station,
+        name: known.marks[at].name,
+        height,
+        occupation: none,
+      })
+    }
+  }
+
+  found
+}
+
+pub spec fn height_in_catalog(station: Station, known: Catalog) -> Level? {
+  :mark(at) = station else return none
+  mark = try known.marks.get(at)
+  mark.height
+}
+
+// Whether this value's station has a height in the catalog, and none of its values is a check.
+spec fn lacks_catalog_value(one: Value, booked: [Value], known: Catalog) -> Bool {
+  height_in_catalog(one.station, known) is not none
+    and not any other in booked { other.station == one.station and other.is_check() }
+}
+
+spec fn is_catalog_value(one: Value, known: Catalog) -> Bool {
+  one.occupation is none
+    and height_in_catalog(one.station, known) is some(height)
+    and one.height.units == height.units
 }

@@ -5,7 +5,8 @@ set -eu
 
 awk 'BEGIN { print "mark,height"; for (n = 0; n < 20000; n++) print "BM " n ",100" }' > marks
 
-# Each mark is levelled to four times. For the odd ones, the last value is 10 mm off.
+# Each mark is levelled to four times, and the catalog gives it a fifth value. For the odd ones, the
+# fourth is 10 mm off.
 awk 'BEGIN {
   print "loop,time,station,backsight,intermediate,foresight"
   for (loop = 0; loop < 10000; loop++) {
@@ -24,7 +25,7 @@ awk 'BEGIN { for (n = 0; n < 10050; n++) print 1 }' > answers
 test "$(grep -c '^Which mark' questions)" = 50
 test "$(grep -c '^Benchmark \([0-9]*\)  *BM \1  *confirmed$' report)" = 50
 test "$(grep -c '^The values for' questions)" = 10000
-test "$(grep -c ' 100.0000 .* 10.0  kept line' report)" = 10000
+test "$(grep -c ' 100.0000 .* 10.0  kept the catalog.s height$' report)" = 10000
 test "$(grep -c ' agreed$' report)" = 10000
 
 # The same again, with all four of a mark's loops flagged in answer to each repeat.
@@ -34,4 +35,4 @@ code=0
 
 test "$code" = 1
 test "$(grep -c '^Loop .*, FLAGGED for re-running$' report)" = 10000
-test "$(grep -c '^BM [0-9]*  *100.0000  *4  *10.0  re-run loops .* and 1 more$' report)" = 10000
+test "$(grep -c '^BM [0-9]*  *100.0000  *5  *10.0  re-run loops .* and 1 more$' report)" = 10000
