@@ -32,7 +32,9 @@ A row is one line, and so is the header, so a remark can't have several lines. A
       5  Flag all 2 loops for re-running
     Type the number of your choice.
 
-A mark's height in the catalog is always among its values, either as a check on it or as one more after the book's. If they all agree, the mark keeps that height.
+A mark's height in the catalog is always among its values, either as a check on it or as one more after the book's. If they all agree, the mark keeps that height. If you keep a value that's beyond tolerance of it, every reduced loop that opens or closes on the mark is flagged, and nothing is reduced again. The choice says so:
+
+      1  Keep 101.4900 m (loop 1; line 3), and flag loop 2
 
 | Exit code | Meaning |
 |-|-|

@@ -25,9 +25,7 @@ pub spec fn is_flagged(
   limit: Tolerance,
 ) -> Bool {
   (any levelled in loops { levelled.run.name == name and miscloses(levelled, limit) })
-    or any finding in findings {
-      finding.verdict is :decided(:rerun(named)) and named.has(name)
-    }
+    or any finding in findings { finding.flags(name) }
 }
 
 pub spec fn miscloses(levelled: Levelled, limit: Tolerance) -> Bool {

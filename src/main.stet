@@ -80,7 +80,7 @@ fn process(options: Options) -> Bool {
     last report.render(_, _, levelled, findings, _, limit) returned _
       and result
         == (levelled.all(one => one.outcome is :reduced(_) and not flags.miscloses(one, limit))
-          and not findings.any(one => one.verdict is :decided(:rerun(_))))
+          and not findings.any(one => one.verdict is :decided(:rerun(_) | :overrule(_))))
   }
 
   known = load(options.catalog_file, text => catalog.parse(text))

@@ -338,7 +338,7 @@ test "a visit to a known mark is compared with the checks on it" with scenarios 
     ran = run_command("marks book", input: "1\n1\n")
     expect ran.stderr.ends_with("""
         1  Keep 100.0000 m, the catalog's height (loop 1; lines 2, 4)
-        2  Keep 100.0100 m (loop 1; line 3)
+        2  Keep 100.0100 m (loop 1; line 3), and flag loop 1
         3  Flag loop 1 for re-running
       Type the number of your choice.
 
@@ -578,6 +578,146 @@ test "a check in a loop that isn't reduced doesn't stand in for the catalog" wit
   })
 }
 
+const on_second_bench = "2,10:00,BM 2,1.0,,\n2,10:30,Peg,,1.2,\n2,11:00,BM 2,,,1.0\n"
+
+test "rejecting a check's catalog height flags the loop that stands on it" with scenarios {
+  rows = "1,08:00,BM 1,1.5,,\n1,08:30,BM 2,,0.01,\n1,09:00,BM 1,,,1.5\n"
+  with_two_benches(rows + on_second_bench, () => {
+    expect run_command("marks book", input: "1\n") == CommandResult {
+      exit_code: 1,
+      stderr: """
+
+        The values for "BM 2" differ by 10.0 mm, and the tolerance is 3.0 mm.
+          1  Keep 101.4900 m (loop 1; line 3), and flag loop 2
+          2  Keep 101.5000 m, the catalog's height (loop 2; lines 5, 7)
+          3  Flag loop 1 for re-running
+          4  Flag loop 2 for re-running
+          5  Flag all 2 loops for re-running
+        Type the number of your choice.
+
+        """,
+      stdout: """
+        Names
+        Written as  Mark  Match
+        BM 1        BM 1  exact
+        BM 2        BM 2  exact
+        Peg         Peg   exact
+
+        Loop 1: misclosure 0.0 mm
+        Line  Time   Station  Reduced m  Drift mm  Corrected m
+           2  08:00  BM 1      100.0000       0.0     100.0000
+           3  08:30  BM 2      101.4900       0.0     101.4900
+           4  09:00  BM 1      100.0000       0.0     100.0000
+
+        Loop 2: misclosure 0.0 mm, FLAGGED for re-running
+        It was checked on "BM 2", whose catalog height wasn't kept.
+        Line  Time   Station  Reduced m  Drift mm  Corrected m
+           5  10:00  BM 2      101.5000       0.0     101.5000
+           6  10:30  Peg       101.3000       0.0     101.3000
+           7  11:00  BM 2      101.5000       0.0     101.5000
+
+        Stations, with a tolerance of 3.0 mm
+        Station  Height m  Catalog m  Values  Spread mm  Result
+        BM 1     100.0000   100.0000       2        0.0  agreed
+        BM 2     101.4900   101.5000       3       10.0  kept line 3
+        Peg      101.3000                  1        0.0  not repeated, from flagged loop 2
+
+        """,
+    }
+
+    expect not run_command("marks book", input: each("2", "3", "4")).stdout.contains("checked on")
+  })
+}
+
+test "keeping a value that's just within tolerance of a check flags nothing" with scenarios {
+  rows = "1,08:00,BM 1,1.5,,\n1,08:20,BM 2,,0.01,\n1,08:40,BM 2,,0.003,\n1,09:00,BM 1,,,1.5\n"
+  with_two_benches(rows + on_second_bench, () => {
+    ran = run_command("marks book", input: "2\n")
+    expect ran.exit_code == 0 and ran.stdout == """
+      Names
+      Written as  Mark  Match
+      BM 1        BM 1  exact
+      BM 2        BM 2  exact
+      Peg         Peg   exact
+
+      Loop 1: misclosure 0.0 mm
+      Line  Time   Station  Reduced m  Drift mm  Corrected m
+         2  08:00  BM 1      100.0000       0.0     100.0000
+         3  08:20  BM 2      101.4900       0.0     101.4900
+         4  08:40  BM 2      101.4970       0.0     101.4970
+         5  09:00  BM 1      100.0000       0.0     100.0000
+
+      Loop 2: misclosure 0.0 mm
+      Line  Time   Station  Reduced m  Drift mm  Corrected m
+         6  10:00  BM 2      101.5000       0.0     101.5000
+         7  10:30  Peg       101.3000       0.0     101.3000
+         8  11:00  BM 2      101.5000       0.0     101.5000
+
+      Stations, with a tolerance of 3.0 mm
+      Station  Height m  Catalog m  Values  Spread mm  Result
+      BM 1     100.0000   100.0000       2        0.0  agreed
+      BM 2     101.4970   101.5000       4       10.0  kept line 4
+      Peg      101.3000                  1        0.0  not repeated
+
+      """
+  })
+}
+
+test "a choice flags a check's loop from just beyond tolerance, above or below" with scenarios {
+  sights = ["1.0031", "1.003", "0.997", "0.9969"].map(sight => "1,8:30,BM 1,,{sight},\n").join("")
+  with_two_benches("1,8:00,BM 1,1,,\n{sights}1,9:00,BM 1,,,1\n", () => {
+    (answer, exit_code) = each(("1", 0), ("2", 1), ("3", 0), ("4", 0), ("5", 1))
+    ran = run_command("marks book", input: answer)
+    expect ran.exit_code == exit_code and ran.stderr.contains("""
+        2  Keep 99.9969 m (loop 1; line 3), and flag loop 1
+        3  Keep 99.9970 m (loop 1; line 4)
+        4  Keep 100.0030 m (loop 1; line 5)
+        5  Keep 100.0031 m (loop 1; line 6), and flag loop 1
+
+      """)
+    expect station_row(ran, "BM 1").ends_with(", from flagged loop 1") == (exit_code == 1)
+  })
+}
+
+test "a loop's reasons are the limit, its opening mark and then its closing one" with scenarios {
+  rows = """
+    1,8:00,BM 1,2,,
+    1,8:10,BM 1,,2.1,
+    1,8:20,BM 2,,0.6,
+    1,9:00,BM 1,,,2
+    2,8:00,bm2,1,,
+    2,9:00,bm1,,,2.4
+    3,8:00,BM 1,2,,
+    3,9:00,BM 2,,,0.5
+    4,8:00,BM 1,2,,
+    4,9:00,Peg,,,0.5
+    5,8:00,bm1,2,,
+    5,9:00,BM 1,,,2
+    """
+  with_two_benches(rows, () => {
+    ran = run_command("marks book", input: "2\n1\n")
+    expect ran.stderr.contains("(loop 1; line 3), and flag loops 1, 2, 3 and 1 more\n")
+    expect ran.stderr.contains("(loop 1; line 4), and flag loops 2, 3\n")
+    expect ran.stdout.lines()
+        .filter(line => line.starts_with("Loop") or line.starts_with("It"))
+        .join("\n")
+      == """
+        Loop 1: misclosure 0.0 mm, FLAGGED for re-running
+        It was checked on "BM 1", whose catalog height wasn't kept.
+        Loop 2: misclosure +100.0 mm, FLAGGED for re-running
+        Its misclosure is beyond the limit of 12.0 mm.
+        It was checked on "BM 2", whose catalog height wasn't kept.
+        It was checked on "BM 1", whose catalog height wasn't kept.
+        Loop 3: misclosure 0.0 mm, FLAGGED for re-running
+        It was checked on "BM 1", whose catalog height wasn't kept.
+        It was checked on "BM 2", whose catalog height wasn't kept.
+        Loop 4: not reduced, as the catalog has no height for "Peg" (line 11)
+        Loop 5: misclosure 0.0 mm, FLAGGED for re-running
+        It was checked on "BM 1", whose catalog height wasn't kept.
+        """
+  })
+}
+
 // ## A model of the whole program, in whole tenths of a millimetre
 
 // The heights are close, so that a line between the two marks has values that may agree.
@@ -714,7 +854,7 @@ fn extra_value(visits: [Visit]) -> Int? {
 }
 
 // Returns what should be offered for a station whose values disagree.
-fn offers_for(visits: [Visit]) -> List<Offer> {
+fn offers_for(visits: [Visit], tolerance: Int) -> List<Offer> {
   var offers = List<Offer>()
   for visit in visits {
     if offers.any(offer => offer.height == visit.height) { continue }
@@ -722,8 +862,15 @@ fn offers_for(visits: [Visit]) -> List<Offer> {
     is_known = visit.height == known_height(visit.station)
     lines = listed("line", equal.map(other => other.line))
     known = if is_known { ", the catalog's height" } else { "" }
+    var label =
+      "Keep {metres(visit.height)} m{known} ({listed("loop", circuits_of(equal))}; {lines})"
+    is_far =
+      known_height(visit.station) is some(height) and (visit.height - height).abs() > tolerance
+    flags = circuits_of(visits.filter(other => is_far and other.is_check))
+    if not flags.is_empty() { label.add(", and flag {listed("loop", flags)}") }
     offers.push(Offer {
-      label: "Keep {metres(visit.height)} m{known} ({listed("loop", circuits_of(equal))}; {lines})",
+      label,
+      flags,
       height: visit.height,
       keeps: if is_known { equal.first_where(other => other.is_check) } else { visit },
     })
@@ -836,7 +983,7 @@ test "the questions and the report are those of a simple model, whatever is answ
       spread = compared.flat_map(a => compared.map(b => a - b)).max() else 0
       var picked: Offer? = none
       if spread > tolerance {
-        offers = offers_for(values)
+        offers = offers_for(values, tolerance)
         choice = value_picks[at] % offers.size
         answers.add("{choice + 1}\n")
         picked = offers[choice]
@@ -849,6 +996,24 @@ test "the questions and the report are those of a simple model, whatever is answ
       shown = heights.filter_map(height => height.map(tenths => "{metres(tenths)} ")).join("")
       report.push("{values[0].name} {shown}{compared.size} {millimetres(spread)} ")
       stations.push((values, picked))
+    }
+
+    // A loop's table follows the lines about the marks whose heights weren't kept.
+    for name, circuit in stands {
+      checks = [circuit[0], circuit[circuit.size - 1]]
+      for mark in Set.of(checks.filter_map(check => attached.get(check.spelling))) {
+        is_rejected = stations.any(((values, picked)) => {
+          values[0].station == mark
+            and picked is some(offer)
+            and offer.height is not none
+            and offer.flags.has(name)
+        })
+
+        if not is_rejected { continue }
+        table_at = report.find_where(row => row.starts_with("{circuit[0].line} 08:00 "))
+          else panic("a loop that's flagged was reduced")
+        report.insert(table_at, "It was checked on \"{mark}\", whose catalog height wasn't kept.")
+      }
     }
 
     ran = run_command(command, input: answers)

@@ -2,7 +2,7 @@
 import ./display
 import ./dispute { Decision }
 import ./lengths { Metres, Tolerance }
-import ./survey { Value }
+import ./survey { Station, Value }
 
 pub type Verdict = agreed | decided(Decision)
 
@@ -16,19 +16,19 @@ pub fn compare(compared: [Value], tolerance: Tolerance) -> List<Finding> {
     every a in compared {
       every b in compared {
         if a.station == b.station and disagree(a, b, tolerance) {
-          any dispute.ask(values, _) returned _ { values.has(a) and values.has(b) }
+          any dispute.ask(values, _, _) returned _ { values.has(a) and values.has(b) }
         }
       }
     }
   }
 
   // No station is asked about twice.
-  claim before dispute.ask(values, _) {
-    every dispute.ask(earlier, _) returned _ { earlier[0].station != values[0].station }
+  claim before dispute.ask(values, _, _) {
+    every dispute.ask(earlier, _, _) returned _ { earlier[0].station != values[0].station }
   }
 
   // A question is only about a station with two such values, and is given all of its values.
-  claim before dispute.ask(values, _) {
+  claim before dispute.ask(values, _, _) {
     values == compared.filter(one => one.station == values[0].station) and any a in values {
       any b in values { disagree(a, b, tolerance) }
     }
@@ -58,7 +58,7 @@ pub fn compare(compared: [Value], tolerance: Tolerance) -> List<Finding> {
   for _, values in stations {
     invariant every station, group in stations {
       if not _rest.has(station) and is_beyond(group, tolerance) {
-        any dispute.ask(asked, _) returned _ { identical(asked, group) }
+        any dispute.ask(asked, _, _) returned _ { identical(asked, group) }
       }
     }
 
@@ -66,13 +66,13 @@ pub fn compare(compared: [Value], tolerance: Tolerance) -> List<Finding> {
       _rest.has(station) or any finding in findings { identical(finding.values, group) }
     }
 
-    invariant every dispute.ask(asked, _) returned _ {
+    invariant every dispute.ask(asked, _, _) returned _ {
       asked.size > 0 and not _rest.has(asked[0].station)
     }
 
     verdict: Verdict = if is_beyond(values, tolerance) {
       gap = "{display.millimetres(spread(values))} mm, and the tolerance is {tolerance} mm"
-      :decided(dispute.ask(values, gap))
+      :decided(dispute.ask(values, gap, tolerance))
     } else {
       :agreed
     }
@@ -89,15 +89,15 @@ spec fn is_justified(finding: Finding, tolerance: Tolerance) -> Bool {
     :agreed => every a in finding.values {
       every b in finding.values { not disagree(a, b, tolerance) }
     }
-    :decided(decision) => any dispute.ask(values, _) returned answer {
-      values == finding.values and answer == decision
+    :decided(decision) => any dispute.ask(values, _, given) returned answer {
+      values == finding.values and given == tolerance and answer == decision
     }
   }
 }
 
 // Returns none if the station has to wait for a loop to be run again.
 pub fn Finding.height(self) -> Metres? {
-  claim if @verdict is :decided(:keep(kept)) { result == kept.height }
+  claim if @verdict is :decided(:keep(kept) | :overrule(kept)) { result == kept.height }
   claim (result is none) == (@verdict is :decided(:rerun(_)))
   claim if @verdict is :agreed {
     result is some(height)
@@ -110,7 +110,7 @@ pub fn Finding.height(self) -> Metres? {
 
   match @verdict {
     :agreed => agreed_height(@values)
-    :decided(:keep(kept)) => kept.height
+    :decided(:keep(kept) | :overrule(kept)) => kept.height
     :decided(:rerun(_)) => none
   }
 }
@@ -118,17 +118,41 @@ pub fn Finding.height(self) -> Metres? {
 // Returns the names of the loops that the operator flagged for re-running.
 pub fn flagged_loops(findings: [Finding]) -> Set<Text> {
   claim every name: Text {
-    result.has(name) == any finding in findings {
-      finding.verdict is :decided(:rerun(loops)) and loops.has(name)
-    }
+    result.has(name) == any finding in findings { finding.flags(name) }
   }
 
   var flagged = Set<Text>()
   for finding in findings {
-    if finding.verdict is :decided(:rerun(loops)) { flagged.extend(loops) }
+    match finding.verdict {
+      :agreed | :decided(:keep(_)) => {}
+      :decided(:overrule(_)) => flagged.extend(dispute.checked_loops(finding.values))
+      :decided(:rerun(loops)) => flagged.extend(loops)
+    }
   }
 
   flagged
+}
+
+// Whether the choice that the operator picked for this station flags a loop.
+pub spec fn Finding.flags(self, name: Str) -> Bool {
+  @verdict is :decided(:rerun(loops)) and loops.has(name)
+    or @verdict is :decided(:overrule(_)) and dispute.is_checked_by(@values, name)
+}
+
+// Returns the marks whose checks the operator overruled.
+pub fn overruled_marks(findings: [Finding]) -> Set<Station> {
+  claim every station: Station {
+    result.has(station) == any finding in findings {
+      finding.verdict is :decided(:overrule(kept)) and kept.station == station
+    }
+  }
+
+  var marks = Set<Station>()
+  for finding in findings {
+    if finding.verdict is :decided(:overrule(kept)) { marks.add(kept.station) }
+  }
+
+  marks
 }
 
 // The difference between the highest value and the lowest.

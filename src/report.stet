@@ -1,5 +1,6 @@
 // The report that's printed when every question has been answered.
 import unicode
+import ./book { Loop }
 import ./catalog { Catalog }
 import ./display
 import ./dispute
@@ -8,7 +9,7 @@ import ./flags
 import ./lengths { Tolerance }
 import ./names { Names }
 import ./repeats { Finding }
-import ./survey { Levelled, Obstacle, Value }
+import ./survey { Levelled, Obstacle, Station, Value }
 
 pub fn render(
   known: Catalog,
@@ -24,10 +25,12 @@ pub fn render(
   }
 
   claim loop_section.calls.size == loops.size
-  claim before loop_section(levelled, shown, given) {
+  claim before loop_section(levelled, shown, reasons) {
     loops.get(loop_section.calls.size) == levelled
       and shown == flags.flagged_loops(loops, findings, limit)
-      and given == limit
+      and reasons
+        == limit_reason(levelled, limit)
+          + check_reasons(levelled.run, known, settled, repeats.overruled_marks(findings))
   }
 
   claim findings.is_empty() or stations_section called
@@ -39,8 +42,13 @@ pub fn render(
   }
 
   flagged = flags.flagged_loops(loops, findings, limit)
+  overruled = repeats.overruled_marks(findings)
   var sections: List<Text> = [names_section(known, settled)]
-  for levelled in loops { sections.push(loop_section(levelled, flagged, limit)) }
+  for levelled in loops {
+    reasons = limit_reason(levelled, limit) + check_reasons(levelled.run, known, settled, overruled)
+    sections.push(loop_section(levelled, flagged, reasons))
+  }
+
   if not findings.is_empty() {
     sections.push(stations_section(known, findings, flagged, tolerance))
   }
@@ -71,7 +79,8 @@ fn names_section(known: Catalog, settled: Names) -> Text {
   "Names\n" + unicode.format_table(rows, [])
 }
 
-fn loop_section(levelled: Levelled, flagged: Set<Text>, limit: Tolerance) -> Text {
+// `reasons` has the lines that go under the heading, if the loop was reduced.
+fn loop_section(levelled: Levelled, flagged: Set<Text>, reasons: Str) -> Text {
   claim before display.line(heading) { heading.starts_with("Loop {levelled.run.name}: ") }
   claim before display.line(heading) {
     if levelled.outcome is :reduced(_) {
@@ -93,19 +102,31 @@ fn loop_section(levelled: Levelled, flagged: Set<Text>, limit: Tolerance) -> Tex
       misclosure = display.signed_millimetres(reduction.misclosure)
       flag = if flagged.has(run.name) { ", FLAGGED for re-running" } else { "" }
       display.line("Loop {run.name}: misclosure {misclosure} mm{flag}")
-        + reasons(levelled, limit)
+        + reasons
         + loop_table(levelled, reduction)
     }
   }
 }
 
-// Returns the lines under a loop's heading that say why it's flagged.
-fn reasons(levelled: Levelled, limit: Tolerance) -> Text {
+fn limit_reason(levelled: Levelled, limit: Tolerance) -> Text {
   if flags.is_beyond_limit(levelled, limit) {
     display.line("Its misclosure is beyond the limit of {limit} mm.")
   } else {
     ""
   }
+}
+
+fn check_reasons(run: Loop, known: Catalog, settled: Names, overruled: Set<Station>) -> Text {
+  var marks = [run.opening(), run.closing()].filter_map(check => settled.mark_for(check.station))
+  marks.dedup()
+  marks
+    .filter(at => overruled.has(:mark(at)))
+    .map(at => {
+      display.line(
+        "It was checked on \"{known.marks[at].name}\", whose catalog height wasn't kept."
+      )
+    })
+    .join("")
 }
 
 fn explain(obstacle: Obstacle) -> Text {
@@ -187,7 +208,7 @@ fn result_of(finding: Finding, flagged: Set<Text>) -> Text {
       outcome = if finding.values.size == 1 { "not repeated" } else { "agreed" }
       outcome + warning(repeats.basis(finding.values), flagged)
     }
-    :decided(:keep(kept)) => describe_kept(kept) + warning([kept], flagged)
+    :decided(:keep(kept) | :overrule(kept)) => describe_kept(kept) + warning([kept], flagged)
     :decided(:rerun(loops)) => "re-run {display.numbered("loop", loops)}"
   }
 }

@@ -47,3 +47,23 @@ awk -v size=$size -v header=$header 'BEGIN {
 awk -v size=$size 'BEGIN { for (n = 0; n < size / 4; n++) print 3 }' > answers
 run "many stations that each have their loop flagged" 1
 test "$(grep -c ' re-run loop [0-9]*$' report)" = $((size / 4))
+
+awk -v size=$size -v header=$header 'BEGIN {
+  print header
+  for (n = 0; n < size / 3; n++) {
+    printf "%d,08:00,BM 000000,1,,\n%d,08:30,BM 000000,,%.4f,\n%d,09:00,BM 000000,,,1\n", n, n, 2 + n / 10000, n
+  }
+}' > book
+echo 2 > answers
+run "many loops that are checked on one mark, with as many values that would each flag them all" 1
+test "$(grep -c ', and flag loops 0, 1, 2 and [0-9]* more$' questions)" = $((size / 3))
+test "$(grep -c '^It was checked on "BM 000000"' report)" = $((size / 3))
+
+awk -v size=$size -v header=$header 'BEGIN {
+  print header
+  for (n = 0; n < size / 2; n++) printf "%d,08:00,BM %06d,1,,\n%d,09:00,BM %06d,,,2\n", n, n, n, n
+}' > book
+: > answers
+run "many loops that are beyond the limit" 1
+test "$(grep -c ' -1000.0 mm ' questions)" = $((size / 2))
+test "$(grep -c '^Its misclosure is beyond' report)" = $((size / 2))
