@@ -22,6 +22,8 @@ pub fn ask(values: [Value], gap: Str, tolerance: Tolerance) -> Decision {
     kept.is_known() == is_known_height(kept, values)
   }
 
+  claim if succeeds and result is :rerun(loops) { loops.size > 0 }
+
   // There's one list, which is shown before any answer is read. It offers every value and every
   // loop, under the station's name.
   claim operator.list.calls.size <= 1
@@ -137,7 +139,9 @@ fn sources(values: [Value]) -> Text {
 
 fn rerun_choices(values: [Value]) -> List<Choice> {
   claim every choice in result {
-    choice.decision is :rerun(_) and is_label_for(choice.label, choice.decision, values)
+    choice.decision is :rerun(loops)
+      and loops.size > 0
+      and is_label_for(choice.label, choice.decision, values)
   }
 
   claim every one in values {
@@ -170,6 +174,7 @@ pub fn loops_of(values: [Value]) -> List<Text> {
 // Returns the loops that open or close on the station that has these values.
 pub fn checked_loops(values: [Value]) -> List<Text> {
   claim every name: Text { result.has(name) == is_checked_by(values, name) }
+  claim (result.size > 0) == values.any(one => one.is_check())
 
   loops_of(values.filter(one => one.is_check()))
 }

@@ -8,6 +8,9 @@ import ./survey { Levelled }
 // Returns the names of the loops that are flagged for re-running.
 pub fn flagged_loops(loops: [Levelled], findings: [Finding], limit: Tolerance) -> Set<Text> {
   claim every name: Text { result.has(name) == is_flagged(name, loops, findings, limit) }
+  claim result.is_empty()
+    == (not loops.any(levelled => miscloses(levelled, limit))
+      and not findings.any(finding => finding.flags_any()))
 
   var flagged = repeats.flagged_loops(findings)
   for levelled in loops {

@@ -52,6 +52,13 @@ pub fn compare(compared: [Value], tolerance: Tolerance) -> List<Finding> {
     every finding in result { is_justified(finding, tolerance) }
   }
 
+  // A station is only left without a height, or its checks overruled, if a loop is flagged for it.
+  claim if succeeds {
+    every finding in result {
+      finding.flags_any() == (finding.verdict is :decided(:rerun(_) | :overrule(_)))
+    }
+  }
+
   var findings = List<Finding>()
   stations = compared.group_by(one => one.station)
   prove every station, values in stations { values.size > 0 and values[0].station == station }
@@ -121,6 +128,8 @@ pub fn flagged_loops(findings: [Finding]) -> Set<Text> {
     result.has(name) == any finding in findings { finding.flags(name) }
   }
 
+  claim result.is_empty() == not findings.any(finding => finding.flags_any())
+
   var flagged = Set<Text>()
   for finding in findings {
     match finding.verdict {
@@ -137,6 +146,11 @@ pub fn flagged_loops(findings: [Finding]) -> Set<Text> {
 pub spec fn Finding.flags(self, name: Str) -> Bool {
   @verdict is :decided(:rerun(loops)) and loops.has(name)
     or @verdict is :decided(:overrule(_)) and dispute.is_checked_by(@values, name)
+}
+
+pub spec fn Finding.flags_any(self) -> Bool {
+  @verdict is :decided(:rerun(loops)) and loops.size > 0
+    or @verdict is :decided(:overrule(_)) and @values.any(one => one.is_check())
 }
 
 // Returns the marks whose checks the operator overruled.

@@ -190,22 +190,37 @@ spec fn is_station_of(one: Value, entry: Entry, known: Catalog, settled: Names) 
 // already brings that height into the comparison.
 fn catalog_values(booked: [Value], known: Catalog) -> List<Value> {
   claim every one in booked {
-    if lacks_catalog_value(one, booked, known) {
+    if height_in_catalog(one.station, known) is not none and not has_check(one.station, booked) {
       any added in result { added.station == one.station }
     }
   }
 
   claim every added in result {
-    is_catalog_value(added, known) and any one in booked {
-      one.station == added.station and lacks_catalog_value(one, booked, known)
-    }
+    is_catalog_value(added, known)
+      and not has_check(added.station, booked)
+      and any one in booked { one.station == added.station }
   }
 
   claim result.all_distinct(added => added.station)
 
   var covered = Set.of(booked.filter(one => one.is_check()).map(one => one.station))
   var found = List<Value>()
-  for one in booked {
+  for index, one in booked {
+    invariant every station: Station {
+      covered.has(station)
+        == (has_check(station, booked) or any added in found { added.station == station })
+    }
+
+    invariant every done in booked[..index] {
+      height_in_catalog(done.station, known) is none or covered.has(done.station)
+    }
+
+    invariant every added in found {
+      is_catalog_value(added, known)
+        and not has_check(added.station, booked)
+        and any other in booked { other.station == added.station }
+    }
+
     :mark(at) = one.station else continue
     height = known.marks[at].height else continue
     if covered.add(one.station) {
@@ -227,10 +242,8 @@ pub spec fn height_in_catalog(station: Station, known: Catalog) -> Level? {
   mark.height
 }
 
-// Whether this value's station has a height in the catalog, and none of its values is a check.
-spec fn lacks_catalog_value(one: Value, booked: [Value], known: Catalog) -> Bool {
-  height_in_catalog(one.station, known) is not none
-    and not any other in booked { other.station == one.station and other.is_check() }
+spec fn has_check(station: Station, values: [Value]) -> Bool {
+  any one in values { one.station == station and one.is_check() }
 }
 
 spec fn is_catalog_value(one: Value, known: Catalog) -> Bool {
