@@ -6,7 +6,7 @@ import ./book
 import ./catalog
 import ./dispute
 import ./flags
-import ./lengths { Tolerance }
+import ./lengths { Level, Tolerance }
 import ./names
 import ./operator { NoAnswer }
 import ./repeats
@@ -72,6 +72,16 @@ fn process(options: Options) -> Bool {
       and compared == findings
   }
 
+  // The harm would be a mark that loses its catalog height when the operator wasn't asked, or loops
+  // that stand unflagged on a height that the operator rejected.
+  claim before report.render(known, _, _, findings, tolerance, _) {
+    every finding in findings {
+      if survey.height_in_catalog(finding.values[0].station, known) is some(listed) {
+        respects_catalog(finding, listed, tolerance)
+      }
+    }
+  }
+
   claim before repeats.compare(_, _) { flags.warn_of_misclosures returned _ }
   claim before io.write_stdout(bytes) { last report.render returned text and bytes == text.bytes }
   claim if succeeds { io.write_stdout returned _ }
@@ -88,7 +98,31 @@ fn process(options: Options) -> Bool {
   settled = names.settle(known, names.spellings(loops))
   levelled = loops.map(run => survey.level(run, known, settled))
   flags.warn_of_misclosures(levelled, options.misclosure)
-  findings = repeats.compare(survey.values_to_compare(levelled, known, settled), options.tolerance)
+  values = survey.values_to_compare(levelled, known, settled)
+  prove every one in levelled { survey.is_anchored(one, known, settled) }
+  prove every one in values {
+    if one.is_known() { survey.is_catalog_height(one, known) }
+  }
+
+  findings = repeats.compare(values, options.tolerance)
+  prove every finding in findings {
+    every one in finding.values { one.station == finding.values[0].station and values.has(one) }
+  }
+
+  prove every finding in findings {
+    if survey.height_in_catalog(finding.values[0].station, known) is not none {
+      finding.values.any(one => one.is_known())
+    }
+  }
+
+  prove every finding in findings {
+    if survey.height_in_catalog(finding.values[0].station, known) is some(listed) {
+      every one in finding.values {
+        if one.is_known() { one.height.units == listed.units }
+      }
+    }
+  }
+
   page = report.render(known, settled, levelled, findings, options.tolerance, options.misclosure)
   io.write_stdout(page) catch e {
     fail Failure.lost_output("the report is incomplete: {e.unquoted()}")
@@ -110,6 +144,19 @@ spec fn is_levelled(
     and last book.parse returned loops
     and levelled.size == loops.size
     and every index, run in loops { levelled[index] == survey.level(run, known, settled) }
+}
+
+// Whether a mark's values include its catalog height, and it keeps that unless the operator
+// decides. Its checks are overruled just when the value that they keep is beyond tolerance of it.
+spec fn respects_catalog(finding: repeats.Finding, listed: Level, tolerance: Tolerance) -> Bool {
+  finding.values.any(one => one.height.units == listed.units) and match finding.verdict {
+    :agreed => finding.height() is some(height) and height.units == listed.units
+    :decided(:keep(kept)) => -tolerance.units <= kept.height.units - listed.units <= tolerance.units
+      or not finding.values.any(one => one.is_check())
+    :decided(:overrule(kept)) =>
+      not -tolerance.units <= kept.height.units - listed.units <= tolerance.units
+    :decided(:rerun(_)) => true
+  }
 }
 
 fn stop(exit_code: u8, message: Str) -> u8 {

@@ -52,6 +52,15 @@ pub fn compare(compared: [Value], tolerance: Tolerance) -> List<Finding> {
     every finding in result { is_justified(finding, tolerance) }
   }
 
+  claim if succeeds {
+    every finding in result {
+      if finding.verdict is :decided(:keep(kept) | :overrule(kept)) {
+        (finding.verdict is :decided(:overrule(_)))
+          == dispute.contradicts_check(kept, finding.values, tolerance)
+      }
+    }
+  }
+
   // A station is only left without a height, or its checks overruled, if a loop is flagged for it.
   claim if succeeds {
     every finding in result {

@@ -30,9 +30,7 @@ pub fn level(run: Loop, known: Catalog, settled: Names) -> Levelled {
   }
 
   // The harm would be a check that comes out at any height but its own mark's.
-  claim if result.outcome is :reduced(found) {
-    opening == found.points[0].corrected() and closing == found.points[last].corrected()
-  }
+  claim is_anchored(result, known, settled)
 
   reduction = reduce(run, known, settled) catch obstacle {
     return Levelled { run, outcome: :not_reduced(obstacle) }
@@ -62,6 +60,15 @@ spec fn catalog_height(entry: Entry, known: Catalog, settled: Names) -> Level? {
   mark.height
 }
 
+// Whether both checks of a reduced loop come out at their own marks' heights in the catalog.
+pub spec fn is_anchored(levelled: Levelled, known: Catalog, settled: Names) -> Bool {
+  :reduced(found) = levelled.outcome else return true
+  entries = levelled.run.entries
+  last = entries.size - 1
+  catalog_height(entries[0], known, settled) == found.points[0].corrected()
+    and catalog_height(entries[last], known, settled) == found.points[last].corrected()
+}
+
 spec fn is_check_of(run: Loop, entry: Entry) -> Bool {
   entry == run.entries[0] or entry == run.entries[run.entries.size - 1]
 }
@@ -85,6 +92,18 @@ pub fn Value.is_known(self) -> Bool { @occupation is none or @is_check() }
 pub fn values_to_compare(loops: [Levelled], known: Catalog, settled: Names) -> List<Value> {
   claim result
     == values_in(loops, known, settled) + catalog_values(values_in(loops, known, settled), known)
+
+  claim if every levelled in loops { is_anchored(levelled, known, settled) } {
+    every one in result {
+      if one.is_known() { is_catalog_height(one, known) }
+    }
+  }
+
+  claim every one in result {
+    if height_in_catalog(one.station, known) is not none {
+      any other in result { other.station == one.station and other.is_known() }
+    }
+  }
 
   booked = values_in(loops, known, settled)
   added = catalog_values(booked, known)
@@ -247,7 +266,9 @@ spec fn has_check(station: Station, values: [Value]) -> Bool {
 }
 
 spec fn is_catalog_value(one: Value, known: Catalog) -> Bool {
-  one.occupation is none
-    and height_in_catalog(one.station, known) is some(height)
-    and one.height.units == height.units
+  one.occupation is none and is_catalog_height(one, known)
+}
+
+pub spec fn is_catalog_height(one: Value, known: Catalog) -> Bool {
+  height_in_catalog(one.station, known) is some(height) and one.height.units == height.units
 }
