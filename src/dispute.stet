@@ -126,6 +126,8 @@ fn keep_choices(values: [Value], tolerance: Tolerance) -> List<Choice> {
 }
 
 fn keep_label(kept: Value, equal: [Value]) -> Text {
+  claim is_keep_label(result, kept)
+
   known = if kept.is_known() { ", the catalog's height" } else { "" }
   "Keep {kept.height} m{known}{sources(equal)}"
 }

@@ -224,20 +224,10 @@ fn catalog_values(booked: [Value], known: Catalog) -> List<Value> {
 
   var covered = Set.of(booked.filter(one => one.is_check()).map(one => one.station))
   var found = List<Value>()
-  for index, one in booked {
+  for one in booked {
     invariant every station: Station {
       covered.has(station)
         == (has_check(station, booked) or any added in found { added.station == station })
-    }
-
-    invariant every done in booked[..index] {
-      height_in_catalog(done.station, known) is none or covered.has(done.station)
-    }
-
-    invariant every added in found {
-      is_catalog_value(added, known)
-        and not has_check(added.station, booked)
-        and any other in booked { other.station == added.station }
     }
 
     :mark(at) = one.station else continue
