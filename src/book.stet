@@ -61,6 +61,9 @@ pub fn parse(text: Str) -> List<Loop> {
     last sheet.read_rows returned rows and result.sum(run => run.entries.size) == rows.size
   }
 
+  // Loops are flagged by name, so a flag can't reach another loop.
+  claim if succeeds { result.all_distinct(run => run.name) }
+
   rows = sheet.read_rows(text, columns)
   if rows.is_empty() {
     fail Mistake { line: 1, message: "the book has no readings" }
@@ -82,6 +85,7 @@ pub fn parse(text: Str) -> List<Loop> {
 }
 
 fn parse_loop(name: Str, rows: [Row]) -> Loop {
+  claim if succeeds { result.name == name }
   claim if succeeds {
     result.entries.size == rows.size
       and every index, entry in result.entries { is_entry_of(entry, rows[index]) }

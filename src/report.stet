@@ -109,6 +109,8 @@ fn loop_section(levelled: Levelled, flagged: Set<Text>, reasons: Str) -> Text {
 }
 
 fn limit_reason(levelled: Levelled, limit: Tolerance) -> Text {
+  claim (result != "") == flags.miscloses(levelled, limit)
+
   if flags.is_beyond_limit(levelled, limit) {
     display.line("Its misclosure is beyond the limit of {limit} mm.")
   } else {

@@ -26,6 +26,21 @@ pub fn Row.mistake(self, message: Str) -> Mistake { Mistake { line: @line, messa
 // Returns the rows that aren't blank. The header has to name all of `columns`, in any order and any
 // case. Other columns, such as remarks, are ignored.
 pub fn read_rows(text: Str, columns: [Str]) -> List<Row> {
+  // No row is lost: each line below the header is a row, with its own cells, unless it's blank.
+  claim if succeeds {
+    every at, line in text.lines() {
+      if line != "" and text.lines()[..at].any(above => above != "") {
+        any split_line(given, number) returned written {
+          given == line and number == at + 1 and any pick_cells(whole, _) returned cells {
+            whole == written
+              and (cells.all(cell => cell == "")
+                or any row in result { row.line == at + 1 and row.cells == cells })
+          }
+        }
+      }
+    }
+  }
+
   lines = text.lines()
   header_at = lines.find_where(line => not line.is_empty()) else 0
   header = split_line(lines.get(header_at) else "", header_at + 1)
@@ -37,11 +52,15 @@ pub fn read_rows(text: Str, columns: [Str]) -> List<Row> {
     if at <= header_at or line.is_empty() { continue }
     written = split_line(line, at + 1)
     if written.size != header.size { fail csv_mistake(at + 1, :wrong_cell_count) }
-    cells = positions.map(position => unicode.words(written[position]).join(" "))
+    cells = pick_cells(written, positions)
     if cells.any(cell => not cell.is_empty()) { rows.push(Row { line: at + 1, cells, columns }) }
   }
 
   rows
+}
+
+fn pick_cells(written: [Text], positions: [Size]) -> List<Text> {
+  positions.map(position => unicode.words(written[position]).join(" "))
 }
 
 // Each line has a reader of its own. To one that saw the whole file, two ditto marks would be a
