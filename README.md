@@ -47,11 +47,12 @@ A mark's height in the catalog is always among its values, either as a check on 
 Proved, with where each proof stops:
 - **Names.** Every name in the book is settled. It's attached to a mark only if it folds to that mark and no other, or if you were asked about that very name and typed the number beside that mark in the latest list. It's skipped only if you said so. The folding itself, which marks are offered, and that you're asked only once about a spelling and never about an exact match, are only tested.
 - **Loops.** A loop is reduced just when both of its checks are attached to marks with heights, and its own heights aren't too large to hold. They follow exactly from its readings. Each correction is the misclosure's share by time, to the nearest tenth of a millimetre. It's zero at the opening check and the whole misclosure at the closing check, so each comes out at the catalog's height for its own mark.
-- **The values that are compared.** Each named entry of a reduced loop gives one value, and there are no others. It's the entry's corrected height, and goes to the mark that its spelling was attached to, or to its folded name if it was skipped.
-- **Repeats.** A station with two values that differ beyond tolerance is asked about exactly once in a run, and no other station is. Each of its values and each of its loops is offered. The value that's kept, or the loop that's flagged, is the one beside the number that you typed, and "Flag all" flags every loop that gave it a value. The loops and lines in brackets after a value, and the figures in the question, are only tested.
-- **Heights.** Such a station's height is the value that you kept, or none if you flagged a loop. Any other station has the value of a check on it, or if there's none, its values' mean to the nearest tenth of a millimetre.
-- **The report.** It's made from those same results. The tables' rows show each name's mark, each entry's corrected height and each station's height, and a loop's heading says whether it was flagged. The other columns, including the notes about flagged loops, and putting the tables together into the printed page, are only tested. Once the options are read, the exit code is 0 just when the report was written, every loop was reduced and none was flagged.
-- **The files.** Each row of the catalog becomes a mark. Each row of a loop becomes an entry with that row's station and readings, and a loop's times never go back. Reading the CSV without losing a row, splitting the book into loops, and reading numbers and times without rounding them are only tested. So is accepting every file that's right.
+- **The values that are compared.** Each named entry of a reduced loop gives one value. It's the entry's corrected height, and goes to the mark that its spelling was attached to, or to its folded name if it was skipped. After those, a mark that has values and a catalog height, but no check, gets that height as one more. There are no others.
+- **Repeats.** A station with two values that differ beyond tolerance is asked about exactly once in a run, and no other station is. Each of its values and each of its loops is offered. The value that's kept, or the loop that's flagged, is the one beside the number that you typed, and "Flag all" flags every loop that gave it a value. The words after a value's height, how a list of loops is written, and the figures in the question are only tested.
+- **Heights.** Such a station's height is the value that you kept, or none if you chose to flag a loop instead. Any other station has its catalog height, or if there's none, its values' mean to the nearest tenth of a millimetre. So a mark never gets a height other than the catalog's unless you chose it.
+- **Flags.** A loop is flagged just when its misclosure is beyond the limit, or a choice that you picked flags it. Keeping a value flags loops just when it's beyond tolerance of the catalog height of a mark that reduced loops were checked on. It flags those loops and no others, and the choice ends by listing them. Before any question about values, as many lines are printed as there are loops beyond the limit. What those lines say, and the defaults of 3.0 and 12.0 mm, are only tested.
+- **The report.** It's made from those same results. The tables' rows show each name's mark, each entry's corrected height and each station's height, and a loop's heading says whether it was flagged. The other columns, including the notes about flagged loops, the lines under a loop's heading, and putting the tables together into the printed page, are only tested. Once the options are read, the exit code is 0 just when the report was written, every loop was reduced and none was flagged.
+- **The files.** If a file is accepted, each line below its header was split into cells by itself, and is a row unless the cells that were picked from it are empty. Each row of the catalog becomes a mark. Each row of a loop becomes an entry with that row's station and readings, no two loops share a name, and a loop's times never go back. Splitting a line, which includes refusing an open quote, picking its cells by the header, splitting the book into loops, and reading numbers and times without rounding them are only tested. So is accepting every file that's right.
 
 The proofs about questions go from the lines that are handed over for printing to the answer that's handed back. Printing those lines, and reading yours from a terminal or a pipe, are only tested. So is the way that a half is rounded. Nothing is proved about a run that panics.
 
