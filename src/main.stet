@@ -99,6 +99,8 @@ fn process(options: Options) -> Bool {
   levelled = loops.map(run => survey.level(run, known, settled))
   flags.warn_of_misclosures(levelled, options.misclosure)
   values = survey.values_to_compare(levelled, known, settled)
+
+  // These steps and the next show that each mark's known values are its catalog height.
   prove every one in levelled { survey.is_anchored(one, known, settled) }
   prove every one in values {
     if one.is_known() { survey.is_catalog_height(one, known) }
