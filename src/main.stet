@@ -77,7 +77,10 @@ fn process(options: Options) -> Bool {
   claim before report.render(known, _, _, findings, tolerance, _) {
     every finding in findings {
       if survey.height_in_catalog(finding.values[0].station, known) is some(listed) {
-        respects_catalog(finding, listed, tolerance)
+        finding.values.any(one => one.height.units == listed.units)
+          and (finding.verdict is :decided(_)
+            or finding.height() is some(height) and height.units == listed.units)
+          and overrules_when_far(finding, listed, tolerance)
       }
     }
   }
@@ -148,16 +151,15 @@ spec fn is_levelled(
     and every index, run in loops { levelled[index] == survey.level(run, known, settled) }
 }
 
-// Whether a mark's values include its catalog height, and it keeps that unless the operator
-// decides. Its checks are overruled just when the value that they keep is beyond tolerance of it.
-spec fn respects_catalog(finding: repeats.Finding, listed: Level, tolerance: Tolerance) -> Bool {
-  finding.values.any(one => one.height.units == listed.units) and match finding.verdict {
-    :agreed => finding.height() is some(height) and height.units == listed.units
+// Whether a mark's checks are overruled just when the value that's kept is beyond tolerance of its
+// catalog height.
+spec fn overrules_when_far(finding: repeats.Finding, listed: Level, tolerance: Tolerance) -> Bool {
+  match finding.verdict {
     :decided(:keep(kept)) => -tolerance.units <= kept.height.units - listed.units <= tolerance.units
       or not finding.values.any(one => one.is_check())
     :decided(:overrule(kept)) =>
       not -tolerance.units <= kept.height.units - listed.units <= tolerance.units
-    :decided(:rerun(_)) => true
+    :agreed | :decided(:rerun(_)) => true
   }
 }
 
