@@ -14,6 +14,9 @@ None.
 8. No row of either file is ever lost without a word.
 9. A loop is flagged just when its misclosure is beyond the limit, or a choice that I picked said so.
 10. A mark that has a catalog height never gets another unless I chose it.
+11. Every carried height goes back to the catalog, through loops within the limit and values that agree. No loop rests on itself.
+12. No height that rests on a flagged loop, however far back, is reported without saying so.
+13. The order of the book's loops changes no carried or corrected height.
 
 ## Other rules
 - The book is a level book in CSV, with backsights, intermediate sights and foresights, and the catalog is a CSV of marks and heights.
@@ -28,14 +31,20 @@ None.
 - A catalog can't list a name twice, but may have names that fold alike.
 - A loop's rows are together, and its times never go back. It has to close later than it opens. Either all of its times have dates or none has. They have no time zone, and are taken to be on one clock, so a change of the clocks isn't noticed. A time that's finer than a millisecond is refused.
 - A reading may be negative, for an inverted staff. A reading or a height beyond 10^14 m can't be held, and is refused.
-- A loop may close on any mark with a known height, and the misclosure is measured against that one.
-- A loop whose opening or closing name was skipped, or has no height in the catalog, isn't reduced, and none of its stations are compared. A height from one loop is never used to open another.
+- A loop may close on any mark with a catalog or carried height, and the misclosure is measured against that one.
+- Loops are reduced in rounds, before any question about values. Each round takes every remaining loop whose two checks have heights, from the catalog or carried in an earlier round.
+- After each round, a catalog mark with no height gets a carried one if its values so far, leaving out loops beyond the limit, agree. It's their mean, it's carried from their loops, and it never changes. A skipped name carries nothing, and a mean beyond 10^14 m can't be held, so it isn't carried.
+- A loop whose opening or closing name was skipped, or never gets a height, isn't reduced, and none of its stations are compared. Its heading gives the opening check's reason first, and has no lines under it. The reason is "no height can be carried to" if the mark has values, even if I then keep one, and "the catalog has no height for" if it has none.
 - The misclosure is the reduced closing height less the known one, and the report's "Drift" is what was taken off a height.
 - A loop whose misclosure, of either sign, is beyond the limit is flagged without a question, and exactly the limit passes. It's still reduced, and its stations are still compared. Standard error has a line for it before any question about values, and the report has one under its heading.
 - Corrections and means are rounded to the nearest tenth of a millimetre, with a half going to the even one.
 - A station is one repeat, however many values it has. If any two disagree, there's one question, which shows them all.
 - If a station has a catalog height, but no reduced loop is checked on it, that height is one more of its values, after the book's. It counts in Values and Spread, and is never offered as a loop to flag. A sight of that very height shares its choice, in the sight's place, and the result is "kept the catalog's height" either way.
-- Values that differ by exactly the tolerance agree. A station whose values agree keeps its catalog height, or gets their mean if it has none.
-- Opening and closing checks count as occupations. Where a check and a sight have the value that's kept, the report gives the check's line.
-- Keeping a value that's beyond tolerance of the mark's catalog height flags every reduced loop that opens or closes on that mark, and the choice says so. Nothing is reduced again. Under each such loop's heading, after any line about the limit, there's one line for each such mark, by its name in the catalog, with the opening one first.
-- Choosing to flag a loop in place of keeping a value leaves the station that was asked about without a height. No other flag does. However a loop was flagged, its other stations are still compared and keep their heights, with a note in the report if those come from the flagged loop. A catalog height never has that note.
+- Values that differ by exactly the tolerance agree. A station whose values agree keeps its catalog height, or its carried height if a reduced loop is checked on it. Any other gets their mean.
+- Opening and closing checks count as occupations. Where a check and a sight have the value that's kept, the report gives the check's line, unless it's a carried height.
+- Where a reduced loop is checked on a carried height, the result is "carried" if the values agree. If they don't, that height's choice says "the carried height", and its result is "kept the carried height", even if a sight shares it. The Catalog column stays empty.
+- Keeping a value that's beyond tolerance of the mark's catalog or carried height flags every reduced loop that opens or closes on that mark, and the choice says so. Nothing is reduced again. Under each such loop's heading, after any line about the limit, there's one line for each such mark, by its name in the catalog, with the opening one first.
+- After those lines, a reduced loop has an "It stands on" line for each carried mark that it's checked on, in the same order, with the height and the loops that it was carried from.
+- A loop rests on the loops that its checks were carried from, and on all that those rest on. That doesn't flag it, but if any of them is flagged, a last line names the first such in the book.
+- Choosing to flag a loop in place of keeping a value leaves the station that was asked about without a height. No other flag does. However a loop was flagged, its other stations are still compared and keep their heights.
+- A station's height comes from the loop of the sight that was kept, the loops that were averaged, or the loops that it was carried from. Its result ends "from flagged" with those of them that are flagged. If none is, it ends "resting on flagged" with the first flagged loop in the book that any of them rests on. A catalog height has neither note.
