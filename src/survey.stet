@@ -76,8 +76,8 @@ spec fn is_check_of(run: Loop, entry: Entry) -> Bool {
 // What makes two entries the same station: their mark, or their folded name if it was skipped.
 pub type Station = mark(Size) | unattached(Text)
 
-// The entry of the book that a value comes from.
-pub data Occupation { loop_name: Text, line: Int, is_check: Bool }
+// The entry of the book that a value comes from. `loop_at` is its loop's position in the book.
+pub data Occupation { loop_name: Text, loop_at: Size, line: Int, is_check: Bool }
 
 // One value for a station. `name` is its mark's, or the spelling if that was skipped. A value with
 // no `occupation` is the catalog's own.
@@ -88,10 +88,14 @@ pub fn Value.is_check(self) -> Bool { @occupation is some(source) and source.is_
 // Whether the value is the catalog's height, as a check's is, and so owes nothing to a reading.
 pub fn Value.is_known(self) -> Bool { @occupation is none or @is_check() }
 
+pub spec fn Value.is_from(self, at: Int) -> Bool {
+  @occupation is some(source) and source.loop_at == at
+}
+
 // Returns the book's values, and then the catalog's.
 pub fn values_to_compare(loops: [Levelled], known: Catalog, settled: Names) -> List<Value> {
-  claim result
-    == values_in(loops, known, settled) + catalog_values(values_in(loops, known, settled), known)
+  spec from_book = values_in(loops, all_positions(loops), known, settled)
+  claim result == from_book + catalog_values(from_book, known)
 
   claim if every levelled in loops { is_anchored(levelled, known, settled) } {
     every one in result {
@@ -105,35 +109,51 @@ pub fn values_to_compare(loops: [Levelled], known: Catalog, settled: Names) -> L
     }
   }
 
-  booked = values_in(loops, known, settled)
+  booked = values_in(loops, all_positions(loops), known, settled)
   added = catalog_values(booked, known)
   booked + added
 }
 
-// Returns a value for each named entry of the loops that were reduced, in the book's order.
-fn values_in(loops: [Levelled], known: Catalog, settled: Names) -> List<Value> {
+pub fn all_positions(loops: [Levelled]) -> List<Size> {
+  claim result.size == loops.size and every index, at in result { at == index }
+
+  List.filled_by(loops.size, at => at)
+}
+
+// Returns a value for each named entry of the loops at these positions, if they were reduced.
+pub fn values_in(
+  loops: [Levelled],
+  positions: [Size],
+  known: Catalog,
+  settled: Names,
+) -> List<Value> {
+  proved require every at in positions { at < loops.size }
+
   // No value is dropped.
-  claim every levelled in loops {
-    every index in 0..levelled.run.entries.size {
-      if has_value(levelled, index) {
-        any one in result { is_value_of(one, levelled, index, known, settled) }
+  claim every at in positions {
+    every index in 0..loops[at].run.entries.size {
+      if has_value(loops[at], index) {
+        any one in result {
+          one.is_from(at) and is_value_of(one, loops[at], index, known, settled)
+        }
       }
     }
   }
 
   // None is made up, or counted twice.
   claim every one in result {
-    any levelled in loops {
-      any index in 0..levelled.run.entries.size {
-        is_value_of(one, levelled, index, known, settled)
+    any at in positions {
+      one.is_from(at) and any index in 0..loops[at].run.entries.size {
+        is_value_of(one, loops[at], index, known, settled)
       }
     }
   }
 
-  claim result.size == loops.sum(levelled => value_count(levelled))
+  claim result.size == positions.sum(at => value_count(loops[at]))
 
   var found = List<Value>()
-  for levelled in loops {
+  for loop_at in positions {
+    levelled = loops[loop_at]
     :reduced(reduction) = levelled.outcome else continue
     entries = levelled.run.entries
     for index, entry in entries {
@@ -149,6 +169,7 @@ fn values_in(loops: [Levelled], known: Catalog, settled: Names) -> List<Value> {
         height: reduction.points[index].corrected(),
         occupation: Occupation {
           loop_name: levelled.run.name,
+          loop_at,
           line: entry.line,
           is_check: index == 0 or index == entries.size - 1,
         },
