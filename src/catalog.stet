@@ -3,7 +3,7 @@ import unicode
 import ./lengths { Level }
 import ./sheet
 
-// A mark with no `height` can be levelled to, but can't open or close a loop.
+// A mark with no `height` can't open or close a loop until one is carried to it.
 pub data Mark { name: Text, height: Level? }
 
 // `keys` has the folded name of each mark. `positions` has where each key first is, and `repeated`

@@ -5,7 +5,7 @@ import ./operator
 import ./survey { Value }
 
 // The operator keeps one of the station's values, or names the loops that have to be run again. To
-// `overrule` the catalog is to keep a value and flag the loops that were checked on the station.
+// `overrule` a check is to keep a value and flag the loops that were checked on the station.
 pub type Decision = keep(Value) | overrule(Value) | rerun(List<Text>)
 
 data Choice { label: Text, decision: Decision }
@@ -17,7 +17,7 @@ pub fn ask(values: [Value], gap: Str, tolerance: Tolerance) -> Decision {
     values.has(kept) and (result is :overrule(_)) == contradicts_check(kept, values, tolerance)
   }
 
-  // The harm would be the catalog's height being put down to a loop, and doubted along with it.
+  // The harm would be a known height being put down to a loop that only saw the same.
   claim if succeeds and result is :keep(kept) | :overrule(kept) {
     kept.is_known() == is_known_height(kept, values)
   }
@@ -128,7 +128,14 @@ fn keep_choices(values: [Value], tolerance: Tolerance) -> List<Choice> {
 fn keep_label(kept: Value, equal: [Value]) -> Text {
   claim is_keep_label(result, kept)
 
-  known = if kept.is_known() { ", the catalog's height" } else { "" }
+  known = if kept.is_carried() {
+    ", the carried height"
+  } else if kept.is_known() {
+    ", the catalog's height"
+  } else {
+    ""
+  }
+
   "Keep {kept.height} m{known}{sources(equal)}"
 }
 

@@ -8,6 +8,7 @@ import ./dispute
 import ./flags
 import ./lengths { Level, Tolerance }
 import ./names
+import ./network { Network }
 import ./operator { NoAnswer }
 import ./repeats
 import ./report
@@ -59,15 +60,15 @@ fn process(options: Options) -> Bool {
       and identical(written, names.spellings(loops))
   }
 
-  claim before report.render(known, settled, levelled, findings, tolerance, misclosure) {
+  claim before report.render(known, settled, reduced, findings, tolerance, misclosure) {
     tolerance == options.tolerance
       and misclosure == options.misclosure
       and last flags.warn_of_misclosures(warned_of, warned_at) returned _
-      and warned_of == levelled
+      and warned_of == reduced.loops
       and warned_at == misclosure
-      and is_levelled(levelled, known, settled)
+      and is_levelled(reduced, known, settled, options)
       and last repeats.compare(values, limit) returned compared
-      and values == survey.values_to_compare(levelled, known, settled)
+      and values == survey.values_to_compare(reduced.loops, known, settled)
       and limit == tolerance
       and compared == findings
   }
@@ -90,23 +91,24 @@ fn process(options: Options) -> Bool {
   claim if succeeds { io.write_stdout returned _ }
 
   claim if succeeds {
-    last report.render(_, _, levelled, findings, _, limit) returned _
+    last report.render(_, _, reduced, findings, _, limit) returned _
       and result
-        == (levelled.all(one => one.outcome is :reduced(_) and not flags.miscloses(one, limit))
+        == (reduced.loops.all(one => one.outcome is :reduced(_) and not flags.miscloses(one, limit))
           and not findings.any(one => one.verdict is :decided(:rerun(_) | :overrule(_))))
   }
 
   known = load(options.catalog_file, text => catalog.parse(text))
   loops = load(options.book_file, text => book.parse(text))
   settled = names.settle(known, names.spellings(loops))
-  levelled = loops.map(run => survey.level(run, known, settled))
+  reduced = network.level(loops, known, settled, options.tolerance, options.misclosure)
+  levelled = reduced.loops
   flags.warn_of_misclosures(levelled, options.misclosure)
   values = survey.values_to_compare(levelled, known, settled)
 
   // These steps and the next show that each mark's known values are its catalog height.
-  prove every one in levelled { survey.is_anchored(one, known, settled) }
+  prove every one in levelled { survey.is_anchored(one, known, settled, reduced.carried) }
   prove every one in values {
-    if one.is_known() { survey.is_catalog_height(one, known) }
+    if one.is_known() { survey.is_known_height(one, known, reduced.carried) }
   }
 
   findings = repeats.compare(values, options.tolerance)
@@ -128,7 +130,7 @@ fn process(options: Options) -> Bool {
     }
   }
 
-  page = report.render(known, settled, levelled, findings, options.tolerance, options.misclosure)
+  page = report.render(known, settled, reduced, findings, options.tolerance, options.misclosure)
   io.write_stdout(page) catch e {
     fail Failure.lost_output("the report is incomplete: {e.unquoted()}")
   }
@@ -139,16 +141,19 @@ fn process(options: Options) -> Bool {
 
 // Whether these are all of the book's loops, levelled with the names that the operator settled.
 spec fn is_levelled(
-  levelled: [survey.Levelled],
+  reduced: Network,
   known: catalog.Catalog,
   settled: names.Names,
+  options: Options,
 ) -> Bool {
   last names.settle(marks, _) returned answered
     and identical(marks, known)
     and identical(answered, settled)
     and last book.parse returned loops
-    and levelled.size == loops.size
-    and every index, run in loops { levelled[index] == survey.level(run, known, settled) }
+    and identical(
+      reduced,
+      network.level(loops, known, settled, options.tolerance, options.misclosure),
+    )
 }
 
 // Whether a mark's checks are overruled just when the value that's kept is beyond tolerance of its

@@ -41,11 +41,11 @@ test "a book whose names all match is reduced with no questions" with scenarios 
 }
 
 test "a loop with a check of unknown height isn't reduced, and the others are" with scenarios {
-  with_book("0,07:00,BM 12A,1,,\n0,07:30,Church Step,,,1\n{plain_loop}", () => {
+  with_book("0,07:00,BM 12A,1,,\n0,07:30,Mill Bridge,,,1\n{plain_loop}", () => {
     ran = run_command("marks book")
     expect ran.exit_code == 1 and ran.stdout.contains("Loop 1: misclosure +4.0 mm\n")
     expect ran.stdout.contains(
-      "Loop 0: not reduced, as the catalog has no height for \"Church Step\" (line 3)\n"
+      "Loop 0: not reduced, as the catalog has no height for \"Mill Bridge\" (line 3)\n"
     )
   })
 }
@@ -718,6 +718,135 @@ test "a loop's reasons are the limit, its opening mark and then its closing one"
   })
 }
 
+// ## Carrying heights from loop to loop
+
+const temporary_marks =
+  "mark,height\nBM 1,100.0000\nBM 2,103.0000\nTBM A,\nTBM B,\nTBM C,\nCulvert,\n"
+
+fn with_temporary_marks(rows: Str, scene: fn()) {
+  with_book(rows, () => {
+    write_file("marks", temporary_marks)
+    scene()
+  })
+}
+
+// Returns a loop that opens and closes on a mark with a reading of 2 m. Each sight is a station and
+// its reading.
+fn loop_on(name: Str, mark: Str, sights: [(Str, Str)]) -> Text {
+  between = sights.map(((station, reading)) => "{name},8:30,{station},,{reading},\n").join("")
+  "{name},8:00,{mark},2,,\n{between}{name},9:00,{mark},,,2\n"
+}
+
+test "a chain of loops is reduced in one run, from either end" with scenarios {
+  chain = [
+    loop_on("1", "BM 1", [("TBM A", "1")]),
+    loop_on("2", "tbm a", [("TBM B", "1.5")]),
+    loop_on("3", "TBM B", [("Culvert", "1.75")]),
+  ]
+  with_temporary_marks(each(chain.join(""), chain.reversed().join("")), () => {
+    ran = run_command("marks book")
+    expect ran.exit_code == 0
+      and station_row(ran, "Culvert") == "Culvert 101.7500 1 0.0 not repeated"
+  })
+}
+
+test "a carried height is the mean of one round's values, and a later round's don't move it"
+    with scenarios {
+  rows = loop_on("1", "BM 1", [("TBM A", "1"), ("TBM A", "0.9997"), ("TBM B", "2")])
+    + loop_on("2", "TBM B", [("TBM A", "0.998")])
+    + loop_on("3", "TBM A", [("Culvert", "2")])
+  with_temporary_marks(rows, () => {
+    ran = run_command("marks book")
+    expect station_row(ran, "TBM A") == "TBM A 101.0002 5 2.0 carried"
+    expect station_row(ran, "Culvert").starts_with("Culvert 101.0002 ")
+  })
+}
+
+test "a mark that no loop is checked on gets the mean of every round's values" with scenarios {
+  rows = loop_on("1", "BM 1", [("TBM A", "2"), ("Culvert", "1")])
+    + loop_on("2", "TBM A", [("Culvert", "0.998")])
+  with_temporary_marks(rows, () => {
+    expect station_row(run_command("marks book"), "Culvert") == "Culvert 101.0010 2 2.0 agreed"
+  })
+}
+
+test "values that differ by just the tolerance are carried" with scenarios {
+  rows = loop_on("1", "BM 1", [("TBM A", "1"), ("TBM A", "0.997")]) + loop_on("2", "TBM A", [])
+  with_temporary_marks(rows, () => {
+    expect run_command("marks book").exit_code == 0
+    expect run_command("marks book -t 2.9", input: "1\n").stdout.contains("Loop 2: not reduced")
+  })
+}
+
+test "a skipped name carries nothing, and nor do loops that only wait for each other"
+    with scenarios {
+  rows = """
+    1,08:00,BM 1,1.5000,,
+    1,08:30,Peg,,0.7000,
+    1,09:00,BM 1,,,1.5000
+    2,09:10,Peg,1.0000,,
+    2,09:40,Peg,,,1.0000
+    3,10:00,BM 1,1.5000,,
+    3,10:15,TBM B,,0.1000,
+    3,10:30,TBM A,,,0.3000
+    4,11:00,TBM B,0.2000,,
+    4,11:15,TBM A,,0.4000,
+    4,11:30,BM 1,,,1.6000
+    """
+  with_temporary_marks(rows, () => {
+    ran = run_command("marks book", input: "s\n")
+    expect ran.exit_code == 1 and ran.stdout == """
+      Names
+      Written as  Mark   Match
+      BM 1        BM 1   exact
+      Peg                skipped
+      TBM B       TBM B  exact
+      TBM A       TBM A  exact
+
+      Loop 1: misclosure 0.0 mm
+      Line  Time   Station  Reduced m  Drift mm  Corrected m
+         2  08:00  BM 1      100.0000       0.0     100.0000
+         3  08:30  Peg       100.8000       0.0     100.8000
+         4  09:00  BM 1      100.0000       0.0     100.0000
+
+      Loop 2: not reduced, as its check on "Peg" (line 5) was skipped
+
+      Loop 3: not reduced, as the catalog has no height for "TBM A" (line 9)
+
+      Loop 4: not reduced, as the catalog has no height for "TBM B" (line 10)
+
+      Stations, with a tolerance of 3.0 mm
+      Station        Height m  Catalog m  Values  Spread mm  Result
+      BM 1           100.0000   100.0000       2        0.0  agreed
+      Peg (skipped)  100.8000                  1        0.0  not repeated
+
+      """
+  })
+}
+
+test "a carried height is offered, and a value that's far from it flags its loops" with scenarios {
+  rows = loop_on("1", "BM 1", [("TBM A", "1")])
+    + loop_on("2", "TBM A", [("TBM A", "1.99"), ("TBM A", "1.997")])
+  with_temporary_marks(rows, () => {
+    (answer, exit_code, row) = each(
+      ("1", 0, "TBM A 101.0000 5 10.0 kept the carried height"),
+      ("2", 1, "TBM A 101.0100 5 10.0 kept line 6, from flagged loop 2"),
+      ("3", 0, "TBM A 101.0030 5 10.0 kept line 7"),
+      ("4", 1, "TBM A 5 10.0 re-run loop 1"),
+    )
+    ran = run_command("marks book", input: answer)
+    expect ran.stderr.contains("""
+        1  Keep 101.0000 m, the carried height (loops 1, 2; lines 3, 5, 8)
+        2  Keep 101.0100 m (loop 2; line 6), and flag loop 2
+        3  Keep 101.0030 m (loop 2; line 7)
+        4  Flag loop 1 for re-running
+      """)
+    expect ran.exit_code == exit_code and station_row(ran, "TBM A") == row
+    expect ran.stdout.contains("It was checked on \"TBM A\", whose carried height wasn't kept.\n")
+      == (answer == "2")
+  })
+}
+
 // ## A model of the whole program, in whole tenths of a millimetre
 
 // The heights are close, so that a line between the two marks has values that may agree.
@@ -755,8 +884,19 @@ type Circuits = List<Circuit> where 1 <= it.size <= 4
 data Stand { spelling: Spelling, line: Int, minute: Int, rise: Int }
 
 // `station` is the mark's name, or else the folded spelling, and `name` is what the report calls
-// it.
-data Visit { station: Text, name: Text, circuit: Int, line: Int, height: Int, is_check: Bool }
+// it. A check on a carried height has a `carry`.
+data Visit {
+  station: Text,
+  name: Text,
+  circuit: Int,
+  line: Int,
+  height: Int,
+  is_check: Bool,
+  carry: Carry?,
+}
+
+// A carried height, and the circuits that it was carried from.
+data Carry { height: Int, from: List<Int> }
 
 // `height` is what a choice keeps, and `keeps` is the visit that gave it, unless the catalog did.
 // `flags` is the circuits that the choice flags.
@@ -818,11 +958,12 @@ fn reduce_circuit(
   circuit: Int,
   stands: [Stand],
   attached: Map<Spelling, Text>,
+  carried: Map<Text, Carry>,
   limit: Int,
 ) -> Reduced? {
   last = stands[stands.size - 1]
-  opening = try known_height(try attached.get(stands[0].spelling))
-  misclosure = opening + last.rise - try known_height(try attached.get(last.spelling))
+  opening = try mark_height(try attached.get(stands[0].spelling), carried)
+  misclosure = opening + last.rise - try mark_height(try attached.get(last.spelling), carried)
   report.push("Loop {circuit}: misclosure {signed(misclosure)} mm")
   if misclosure > limit or misclosure < -limit {
     report.push("Its misclosure is beyond the limit of {millimetres(limit)} mm.")
@@ -835,17 +976,64 @@ fn reduce_circuit(
     figures = "{metres(opening + rise)} {signed(drift)} {metres(height)}"
     report.append(single_spaced("{line} 08:{minute.zero_pad(2)} {spelling.written} {figures}"))
     if spelling == :unnamed { continue }
+    is_check = line == stands[0].line or line == last.line
     visits.push(Visit {
       station: attached.get(spelling) else spelling.folded,
       name: attached.get(spelling) else "{spelling.written} (skipped)",
       circuit,
       line,
       height,
-      is_check: line == stands[0].line or line == last.line,
+      is_check,
+      carry: if is_check { carried.get(attached[spelling]) } else { none },
     })
   }
 
   Reduced { misclosure, visits }
+}
+
+fn mark_height(mark: Str, carried: Map<Text, Carry>) -> Int? {
+  known_height(mark) else carried.get(mark)?.height
+}
+
+fn spread_of(heights: [Int]) -> Int { heights.flat_map(a => heights.map(b => a - b)).max() else 0 }
+
+fn mean_of(visits: [Visit]) -> Int {
+  visits.sum(visit => visit.height).mul_div(1, visits.size, :half_even) else panic("it's small")
+}
+
+// Every round starts from nothing but the heights so far, and looks at every mark again.
+fn carry_heights(
+  stands: [List<Stand>],
+  attached: Map<Spelling, Text>,
+  tolerance: Int,
+  limit: Int,
+) -> Map<Text, Carry> {
+  var carried = Map<Text, Carry>()
+  for _ in stands {
+    var visits = List<Visit>(), unused = List<Text>()
+    for name, circuit in stands {
+      found = reduce_circuit(edit unused, name, circuit, attached, carried, limit) else continue
+      if found.misclosure.abs() <= limit { visits.append(found.visits) }
+    }
+
+    for mark in attached.values() {
+      values = visits.filter(visit => visit.station == mark)
+      if mark_height(mark, carried) is not none or values.is_empty() { continue }
+      if spread_of(values.map(visit => visit.height)) <= tolerance {
+        carried[mark] = Carry { height: mean_of(values), from: circuits_of(values) }
+      }
+    }
+  }
+
+  carried
+}
+
+// Returns a station's carried height, if a reduced loop is checked on it.
+fn carry_of(visits: [Visit]) -> Carry? { visits.filter_map(visit => visit.carry).first() }
+
+// Returns the height that a station keeps if its values agree, unless that's their mean.
+fn fixed_height(visits: [Visit]) -> Int? {
+  known_height(visits[0].station) else carry_of(visits)?.height
 }
 
 // Returns the catalog's height for a station, if it's one more of its values.
@@ -859,13 +1047,13 @@ fn offers_for(visits: [Visit], tolerance: Int) -> List<Offer> {
   for visit in visits {
     if offers.any(offer => offer.height == visit.height) { continue }
     equal = visits.filter(other => other.height == visit.height)
-    is_known = visit.height == known_height(visit.station)
+    is_known = visit.height == fixed_height(visits)
     lines = listed("line", equal.map(other => other.line))
-    known = if is_known { ", the catalog's height" } else { "" }
+    kind = if carry_of(visits) is none { "catalog's" } else { "carried" }
+    known: Text = if is_known { ", the {kind} height" } else { "" }
     var label =
       "Keep {metres(visit.height)} m{known} ({listed("loop", circuits_of(equal))}; {lines})"
-    is_far =
-      known_height(visit.station) is some(height) and (visit.height - height).abs() > tolerance
+    is_far = fixed_height(visits) is some(height) and (visit.height - height).abs() > tolerance
     flags = circuits_of(visits.filter(other => is_far and other.is_check))
     if not flags.is_empty() { label.add(", and flag {listed("loop", flags)}") }
     offers.push(Offer {
@@ -897,8 +1085,7 @@ fn circuits_of(visits: [Visit]) -> List<Int> { Set.of(visits.map(visit => visit.
 // Returns a station's height, given the offer that was picked if its values disagree.
 fn height_of(visits: [Visit], picked: Offer?) -> Int? {
   if picked is some(offer) { return offer.height }
-  known_height(visits[0].station)
-    else visits.sum(visit => visit.height).mul_div(1, visits.size, :half_even)
+  fixed_height(visits) else mean_of(visits)
 }
 
 fn listed(noun: Str, numbers: [Int]) -> Text {
@@ -912,15 +1099,20 @@ fn result_for(visits: [Visit], picked: Offer?, flagged: Set<Int>) -> Text {
   known = known_height(visits[0].station)
   is_alone = visits.size == 1 and extra_value(visits) is none
   var outcome: Text = if is_alone { "not repeated" } else { "agreed" }
-  var sources = copy visits
+  var sources = circuits_of(visits)
   if picked is some(offer) {
     if offer.height is none { return "re-run {listed("loop", offer.flags)}" }
     kept = offer.keeps else return "kept the catalog's height"
     outcome = "kept line {kept.line}"
-    sources = [kept]
+    sources = [kept.circuit]
   }
 
-  doubted = circuits_of(sources).filter(one => flagged.has(one))
+  if carry_of(visits) is some(carry) and height_of(visits, picked) == carry.height {
+    outcome = if picked is none { "carried" } else { "kept the carried height" }
+    sources = carry.from
+  }
+
+  doubted = sources.filter(one => flagged.has(one))
   if doubted.is_empty() or height_of(visits, picked) == known { return outcome }
   "{outcome}, from flagged {listed("loop", doubted)}"
 }
@@ -961,9 +1153,10 @@ test "the questions and the report are those of a simple model, whatever is answ
       }
     }
 
+    carried = carry_heights(stands, attached, tolerance, limit)
     var visits = List<Visit>(), is_finished = true, flagged = Set<Int>(), warnings = ""
     for name, circuit in stands {
-      if reduce_circuit(edit report, name, circuit, attached, limit) is some(found) {
+      if reduce_circuit(edit report, name, circuit, attached, carried, limit) is some(found) {
         visits.append(found.visits)
         if found.misclosure.abs() > limit {
           flagged.add(name)
@@ -980,7 +1173,7 @@ test "the questions and the report are those of a simple model, whatever is answ
     for at, values in visits.group_by(visit => visit.station).values() {
       var compared = values.map(visit => visit.height)
       if extra_value(values) is some(height) { compared.push(height) }
-      spread = compared.flat_map(a => compared.map(b => a - b)).max() else 0
+      spread = spread_of(compared)
       var picked: Offer? = none
       if spread > tolerance {
         offers = offers_for(values, tolerance)
@@ -1012,7 +1205,8 @@ test "the questions and the report are those of a simple model, whatever is answ
         if not is_rejected { continue }
         table_at = report.find_where(row => row.starts_with("{circuit[0].line} 08:00 "))
           else panic("a loop that's flagged was reduced")
-        report.insert(table_at, "It was checked on \"{mark}\", whose catalog height wasn't kept.")
+        kind = if carried.has(mark) { "carried" } else { "catalog" }
+        report.insert(table_at, "It was checked on \"{mark}\", whose {kind} height wasn't kept.")
       }
     }
 

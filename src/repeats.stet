@@ -186,7 +186,7 @@ pub fn spread(values: [Value]) -> Metres {
   (heights.max() else never) - (heights.min() else never)
 }
 
-fn is_beyond(values: [Value], tolerance: Tolerance) -> Bool {
+pub fn is_beyond(values: [Value], tolerance: Tolerance) -> Bool {
   require values.size > 0
   claim result == any a in values {
     any b in values { disagree(a, b, tolerance) }
@@ -207,7 +207,7 @@ pub fn basis(values: [Value]) -> List<Value> {
 
 fn agreed_height(values: [Value]) -> Metres { mean(basis(values)) }
 
-fn mean(values: [Value]) -> Metres {
+pub fn mean(values: [Value]) -> Metres {
   require values.size > 0
   claim is_nearest_mean(result, values)
 

@@ -3,7 +3,7 @@ fn values_of(heights: [Metres]) -> List<Value> {
     station: :mark(0),
     name: "A",
     height,
-    occupation: survey.Occupation { loop_name: "1", loop_at: 0, line: 2, is_check: false },
+    occupation: survey.Occupation { loop_name: "1", loop_at: 0, line: 2, role: :sight },
   })
 }
 
@@ -27,6 +27,12 @@ test "values that agree give their mean, with a half going to the even tenth" {
 
 test "a mark that a loop was checked on keeps its known height" {
   var values = values_of([10.002, 10])
-  values[1].occupation = survey.Occupation { loop_name: "1", loop_at: 0, line: 3, is_check: true }
+  values[1].occupation = survey.Occupation {
+    loop_name: "1",
+    loop_at: 0,
+    line: 3,
+    role: :catalog_check,
+  }
+
   expect agreed_height(values) == 10
 }

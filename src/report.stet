@@ -8,13 +8,14 @@ import ./drift { Reduction }
 import ./flags
 import ./lengths { Tolerance }
 import ./names { Names }
+import ./network { Network }
 import ./repeats { Finding }
-import ./survey { Levelled, Obstacle, Station, Value }
+import ./survey { Carried, Levelled, Obstacle, Station, Value }
 
 pub fn render(
   known: Catalog,
   settled: Names,
-  loops: [Levelled],
+  reduced: Network,
   findings: [Finding],
   tolerance: Tolerance,
   limit: Tolerance,
@@ -24,33 +25,34 @@ pub fn render(
     identical(marks, known) and identical(matches, settled)
   }
 
-  claim loop_section.calls.size == loops.size
+  claim loop_section.calls.size == reduced.loops.size
   claim before loop_section(levelled, shown, reasons) {
-    loops.get(loop_section.calls.size) == levelled
-      and shown == flags.flagged_loops(loops, findings, limit)
+    reduced.loops.get(loop_section.calls.size) == levelled
+      and shown == flags.flagged_loops(reduced.loops, findings, limit)
       and reasons
         == limit_reason(levelled, limit)
           + check_reasons(levelled.run, known, settled, repeats.overruled_marks(findings))
   }
 
   claim findings.is_empty() or stations_section called
-  claim before stations_section(marks, found, shown, given) {
-    identical(marks, known)
+  claim before stations_section(marks, heights, found, shown, given) {
+    identical(heights, reduced.carried)
+      and identical(marks, known)
       and found == findings
-      and shown == flags.flagged_loops(loops, findings, limit)
+      and shown == flags.flagged_loops(reduced.loops, findings, limit)
       and given == tolerance
   }
 
-  flagged = flags.flagged_loops(loops, findings, limit)
+  flagged = flags.flagged_loops(reduced.loops, findings, limit)
   overruled = repeats.overruled_marks(findings)
   var sections: List<Text> = [names_section(known, settled)]
-  for levelled in loops {
+  for levelled in reduced.loops {
     reasons = limit_reason(levelled, limit) + check_reasons(levelled.run, known, settled, overruled)
     sections.push(loop_section(levelled, flagged, reasons))
   }
 
   if not findings.is_empty() {
-    sections.push(stations_section(known, findings, flagged, tolerance))
+    sections.push(stations_section(known, reduced.carried, findings, flagged, tolerance))
   }
 
   sections.join("\n")
@@ -119,14 +121,12 @@ fn limit_reason(levelled: Levelled, limit: Tolerance) -> Text {
 }
 
 fn check_reasons(run: Loop, known: Catalog, settled: Names, overruled: Set<Station>) -> Text {
-  var marks = [run.opening(), run.closing()].filter_map(check => settled.mark_for(check.station))
-  marks.dedup()
-  marks
+  survey.checked_marks(run, settled)
     .filter(at => overruled.has(:mark(at)))
     .map(at => {
-      display.line(
-        "It was checked on \"{known.marks[at].name}\", whose catalog height wasn't kept."
-      )
+      mark = known.marks[at]
+      kind = if mark.height is none { "carried" } else { "catalog" }
+      display.line("It was checked on \"{mark.name}\", whose {kind} height wasn't kept.")
     })
     .join("")
 }
@@ -169,6 +169,7 @@ fn loop_table(levelled: Levelled, reduction: Reduction) -> Text {
 
 fn stations_section(
   known: Catalog,
+  carried: Map<Station, Carried>,
   findings: [Finding],
   flagged: Set<Text>,
   tolerance: Tolerance,
@@ -196,7 +197,7 @@ fn stations_section(
       if mark?.height is some(height) { "{height}" } else { "" },
       "{finding.values.size}",
       display.millimetres(repeats.spread(finding.values)),
-      result_of(finding, flagged),
+      result_of(finding) + warning(sources(finding, carried), flagged),
     ])
   }
 
@@ -204,28 +205,37 @@ fn stations_section(
     + unicode.format_table(rows, [:left, :right, :right, :right, :right])
 }
 
-fn result_of(finding: Finding, flagged: Set<Text>) -> Text {
+fn result_of(finding: Finding) -> Text {
   match finding.verdict {
-    :agreed => {
-      outcome = if finding.values.size == 1 { "not repeated" } else { "agreed" }
-      outcome + warning(repeats.basis(finding.values), flagged)
-    }
-    :decided(:keep(kept) | :overrule(kept)) => describe_kept(kept) + warning([kept], flagged)
+    :agreed if finding.values.any(one => one.is_carried()) => "carried"
+    :agreed => if finding.values.size == 1 { "not repeated" } else { "agreed" }
+    :decided(:keep(kept) | :overrule(kept)) => describe_kept(kept)
     :decided(:rerun(loops)) => "re-run {display.numbered("loop", loops)}"
   }
 }
 
 fn describe_kept(kept: Value) -> Text {
-  if kept.occupation is some(source) {
-    "kept line {source.line}"
-  } else {
-    "kept the catalog's height"
-  }
+  source = kept.occupation else return "kept the catalog's height"
+  if kept.is_carried() { "kept the carried height" } else { "kept line {source.line}" }
 }
 
-// Says so if a height comes from a loop that's flagged. The catalog's height isn't in doubt.
-fn warning(basis: [Value], flagged: Set<Text>) -> Text {
-  loops =
-    dispute.loops_of(basis.filter(one => not one.is_known())).filter(name => flagged.has(name))
+// Returns the sights that a station's height comes from. The catalog's height comes from none.
+fn sources(finding: Finding, carried: Map<Station, Carried>) -> List<Value> {
+  basis: List<Value> = match finding.verdict {
+    :agreed => repeats.basis(finding.values)
+    :decided(:keep(kept) | :overrule(kept)) => [kept]
+    :decided(:rerun(_)) => []
+  }
+
+  if basis is [only] and only.is_known() {
+    return if only.is_carried() { carried[only.station].values } else { [] }
+  }
+
+  basis
+}
+
+// Says so if a height comes from a loop that's flagged.
+fn warning(sights: [Value], flagged: Set<Text>) -> Text {
+  loops = dispute.loops_of(sights).filter(name => flagged.has(name))
   if loops.is_empty() { "" } else { ", from flagged {display.numbered("loop", loops)}" }
 }

@@ -1,4 +1,4 @@
-// Ties the book's loops to the catalog's heights, once the names are settled.
+// Ties the book's loops to known heights, once the names are settled.
 import ./book { Entry, Loop }
 import ./catalog { Catalog }
 import ./drift { Reduction }
@@ -13,41 +13,72 @@ pub type Outcome = reduced(Reduction) | not_reduced(Obstacle)
 pub data Levelled { run: Loop, outcome: Outcome }
   where if outcome is :reduced(found) { found.points.size == run.entries.size } else { true }
 
-pub fn level(run: Loop, known: Catalog, settled: Names) -> Levelled {
-  spec last = run.entries.size - 1
-  spec opening = catalog_height(run.entries[0], known, settled)
-  spec closing = catalog_height(run.entries[last], known, settled)
-  claim result.run == run
-  claim match result.outcome {
-    :reduced(found) =>
-      opening is some(from) and closing is some(to) and drift.reduce(run, from, to) == found
-    :not_reduced(:skipped_check(check)) =>
-      is_check_of(run, check) and attached_mark(check, settled) is none
-    :not_reduced(:no_known_height(check)) => is_check_of(run, check)
-      and attached_mark(check, settled) is not none
-      and catalog_height(check, known, settled) is none
-    :not_reduced(:too_large) => opening is some(from) and not drift.fits(run.entries, from)
-  }
+// The height of a mark that the catalog has none for, and the values that it's the mean of.
+pub data Carried { height: Level, values: List<Value> }
+
+pub fn level(
+  run: Loop,
+  known: Catalog,
+  settled: Names,
+  carried: Map<Station, Carried>,
+) -> Levelled {
+  claim result.run == run and is_levelled(result, known, settled, carried)
 
   // The harm would be a check that comes out at any height but its own mark's.
-  claim is_anchored(result, known, settled)
+  claim is_anchored(result, known, settled, carried)
 
-  reduction = reduce(run, known, settled) catch obstacle {
+  reduction = reduce(run, known, settled, carried) catch obstacle {
     return Levelled { run, outcome: :not_reduced(obstacle) }
   }
 
   Levelled { run, outcome: :reduced(reduction) }
 }
 
-fn reduce(run: Loop, known: Catalog, settled: Names) -> Reduction {
-  opening = known_height(run.opening(), known, settled)
-  closing = known_height(run.closing(), known, settled)
+// Whether a loop was reduced between its checks' heights, or else has a true reason why not.
+pub spec fn is_levelled(
+  levelled: Levelled,
+  known: Catalog,
+  settled: Names,
+  carried: Map<Station, Carried>,
+) -> Bool {
+  run = levelled.run
+  opening = check_height(run.entries[0], known, settled, carried)
+  closing = check_height(run.entries[run.entries.size - 1], known, settled, carried)
+  match levelled.outcome {
+    :reduced(found) =>
+      opening is some(from) and closing is some(to) and drift.reduce(run, from, to) == found
+    :not_reduced(:skipped_check(check)) =>
+      is_check_of(run, check) and attached_mark(check, settled) is none
+    :not_reduced(:no_known_height(check)) => is_check_of(run, check)
+      and attached_mark(check, settled) is not none
+      and check_height(check, known, settled, carried) is none
+    :not_reduced(:too_large) => opening is some(from) and not drift.fits(run.entries, from)
+  }
+}
+
+fn reduce(run: Loop, known: Catalog, settled: Names, carried: Map<Station, Carried>) -> Reduction {
+  opening = known_height(run.opening(), known, settled, carried)
+  closing = known_height(run.closing(), known, settled, carried)
   drift.reduce(run, opening, closing) else fail Obstacle.too_large
 }
 
-fn known_height(check: Entry, known: Catalog, settled: Names) -> Level {
+fn known_height(
+  check: Entry,
+  known: Catalog,
+  settled: Names,
+  carried: Map<Station, Carried>,
+) -> Level {
   mark = settled.mark_for(check.station) else fail Obstacle.skipped_check(check)
-  known.marks[mark].height else fail Obstacle.no_known_height(check)
+  known.marks[mark].height
+    else carried.get(:mark(mark))?.height
+    else fail Obstacle.no_known_height(check)
+}
+
+// Returns the marks that a loop's checks are attached to, once each, with the opening one first.
+pub fn checked_marks(run: Loop, settled: Names) -> List<Size> {
+  var marks = [run.opening(), run.closing()].filter_map(check => settled.mark_for(check.station))
+  marks.dedup()
+  marks
 }
 
 // The mark that an entry's own spelling was matched to.
@@ -55,18 +86,32 @@ spec fn attached_mark(entry: Entry, settled: Names) -> Size? {
   if settled.matches.get(entry.station) is some(:exact(at) | :confirmed(at)) { at } else { none }
 }
 
-spec fn catalog_height(entry: Entry, known: Catalog, settled: Names) -> Level? {
-  mark = try known.marks.get(try attached_mark(entry, settled))
-  mark.height
+spec fn check_height(
+  entry: Entry,
+  known: Catalog,
+  settled: Names,
+  carried: Map<Station, Carried>,
+) -> Level? {
+  height_of(:mark(try attached_mark(entry, settled)), known, carried)
 }
 
-// Whether both checks of a reduced loop come out at their own marks' heights in the catalog.
-pub spec fn is_anchored(levelled: Levelled, known: Catalog, settled: Names) -> Bool {
+// A station's height in the catalog, or else the one that was carried to it.
+pub spec fn height_of(station: Station, known: Catalog, carried: Map<Station, Carried>) -> Level? {
+  height_in_catalog(station, known) else carried.get(station)?.height
+}
+
+// Whether both checks of a reduced loop come out at their own marks' heights.
+pub spec fn is_anchored(
+  levelled: Levelled,
+  known: Catalog,
+  settled: Names,
+  carried: Map<Station, Carried>,
+) -> Bool {
   :reduced(found) = levelled.outcome else return true
   entries = levelled.run.entries
   last = entries.size - 1
-  catalog_height(entries[0], known, settled) == found.points[0].corrected()
-    and catalog_height(entries[last], known, settled) == found.points[last].corrected()
+  check_height(entries[0], known, settled, carried) == found.points[0].corrected()
+    and check_height(entries[last], known, settled, carried) == found.points[last].corrected()
 }
 
 spec fn is_check_of(run: Loop, entry: Entry) -> Bool {
@@ -77,15 +122,22 @@ spec fn is_check_of(run: Loop, entry: Entry) -> Bool {
 pub type Station = mark(Size) | unattached(Text)
 
 // The entry of the book that a value comes from. `loop_at` is its loop's position in the book.
-pub data Occupation { loop_name: Text, loop_at: Size, line: Int, is_check: Bool }
+pub data Occupation { loop_name: Text, loop_at: Size, line: Int, role: Role }
+
+// A check is on a catalog height or a carried one.
+pub type Role = sight | catalog_check | carried_check
 
 // One value for a station. `name` is its mark's, or the spelling if that was skipped. A value with
 // no `occupation` is the catalog's own.
 pub data Value { station: Station, name: Text, height: Metres, occupation: Occupation? }
 
-pub fn Value.is_check(self) -> Bool { @occupation is some(source) and source.is_check }
+pub fn Value.is_check(self) -> Bool { @occupation is some(source) and source.role != :sight }
 
-// Whether the value is the catalog's height, as a check's is, and so owes nothing to a reading.
+pub fn Value.is_carried(self) -> Bool {
+  @occupation is some(source) and source.role == :carried_check
+}
+
+// Whether the value is its mark's catalog or carried height, as a check's is, and not a sight.
 pub fn Value.is_known(self) -> Bool { @occupation is none or @is_check() }
 
 pub spec fn Value.is_from(self, at: Int) -> Bool {
@@ -97,9 +149,11 @@ pub fn values_to_compare(loops: [Levelled], known: Catalog, settled: Names) -> L
   spec from_book = values_in(loops, all_positions(loops), known, settled)
   claim result == from_book + catalog_values(from_book, known)
 
-  claim if every levelled in loops { is_anchored(levelled, known, settled) } {
-    every one in result {
-      if one.is_known() { is_catalog_height(one, known) }
+  claim every carried: Map<Station, Carried> {
+    if every levelled in loops { is_anchored(levelled, known, settled, carried) } {
+      every one in result {
+        if one.is_known() { is_known_height(one, known, carried) }
+      }
     }
   }
 
@@ -171,7 +225,13 @@ pub fn values_in(
           loop_name: levelled.run.name,
           loop_at,
           line: entry.line,
-          is_check: index == 0 or index == entries.size - 1,
+          role: if 0 < index < entries.size - 1 {
+            :sight
+          } else if mark is some(at) and known.marks[at].height is none {
+            :carried_check
+          } else {
+            :catalog_check
+          },
         },
       })
     }
@@ -212,7 +272,11 @@ spec fn is_value_of(
     and source.loop_name == levelled.run.name
     and source.line == entry.line
     and one.height.units == point.reduced.units - point.correction.units
-    and source.is_check == (index == 0 or index == found.points.size - 1)
+    and one.is_check() == (index == 0 or index == found.points.size - 1)
+    and one.is_carried()
+      == (one.is_check()
+        and one.station is :mark(_)
+        and height_in_catalog(one.station, known) is none)
 }
 
 spec fn is_station_of(one: Value, entry: Entry, known: Catalog, settled: Names) -> Bool {
@@ -277,9 +341,11 @@ spec fn has_check(station: Station, values: [Value]) -> Bool {
 }
 
 spec fn is_catalog_value(one: Value, known: Catalog) -> Bool {
-  one.occupation is none and is_catalog_height(one, known)
+  one.occupation is none
+    and height_in_catalog(one.station, known) is some(height)
+    and one.height.units == height.units
 }
 
-pub spec fn is_catalog_height(one: Value, known: Catalog) -> Bool {
-  height_in_catalog(one.station, known) is some(height) and one.height.units == height.units
+pub spec fn is_known_height(one: Value, known: Catalog, carried: Map<Station, Carried>) -> Bool {
+  height_of(one.station, known, carried) is some(height) and one.height.units == height.units
 }
