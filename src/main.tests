@@ -847,6 +847,84 @@ test "a carried height is offered, and a value that's far from it flags its loop
   })
 }
 
+test "values that disagree carry nothing, even if one of them is then kept" with scenarios {
+  rows = """
+    1,08:00,BM 1,1.5000,,
+    1,08:20,TBM A,,0.3000,
+    1,08:40,TBM A,,0.2969,
+    1,09:00,BM 1,,,1.5000
+    2,10:00,tbm a,1.4000,,
+    2,10:30,TBM B,0.9000,,0.6000
+    2,11:00,TBM A,,,1.7000
+    3,12:00,TBM B,1.0000,,
+    3,12:30,TBM B,,,1.0000
+    """
+  with_temporary_marks(rows, () => {
+    ran = run_command("marks book", input: "1\n")
+    expect ran.exit_code == 1 and ran.stdout == """
+      Names
+      Written as  Mark   Match
+      BM 1        BM 1   exact
+      TBM A       TBM A  exact
+      tbm a       TBM A  exact
+      TBM B       TBM B  exact
+
+      Loop 1: misclosure 0.0 mm
+      Line  Time   Station  Reduced m  Drift mm  Corrected m
+         2  08:00  BM 1      100.0000       0.0     100.0000
+         3  08:20  TBM A     101.2000       0.0     101.2000
+         4  08:40  TBM A     101.2031       0.0     101.2031
+         5  09:00  BM 1      100.0000       0.0     100.0000
+
+      Loop 2: not reduced, as no height can be carried to "tbm a" (line 6)
+
+      Loop 3: not reduced, as the catalog has no height for "TBM B" (line 9)
+
+      Stations, with a tolerance of 3.0 mm
+      Station  Height m  Catalog m  Values  Spread mm  Result
+      BM 1     100.0000   100.0000       2        0.0  agreed
+      TBM A    101.2000                  2        3.1  kept line 3
+
+      """
+  })
+}
+
+// Returns the headings of the report's loops, and the lines under them.
+fn headings(ran: CommandResult) -> Text {
+  ran.stdout.lines().filter(line => line.starts_with("Loop") or line.starts_with("It")).join("\n")
+}
+
+test "a loop that isn't reduced gives its opening check's reason, unless that has a height"
+    with scenarios {
+  rows = loop_on("1", "BM 1", [("TBM A", "1"), ("TBM B", "1"), ("TBM B", "1.1")]) + """
+    2,8:00,TBM A,1,,
+    2,9:00,TBM B,,,1
+    3,8:00,TBM B,1,,
+    3,9:00,Peg,,,1
+    4,8:00,TBM C,1,,
+    4,9:00,TBM B,,,1
+    5,8:00,TBM A,1,,
+    5,9:00,Peg,,,1
+    """
+  with_temporary_marks(rows, () => {
+    expect headings(run_command("marks book", input: "s\n1\n")) == """
+      Loop 1: misclosure 0.0 mm
+      Loop 2: not reduced, as no height can be carried to "TBM B" (line 8)
+      Loop 3: not reduced, as no height can be carried to "TBM B" (line 9)
+      Loop 4: not reduced, as the catalog has no height for "TBM C" (line 11)
+      Loop 5: not reduced, as its check on "Peg" (line 14) was skipped
+      """
+  })
+}
+
+test "a mean that's too large to hold isn't carried" with scenarios {
+  rows = "1,8:00,BM 1,0,,\n1,8:30,TBM A,,-99999999999900,\n1,9:00,BM 1,,,0.002\n"
+  with_temporary_marks(rows + loop_on("2", "TBM A", []), () => {
+    expect headings(run_command("marks book"))
+      .ends_with("Loop 2: not reduced, as no height can be carried to \"TBM A\" (line 5)")
+  })
+}
+
 // ## A model of the whole program, in whole tenths of a millimetre
 
 // The heights are close, so that a line between the two marks has values that may agree.
@@ -1028,6 +1106,24 @@ fn carry_heights(
   carried
 }
 
+// Returns why a circuit isn't reduced, given the visits of those that are.
+fn obstacle_for(
+  stands: [Stand],
+  attached: Map<Spelling, Text>,
+  carried: Map<Text, Carry>,
+  visits: [Visit],
+) -> Text? {
+  for check in [stands[0], stands[stands.size - 1]] {
+    place = "\"{check.spelling.written}\" (line {check.line})"
+    mark = attached.get(check.spelling) else return "its check on {place} was skipped"
+    if mark_height(mark, carried) is not none { continue }
+    if visits.any(visit => visit.station == mark) { return "no height can be carried to {place}" }
+    return "the catalog has no height for {place}"
+  }
+
+  none
+}
+
 // Returns a station's carried height, if a reduced loop is checked on it.
 fn carry_of(visits: [Visit]) -> Carry? { visits.filter_map(visit => visit.carry).first() }
 
@@ -1163,7 +1259,7 @@ test "the questions and the report are those of a simple model, whatever is answ
           warnings.add(limit_warning("{name}", signed(found.misclosure), millimetres(limit)))
         }
       } else {
-        report.push("Loop {name}: not reduced")
+        report.push("Loop {name}: not reduced, as ")
         is_finished = false
       }
     }
@@ -1231,7 +1327,11 @@ test "the questions and the report are those of a simple model, whatever is answ
       expect printed[row] == report[row] + result_for(values, picked, flagged)
     }
 
-    for name in 0..circuits.size {
+    for name, circuit in stands {
+      if obstacle_for(circuit, attached, carried, visits) is some(reason) {
+        expect printed.has("Loop {name}: not reduced, as {reason}")
+      }
+
       expect printed.any(line => line.starts_with("Loop {name}:") and line.contains("FLAGGED"))
         == flagged.has(name)
     }

@@ -26,7 +26,7 @@ pub fn render(
   }
 
   claim loop_section.calls.size == reduced.loops.size
-  claim before loop_section(levelled, shown, reasons) {
+  claim before loop_section(levelled, shown, reasons, _, _) {
     reduced.loops.get(loop_section.calls.size) == levelled
       and shown == flags.flagged_loops(reduced.loops, findings, limit)
       and reasons
@@ -45,10 +45,11 @@ pub fn render(
 
   flagged = flags.flagged_loops(reduced.loops, findings, limit)
   overruled = repeats.overruled_marks(findings)
+  compared = Set.of(findings.map(finding => finding.values[0].station))
   var sections: List<Text> = [names_section(known, settled)]
   for levelled in reduced.loops {
     reasons = limit_reason(levelled, limit) + check_reasons(levelled.run, known, settled, overruled)
-    sections.push(loop_section(levelled, flagged, reasons))
+    sections.push(loop_section(levelled, flagged, reasons, settled, compared))
   }
 
   if not findings.is_empty() {
@@ -81,8 +82,15 @@ fn names_section(known: Catalog, settled: Names) -> Text {
   "Names\n" + unicode.format_table(rows, [])
 }
 
-// `reasons` has the lines that go under the heading, if the loop was reduced.
-fn loop_section(levelled: Levelled, flagged: Set<Text>, reasons: Str) -> Text {
+// `reasons` has the lines that go under the heading, if the loop was reduced. `compared` has the
+// stations that have values.
+fn loop_section(
+  levelled: Levelled,
+  flagged: Set<Text>,
+  reasons: Str,
+  settled: Names,
+  compared: Set<Station>,
+) -> Text {
   claim before display.line(heading) { heading.starts_with("Loop {levelled.run.name}: ") }
   claim before display.line(heading) {
     if levelled.outcome is :reduced(_) {
@@ -99,7 +107,8 @@ fn loop_section(levelled: Levelled, flagged: Set<Text>, reasons: Str) -> Text {
 
   run = levelled.run
   match levelled.outcome {
-    :not_reduced(obstacle) => display.line("Loop {run.name}: not reduced, as {explain(obstacle)}")
+    :not_reduced(obstacle) =>
+      display.line("Loop {run.name}: not reduced, as {explain(obstacle, settled, compared)}")
     :reduced(reduction) => {
       misclosure = display.signed_millimetres(reduction.misclosure)
       flag = if flagged.has(run.name) { ", FLAGGED for re-running" } else { "" }
@@ -131,9 +140,12 @@ fn check_reasons(run: Loop, known: Catalog, settled: Names, overruled: Set<Stati
     .join("")
 }
 
-fn explain(obstacle: Obstacle) -> Text {
+fn explain(obstacle: Obstacle, settled: Names, compared: Set<Station>) -> Text {
   match obstacle {
     :skipped_check(check) => "its check on \"{check.station}\" (line {check.line}) was skipped"
+    :no_known_height(check)
+      if settled.mark_for(check.station) is some(at) and compared.has(:mark(at)) =>
+        "no height can be carried to \"{check.station}\" (line {check.line})"
     :no_known_height(check) =>
       "the catalog has no height for \"{check.station}\" (line {check.line})"
     :too_large => "its readings add up to a height that's too large to hold"
