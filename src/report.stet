@@ -32,6 +32,7 @@ pub fn render(
       and reasons
         == limit_reason(levelled, limit)
           + check_reasons(levelled.run, known, settled, repeats.overruled_marks(findings))
+          + origins_of(levelled, origin_lines(reduced.carried))
   }
 
   claim findings.is_empty() or stations_section called
@@ -46,9 +47,12 @@ pub fn render(
   flagged = flags.flagged_loops(reduced.loops, findings, limit)
   overruled = repeats.overruled_marks(findings)
   compared = Set.of(findings.map(finding => finding.values[0].station))
+  origins = origin_lines(reduced.carried)
   var sections: List<Text> = [names_section(known, settled)]
   for levelled in reduced.loops {
-    reasons = limit_reason(levelled, limit) + check_reasons(levelled.run, known, settled, overruled)
+    reasons = limit_reason(levelled, limit)
+      + check_reasons(levelled.run, known, settled, overruled)
+      + origins_of(levelled, origins)
     sections.push(loop_section(levelled, flagged, reasons, settled, compared))
   }
 
@@ -138,6 +142,23 @@ fn check_reasons(run: Loop, known: Catalog, settled: Names, overruled: Set<Stati
       display.line("It was checked on \"{mark.name}\", whose {kind} height wasn't kept.")
     })
     .join("")
+}
+
+// Returns the line that says where each carried height came from. Many loops may share one.
+fn origin_lines(carried: Map<Station, Carried>) -> Map<Station, Text> {
+  Map.of_pairs(carried.map((mark, one) => {
+    loops = display.numbered("loop", dispute.loops_of(one.values))
+    (
+      mark,
+      display.line(
+        "It stands on \"{one.values[0].name}\" at {one.height} m, carried from {loops}."
+      ),
+    )
+  }))
+}
+
+fn origins_of(levelled: Levelled, origins: Map<Station, Text>) -> Text {
+  levelled.stands_on.map(mark => origins[mark]).join("")
 }
 
 fn explain(obstacle: Obstacle, settled: Names, compared: Set<Station>) -> Text {

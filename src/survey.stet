@@ -10,7 +10,8 @@ pub type Obstacle = skipped_check(Entry) | no_known_height(Entry) | too_large
 
 pub type Outcome = reduced(Reduction) | not_reduced(Obstacle)
 
-pub data Levelled { run: Loop, outcome: Outcome }
+// `stands_on` has the marks whose carried heights the loop was reduced with, the opening one first.
+pub data Levelled { run: Loop, outcome: Outcome, stands_on: List<Station> = [] }
   where if outcome is :reduced(found) { found.points.size == run.entries.size } else { true }
 
 // The height of a mark that the catalog has none for, and the values that it's the mean of.
@@ -31,7 +32,10 @@ pub fn level(
     return Levelled { run, outcome: :not_reduced(obstacle) }
   }
 
-  Levelled { run, outcome: :reduced(reduction) }
+  stands_on = checked_marks(run, settled)
+    .filter(at => known.marks[at].height is none)
+    .map(at => Station.mark(at))
+  Levelled { run, outcome: :reduced(reduction), stands_on }
 }
 
 // Whether a loop was reduced between its checks' heights, or else has a true reason why not.
