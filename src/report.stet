@@ -10,6 +10,7 @@ import ./lengths { Tolerance }
 import ./names { Names }
 import ./network { Network }
 import ./repeats { Finding }
+import ./resting
 import ./survey { Carried, Levelled, Obstacle, Station, Value }
 
 pub fn render(
@@ -33,14 +34,19 @@ pub fn render(
         == limit_reason(levelled, limit)
           + check_reasons(levelled.run, known, settled, repeats.overruled_marks(findings))
           + origins_of(levelled, origin_lines(reduced.carried))
+          + resting_line(
+            resting.first_flagged(reduced, shown)[loop_section.calls.size],
+            reduced.loops,
+          )
   }
 
   claim findings.is_empty() or stations_section called
-  claim before stations_section(marks, heights, found, shown, given) {
-    identical(heights, reduced.carried)
+  claim before stations_section(marks, levelled, found, shown, under, given) {
+    identical(levelled, reduced)
       and identical(marks, known)
       and found == findings
       and shown == flags.flagged_loops(reduced.loops, findings, limit)
+      and under == resting.first_flagged(reduced, shown)
       and given == tolerance
   }
 
@@ -48,16 +54,18 @@ pub fn render(
   overruled = repeats.overruled_marks(findings)
   compared = Set.of(findings.map(finding => finding.values[0].station))
   origins = origin_lines(reduced.carried)
+  under_loops = resting.first_flagged(reduced, flagged)
   var sections: List<Text> = [names_section(known, settled)]
-  for levelled in reduced.loops {
+  for at, levelled in reduced.loops {
     reasons = limit_reason(levelled, limit)
       + check_reasons(levelled.run, known, settled, overruled)
       + origins_of(levelled, origins)
+      + resting_line(under_loops[at], reduced.loops)
     sections.push(loop_section(levelled, flagged, reasons, settled, compared))
   }
 
   if not findings.is_empty() {
-    sections.push(stations_section(known, reduced.carried, findings, flagged, tolerance))
+    sections.push(stations_section(known, reduced, findings, flagged, under_loops, tolerance))
   }
 
   sections.join("\n")
@@ -161,6 +169,11 @@ fn origins_of(levelled: Levelled, origins: Map<Station, Text>) -> Text {
   levelled.stands_on.map(mark => origins[mark]).join("")
 }
 
+fn resting_line(first_flagged: Size?, loops: [Levelled]) -> Text {
+  at = first_flagged else return ""
+  display.line("It rests on flagged loop {loops[at].run.name}.")
+}
+
 fn explain(obstacle: Obstacle, settled: Names, compared: Set<Station>) -> Text {
   match obstacle {
     :skipped_check(check) => "its check on \"{check.station}\" (line {check.line}) was skipped"
@@ -202,9 +215,10 @@ fn loop_table(levelled: Levelled, reduction: Reduction) -> Text {
 
 fn stations_section(
   known: Catalog,
-  carried: Map<Station, Carried>,
+  reduced: Network,
   findings: [Finding],
   flagged: Set<Text>,
+  under_loops: [Size?],
   tolerance: Tolerance,
 ) -> Text {
   claim before unicode.format_table(rows, _) {
@@ -230,7 +244,8 @@ fn stations_section(
       if mark?.height is some(height) { "{height}" } else { "" },
       "{finding.values.size}",
       display.millimetres(repeats.spread(finding.values)),
-      result_of(finding) + warning(sources(finding, carried), flagged),
+      result_of(finding)
+        + warning(sources(finding, reduced.carried), reduced.loops, flagged, under_loops),
     ])
   }
 
@@ -267,8 +282,10 @@ fn sources(finding: Finding, carried: Map<Station, Carried>) -> List<Value> {
   basis
 }
 
-// Says so if a height comes from a loop that's flagged.
-fn warning(sights: [Value], flagged: Set<Text>) -> Text {
-  loops = dispute.loops_of(sights).filter(name => flagged.has(name))
-  if loops.is_empty() { "" } else { ", from flagged {display.numbered("loop", loops)}" }
+// Says so if a height comes from a loop that's flagged, or else from one that rests on such a loop.
+fn warning(sights: [Value], loops: [Levelled], flagged: Set<Text>, under_loops: [Size?]) -> Text {
+  doubted = dispute.loops_of(sights).filter(name => flagged.has(name))
+  if not doubted.is_empty() { return ", from flagged {display.numbered("loop", doubted)}" }
+  at = resting.under_values(sights, under_loops) else return ""
+  ", resting on flagged loop {loops[at].run.name}"
 }
