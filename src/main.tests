@@ -1322,7 +1322,7 @@ test "the flagged loop that's named is the first in the book, and not the neares
 // ## A model of the whole program, in whole tenths of a millimetre
 
 // The heights are close, so that a line between the two marks has values that may agree.
-const close_marks = "mark,height\nBM 12A,100\nBM 12B,100.003\nChurch Step,\nMill Bridge,\n"
+const close_marks = "mark,height\nBM 12A,100\nBM 12B,100.003\nChurch Step,\nMill Bridge,\nStile,\n"
 
 table known_height(mark: Str) -> Int? {
   "BM 12A" => 1_000_000
@@ -1337,6 +1337,8 @@ table Spelling    | written: Str     | folded: Str    | exact: Str {
   bench_in_full   | "Benchmark 12 A" | "benchmark12a" | ""
   church          | "CHURCH STEP"    | "churchstep"   | "Church Step"
   church_in_short | "Ch Step"        | "chstep"       | ""
+  mill            | "millbridge"     | "millbridge"   | "Mill Bridge"
+  stile           | "Stile"          | "stile"        | "Stile"
   peg             | "Peg"            | "peg"          | ""
   spaced_peg      | "P E G"          | "peg"          | ""
   unnamed         | ""               | ""             | ""
@@ -1345,12 +1347,12 @@ table Spelling    | written: Str     | folded: Str    | exact: Str {
 // A stop with no backsight is an intermediate sight.
 data Stop { spelling: Spelling, minutes: Minutes, sight: u8, backsight: u8? }
 
-data Circuit { opening: Check, closing: Check, stops: List<Stop>, backsight: u8, foresight: u8 }
-  where stops.size <= 6
+data Readings { stops: List<Stop>, backsight: u8, foresight: u8 } where stops.size <= 6
+data Circuit { opening: Spelling, closing: Spelling, readings: Readings }
 
 type Minutes = Int where 0 <= it <= 7
 type Check = Spelling where it is :bench | :other_bench | :bench_in_full
-type Circuits = List<Circuit> where 1 <= it.size <= 4
+type OnBenches = List<(Check, Check, Readings)> where 1 <= it.size <= 4
 
 // One row of the book, with its height above the opening check.
 data Stand { spelling: Spelling, line: Int, minute: Int, rise: Int }
@@ -1388,14 +1390,14 @@ fn single_spaced(text: Str) -> List<Text> {
 // Adds a circuit's rows to the book.
 fn write_circuit(edit rows: Text, name: Int, circuit: Circuit) -> List<Stand> {
   first_line = rows.count("\n") + 2
-  rows.add("{name},08:00,{circuit.opening.written},{metres(circuit.backsight)},,\n")
+  rows.add("{name},08:00,{circuit.opening.written},{metres(circuit.readings.backsight)},,\n")
 
   // This goes by rise and fall, where the program goes by the height of the instrument.
   var stands: List<Stand> = [
     Stand { spelling: circuit.opening, line: first_line, minute: 0, rise: 0 },
   ]
-  var minute = 0, rise = 0, previous = Int(circuit.backsight)
-  for one in circuit.stops {
+  var minute = 0, rise = 0, previous = Int(circuit.readings.backsight)
+  for one in circuit.readings.stops {
     minute += one.minutes
     rise += previous - one.sight
     previous = one.backsight else one.sight
@@ -1406,8 +1408,8 @@ fn write_circuit(edit rows: Text, name: Int, circuit: Circuit) -> List<Stand> {
   }
 
   // With a length of 47 minutes, no correction falls half way between two tenths.
-  rows.add("{name},08:47,{circuit.closing.written},,,{metres(circuit.foresight)}\n")
-  rise += previous - circuit.foresight
+  rows.add("{name},08:47,{circuit.closing.written},,,{metres(circuit.readings.foresight)}\n")
+  rise += previous - circuit.readings.foresight
   stands.push(Stand { spelling: circuit.closing, line: first_line + stands.size, minute: 47, rise })
   stands
 }
@@ -1618,13 +1620,13 @@ fn result_for(visits: [Visit], picked: Offer?, flagged: Set<Int>, stood_on: [Lis
 }
 
 // `name_picks` has the answer for each spelling, and `value_picks` the one for each station.
-test "the questions and the report are those of a simple model, whatever is answered" (
-  circuits: Circuits,
+fn expect_model(
+  circuits: [Circuit],
   tolerance: u8,
   limit: u8,
-  name_picks: [u8; 8],
+  name_picks: [u8; 10],
   value_picks: [u8; 8],
-) with scenarios {
+) {
   var rows = "", stands = List<List<Stand>>()
   for name, circuit in circuits { stands.push(write_circuit(edit rows, name, circuit)) }
   spellings = Set.of(stands.join([]).map(one => one.spelling)).keys().filter(one => one != :unnamed)
@@ -1634,7 +1636,7 @@ test "the questions and the report are those of a simple model, whatever is answ
     write_file("marks", close_marks)
 
     // The order of the marks isn't modelled, so a first run shows what's beside each number.
-    var answers = inexact.map(one => "{"1234s"[name_picks[Int(one)] % 5..][..1]}\n").join("")
+    var answers = inexact.map(one => "{"12345s"[name_picks[Int(one)] % 6..][..1]}\n").join("")
     questions = run_command(command, input: answers).stderr
     var attached = Map<Spelling, Text>(), report = List<Text>()
     for one in spellings {
@@ -1645,7 +1647,7 @@ test "the questions and the report are those of a simple model, whatever is answ
       }
 
       labels = labels_under(questions, "Which mark is \"{one.written}\"")
-      if labels.get(name_picks[Int(one)] % 5) is some(label) {
+      if labels.get(name_picks[Int(one)] % 6) is some(label) {
         attached[one] = label.cut_text(" (").0
         report.push("{one.written} {attached[one]} confirmed")
       } else {
@@ -1757,5 +1759,105 @@ test "the questions and the report are those of a simple model, whatever is answ
       expect printed.any(line => line.starts_with("Loop {name}:") and line.contains("FLAGGED"))
         == flagged.has(name)
     }
+  })
+}
+
+test "the questions and the report are those of a simple model, whatever is answered" (
+  drawn: OnBenches,
+  tolerance: u8,
+  limit: u8,
+  name_picks: [u8; 10],
+  value_picks: [u8; 8],
+) with scenarios {
+  circuits = drawn.map(((opening, closing, readings)) => Circuit { opening, closing, readings })
+  expect_model(circuits, tolerance, limit, name_picks, value_picks)
+}
+
+// One loop of a job. Its marks are picked by their places in `job_marks`, and its readings are
+// small errors. `place` orders the book.
+data Link { opening: u8, closing: u8, sighted: u8, errors: [Slip; 3], place: u8 }
+type Slip = u8 where it <= 7
+
+const job_marks: [Spelling] = [:bench, :church, :mill, :stile]
+
+// Returns a job whose loops work outward from the bench. Each sights the next mark along, and any
+// other. Most are checked on the marks that were sighted before, and a few on one that wasn't.
+fn job_of(links: [Link]) -> List<Circuit> {
+  List.filled_by(links.size, at => {
+    link = links[at]
+    furthest = min(at, 3)
+    opening = max(furthest - link.opening % 2, 0)
+    closing = if link.closing % 8 == 7 { 3 } else { link.closing % (furthest + 1) }
+    stops: List<Stop> = [
+      Stop {
+        spelling: job_marks[(opening + 1) % 4],
+        minutes: 7,
+        sight: link.errors[0],
+        backsight: none,
+      },
+      Stop {
+        spelling: job_marks[link.sighted % 4],
+        minutes: 7,
+        sight: link.errors[1],
+        backsight: none,
+      },
+    ]
+
+    Circuit {
+      opening: job_marks[opening],
+      closing: job_marks[closing],
+      readings: Readings { stops, backsight: 0, foresight: link.errors[2] },
+    }
+  })
+}
+
+// Returns the positions of a job's loops, in the order that the book has them.
+fn book_order(links: [Link]) -> List<Int> {
+  List.filled_by(links.size, at => at).sorted_by(at => links[at].place)
+}
+
+test "a job that carries heights is reported as the model has it, whatever is answered" (
+  links: [Link; 7],
+  tolerance: Slip,
+  limit: Slip,
+  value_picks: [u8; 8],
+) with scenarios {
+  job = job_of(links)
+  expect_model(book_order(links).map(at => job[at]), tolerance + 2, limit + 4, [0; 10], value_picks)
+}
+
+// Returns what the report says of each loop's heights, without the lines and lists that follow the
+// book's order.
+fn heights_by_loop(job: [Circuit], order: [Int], options: Str) -> Set<Text> {
+  var rows = ""
+  for name in order { _ = write_circuit(edit rows, name, job[name]) }
+  write_file("marks", close_marks)
+  write_file("book", "loop,time,station,backsight,intermediate,foresight\n{rows}")
+  ran = run_command("marks book {options}", input: "1\n".repeat(job_marks.size))
+  sections = ran.stdout.split_text("\n\n").filter(section => section.starts_with("Loop"))
+  expect sections.size == job.size
+  Set.of(sections.map(section => {
+    single_spaced(section)
+      .filter_map(line => {
+        if line.starts_with("Loop") { return "{line.cut(',').0}" }
+        if line.starts_with("It stands") { return "{line.cut(',').0}" }
+        if line[0].is_digit() { "{try line.cut(' ').1}" } else { none }
+      })
+      .join("\n")
+  }))
+}
+
+test "the order of the book's loops changes no carried or corrected height" (
+  links: [Link; 7],
+  tolerance: Slip,
+  limit: Slip,
+) with scenarios {
+  job = job_of(links)
+  order = book_order(links)
+  options = "-t {millimetres(tolerance + 2)} --misclosure {millimetres(limit + 4)}"
+  scenarios.run(main, autostart: false, () => {
+    heights = heights_by_loop(job, order.sorted(), options)
+    expect heights_by_loop(job, order, options) == heights
+    expect heights_by_loop(job, order.reversed(), options) == heights
   })
 }
