@@ -67,3 +67,41 @@ awk -v size=$size -v header=$header 'BEGIN {
 run "many loops that are beyond the limit" 1
 test "$(grep -c ' -1000.0 mm ' questions)" = $((size / 2))
 test "$(grep -c '^Its misclosure is beyond' report)" = $((size / 2))
+
+# Each loop of a chain is checked on a mark that the one before it sighted, 1 mm higher. The book has
+# every `step`th loop, counting round and round, so a step of 1 is in order and 49999 is backward.
+links=50000
+awk -v links=$links 'BEGIN {
+  print "mark,height\nT0,100\nPeg,"
+  for (n = 1; n <= links; n++) print "T" n ","
+}' > marks
+chain() {
+  awk -v links=$links -v header=$header -v step="$1" 'BEGIN {
+    print header
+    for (at = 0; at < links; at++) {
+      n = at * step % links
+      printf "%d,08:00,T%d,1,,\n%d,08:20,T%d,,0.999,\n", n, n, n, n + 1
+      printf "%d,08:40,Peg,,%.3f,\n%d,09:00,T%d,,,1\n", n, (n == 0) + n / 1000, n, n
+    }
+  }' > book
+}
+
+for step in 1 49999 7919; do
+  chain $step
+  echo 3 > answers
+  run "a chain with a step of $step, whose first loop is flagged" 1
+  test "$(grep -c '^It stands on' report)" = $((links - 1))
+  test "$(grep -c '^It rests on flagged loop 0\.$' report)" = $((links - 1))
+  grep -q "^T$links  *150.0000 .* not repeated, resting on flagged loop 0$" report
+done
+
+awk -v links=$links -v header=$header 'BEGIN {
+  print header
+  for (n = 0; n < links; n++) {
+    printf "a%d,08:00,Peg,1,,\na%d,08:30,T%d,,1,\na%d,09:00,Peg,,,1\n", n, n, n + 1, n
+    printf "b%d,08:00,T0,1,,\nb%d,08:30,Peg,,1,\nb%d,09:00,T0,,,1\n", n, n, n
+  }
+}' > book
+: > answers
+run "many loops on one mark, whose height is carried from as many" 0
+test "$(grep -c "carried from loops b0, b1, b2 and $((links - 3)) more\.$" report)" = $links
