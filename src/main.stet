@@ -86,6 +86,18 @@ fn process(options: Options) -> Bool {
     }
   }
 
+  // The same harms, for a carried height that a reduced loop was checked on.
+  claim before report.render(_, _, reduced, findings, tolerance, _) {
+    every finding in findings {
+      if finding.values.any(one => one.is_check())
+          and reduced.carried.get(finding.values[0].station) is some(carried) {
+        (finding.verdict is :decided(_)
+            or finding.height() is some(height) and height.units == carried.height.units)
+          and overrules_when_far(finding, carried.height, tolerance)
+      }
+    }
+  }
+
   claim before repeats.compare(_, _) { flags.warn_of_misclosures returned _ }
   claim before io.write_stdout(bytes) { last report.render returned text and bytes == text.bytes }
   claim if succeeds { io.write_stdout returned _ }
@@ -105,7 +117,7 @@ fn process(options: Options) -> Bool {
   flags.warn_of_misclosures(levelled, options.misclosure)
   values = survey.values_to_compare(levelled, known, settled)
 
-  // These steps and the next show that each mark's known values are its catalog height.
+  // These steps and the next show that each mark's known values are its catalog or carried height.
   prove every one in levelled { survey.is_anchored(one, known, settled, reduced.carried) }
   prove every one in values {
     if one.is_known() { survey.is_known_height(one, known, reduced.carried) }
@@ -123,7 +135,7 @@ fn process(options: Options) -> Bool {
   }
 
   prove every finding in findings {
-    if survey.height_in_catalog(finding.values[0].station, known) is some(listed) {
+    if survey.height_of(finding.values[0].station, known, reduced.carried) is some(listed) {
       every one in finding.values {
         if one.is_known() { one.height.units == listed.units }
       }
@@ -157,7 +169,7 @@ spec fn is_levelled(
 }
 
 // Whether a mark's checks are overruled just when the value that's kept is beyond tolerance of its
-// catalog height.
+// known height.
 spec fn overrules_when_far(finding: repeats.Finding, listed: Level, tolerance: Tolerance) -> Bool {
   match finding.verdict {
     :decided(:keep(kept)) => -tolerance.units <= kept.height.units - listed.units <= tolerance.units

@@ -195,7 +195,7 @@ pub fn is_beyond(values: [Value], tolerance: Tolerance) -> Bool {
   spread(values).units > tolerance.units
 }
 
-spec fn disagree(a: Value, b: Value, tolerance: Tolerance) -> Bool {
+pub spec fn disagree(a: Value, b: Value, tolerance: Tolerance) -> Bool {
   a.height.units - b.height.units > tolerance.units
 }
 
@@ -224,7 +224,7 @@ pub fn mean(values: [Value]) -> Metres {
 }
 
 // Whether a height is within half a tenth of a millimetre of the values' mean.
-spec fn is_nearest_mean(height: Metres, values: [Value]) -> Bool {
+pub spec fn is_nearest_mean(height: Metres, values: [Value]) -> Bool {
   total = values.sum(one => one.height.units)
   -values.size <= 2 * (height.units * values.size - total) <= values.size
 }

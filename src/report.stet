@@ -117,6 +117,12 @@ fn loop_section(
     shown == levelled and levelled.outcome is :reduced(found) and reduction == found
   }
 
+  claim if levelled.outcome is :reduced(_) {
+    last display.line returned heading
+      and last loop_table returned rows
+      and result == heading + reasons + rows
+  }
+
   run = levelled.run
   match levelled.outcome {
     :not_reduced(obstacle) =>
@@ -170,6 +176,8 @@ fn origins_of(levelled: Levelled, origins: Map<Station, Text>) -> Text {
 }
 
 fn resting_line(first_flagged: Size?, loops: [Levelled]) -> Text {
+  claim (result != "") == (first_flagged is not none)
+
   at = first_flagged else return ""
   display.line("It rests on flagged loop {loops[at].run.name}.")
 }
@@ -221,6 +229,16 @@ fn stations_section(
   under_loops: [Size?],
   tolerance: Tolerance,
 ) -> Text {
+  proved require resting.are_first_flagged(under_loops, reduced, flagged)
+  claim before unicode.format_table(rows, _) {
+    every at, finding in findings {
+      rows.get(at + 1) is some([_, _, _, _, _, shown])
+        and shown
+          == result_of(finding)
+            + warning(sources(finding, reduced.carried), reduced, flagged, under_loops)
+    }
+  }
+
   claim before unicode.format_table(rows, _) {
     rows.size == findings.size + 1 and every at, finding in findings {
       rows[at + 1] is [station, shown, ..]
@@ -245,7 +263,7 @@ fn stations_section(
       "{finding.values.size}",
       display.millimetres(repeats.spread(finding.values)),
       result_of(finding)
-        + warning(sources(finding, reduced.carried), reduced.loops, flagged, under_loops),
+        + warning(sources(finding, reduced.carried), reduced, flagged, under_loops),
     ])
   }
 
@@ -269,6 +287,16 @@ fn describe_kept(kept: Value) -> Text {
 
 // Returns the sights that a station's height comes from. The catalog's height comes from none.
 fn sources(finding: Finding, carried: Map<Station, Carried>) -> List<Value> {
+  claim match finding.verdict {
+    :agreed => if finding.values.first_where(one => one.is_known()) is some(known) {
+      is_source_of(result, known, carried)
+    } else {
+      result == finding.values
+    }
+    :decided(:keep(kept) | :overrule(kept)) => is_source_of(result, kept, carried)
+    :decided(:rerun(_)) => result.is_empty()
+  }
+
   basis: List<Value> = match finding.verdict {
     :agreed => repeats.basis(finding.values)
     :decided(:keep(kept) | :overrule(kept)) => [kept]
@@ -282,10 +310,38 @@ fn sources(finding: Finding, carried: Map<Station, Carried>) -> List<Value> {
   basis
 }
 
+spec fn is_source_of(sights: [Value], kept: Value, carried: Map<Station, Carried>) -> Bool {
+  match kept.occupation?.role {
+    some(:sight) => sights == [kept]
+    some(:carried_check) => carried.get(kept.station) is some(one) and sights == one.values
+    some(:catalog_check) | none => sights.size == 0
+  }
+}
+
 // Says so if a height comes from a loop that's flagged, or else from one that rests on such a loop.
-fn warning(sights: [Value], loops: [Levelled], flagged: Set<Text>, under_loops: [Size?]) -> Text {
+fn warning(sights: [Value], reduced: Network, flagged: Set<Text>, under_loops: [Size?]) -> Text {
+  proved require resting.are_first_flagged(under_loops, reduced, flagged)
+  spec is_from_flagged = any one in sights {
+    one.occupation is some(source) and flagged.has(source.loop_name)
+  }
+
+  claim if is_from_flagged { result.starts_with(", from flagged ") }
+  claim if not is_from_flagged {
+    if any other in 0..reduced.loops.size {
+      resting.is_doubted_by(other, sights, reduced, flagged)
+    } {
+      any first, levelled in reduced.loops {
+        result == ", resting on flagged loop {levelled.run.name}"
+          and resting.is_doubted_by(first, sights, reduced, flagged)
+          and every other in 0..first { not resting.is_doubted_by(other, sights, reduced, flagged) }
+      }
+    } else {
+      result == ""
+    }
+  }
+
   doubted = dispute.loops_of(sights).filter(name => flagged.has(name))
   if not doubted.is_empty() { return ", from flagged {display.numbered("loop", doubted)}" }
   at = resting.under_values(sights, under_loops) else return ""
-  ", resting on flagged loop {loops[at].run.name}"
+  ", resting on flagged loop {reduced.loops[at].run.name}"
 }

@@ -2,26 +2,187 @@
 import ./network { Network }
 import ./survey { Levelled, Station, Value }
 
+// Whether a mark's height was carried from the loop at `other`, or from one that rests on it.
+spec fn comes_from(reduced: Network, mark: Station, other: Int) -> Bool {
+  decreases network.rank(reduced.carried, mark)
+
+  carried = reduced.carried.get(mark) else return false
+  any one in carried.values {
+    one.occupation is some(source)
+      and (source.loop_at == other or any below in reduced.loops[source.loop_at].stands_on {
+        comes_from(reduced, below, other)
+      })
+  }
+}
+
+// Whether a loop rests on the one at `other`, however far back.
+pub spec fn rests_on(reduced: Network, levelled: Levelled, other: Int) -> Bool {
+  any mark in levelled.stands_on { comes_from(reduced, mark, other) }
+}
+
+pub proof fn no_loop_rests_on_itself(reduced: Network) {
+  claim every at, levelled in reduced.loops { not rests_on(reduced, levelled, at) } by {
+    stands_lower(reduced, at, reduced.carried.size + 1)
+  }
+}
+
+// A loop only stands on marks that were carried before any height that comes from it.
+proof fn stands_lower(reduced: Network, at: Int, limit: Int) {
+  decreases limit
+  require 0 <= at < reduced.loops.size
+  claim every mark: Station {
+    if network.rank(reduced.carried, mark) < limit and comes_from(reduced, mark, at) {
+      every below in reduced.loops[at].stands_on {
+        network.rank(reduced.carried, below) < network.rank(reduced.carried, mark)
+      }
+    }
+  }
+
+  if limit > 0 { stands_lower(reduced, at, limit - 1) }
+}
+
 // Returns, for each loop, the position of the first flagged loop in the book that it rests on.
 pub fn first_flagged(reduced: Network, flagged: Set<Text>) -> List<Size?> {
+  claim are_first_flagged(result, reduced, flagged)
+
   // The same for each carried mark. Its loops only stand on marks that come before it.
   var under_marks = Map<Station, Size>()
-  for mark, carried in reduced.carried {
-    var first: Size? = none
-    for one in carried.values {
-      source = one.occupation else panic("a height is carried from the book")
-      levelled = reduced.loops[source.loop_at]
-      if flagged.has(levelled.run.name) { first = earlier(first, source.loop_at) }
-      first = earlier(first, under_loop(levelled, under_marks))
+  for rank in 0..reduced.carried.size {
+    invariant every mark, _ in under_marks { network.rank(reduced.carried, mark) < rank }
+    invariant every mark: Station {
+      if network.rank(reduced.carried, mark) < rank {
+        is_first_under_mark(under_marks.get(mark), mark, reduced, flagged)
+      }
     }
 
-    if first is some(at) { under_marks[mark] = at }
+    mark = reduced.carried.key_at(rank)
+    prove every other: Station {
+      (network.rank(reduced.carried, other) == rank) == (other == mark)
+    }
+
+    if under_mark(mark, reduced, flagged, under_marks) is some(at) { under_marks[mark] = at }
   }
 
   reduced.loops.map(levelled => under_loop(levelled, under_marks))
 }
 
+pub spec fn are_first_flagged(firsts: [Size?], reduced: Network, flagged: Set<Text>) -> Bool {
+  firsts.size == reduced.loops.size and every at, levelled in reduced.loops {
+    is_first_under_loop(firsts[at], levelled, reduced, flagged)
+  }
+}
+
+spec fn is_first_under_loop(
+  first: Size?,
+  levelled: Levelled,
+  reduced: Network,
+  flagged: Set<Text>,
+) -> Bool {
+  (if first is some(at) {
+    is_flagged(at, reduced, flagged) and rests_on(reduced, levelled, at)
+  })
+    and every other in 0..reduced.loops.size {
+      if is_flagged(other, reduced, flagged) and rests_on(reduced, levelled, other) {
+        first is some(at) and at <= other
+      }
+    }
+}
+
+spec fn is_first_under_mark(
+  first: Size?,
+  mark: Station,
+  reduced: Network,
+  flagged: Set<Text>,
+) -> Bool {
+  (if first is some(at) {
+    is_flagged(at, reduced, flagged) and comes_from(reduced, mark, at)
+  })
+    and every other in 0..reduced.loops.size {
+      if is_flagged(other, reduced, flagged) and comes_from(reduced, mark, other) {
+        first is some(at) and at <= other
+      }
+    }
+}
+
+spec fn is_flagged(at: Int, reduced: Network, flagged: Set<Text>) -> Bool {
+  reduced.loops.get(at) is some(levelled) and flagged.has(levelled.run.name)
+}
+
+fn under_mark(
+  mark: Station,
+  reduced: Network,
+  flagged: Set<Text>,
+  under_marks: Map<Station, Size>,
+) -> Size? {
+  proved require reduced.carried.has(mark)
+  proved require every below: Station {
+    if network.rank(reduced.carried, below) < network.rank(reduced.carried, mark) {
+      is_first_under_mark(under_marks.get(below), below, reduced, flagged)
+    }
+  }
+
+  claim is_first_under_mark(result, mark, reduced, flagged)
+
+  var first: Size? = none
+  values = reduced.carried[mark].values
+  for index, one in values {
+    invariant if first is some(at) {
+      is_flagged(at, reduced, flagged) and comes_from(reduced, mark, at)
+    }
+
+    invariant every done in values[..index] {
+      every other in 0..reduced.loops.size {
+        if is_flagged(other, reduced, flagged) and owes(done, other, reduced) {
+          first is some(at) and at <= other
+        }
+      }
+    }
+
+    source = one.occupation else panic("a height is carried from the book")
+    levelled = reduced.loops[source.loop_at]
+    if flagged.has(levelled.run.name) { first = earlier(first, source.loop_at) }
+    under = under_loop(levelled, under_marks)
+    prove every below in levelled.stands_on {
+      is_first_under_mark(under_marks.get(below), below, reduced, flagged)
+    }
+
+    prove is_first_under_loop(under, levelled, reduced, flagged)
+    first = earlier(first, under)
+  }
+
+  first
+}
+
+// Whether the loop at `other` is flagged, and the loop of one of these values rests on it.
+pub spec fn is_doubted_by(
+  other: Int,
+  values: [Value],
+  reduced: Network,
+  flagged: Set<Text>,
+) -> Bool {
+  is_flagged(other, reduced, flagged) and any one in values {
+    one.occupation is some(source)
+      and reduced.loops.get(source.loop_at) is some(levelled)
+      and rests_on(reduced, levelled, other)
+  }
+}
+
+// Whether a value is from the loop at `other`, or from one that rests on it.
+spec fn owes(one: Value, other: Int, reduced: Network) -> Bool {
+  one.occupation is some(source)
+    and (source.loop_at == other
+      or reduced.loops.get(source.loop_at) is some(levelled) and rests_on(reduced, levelled, other))
+}
+
 fn under_loop(levelled: Levelled, under_marks: Map<Station, Size>) -> Size? {
+  claim if result is some(at) {
+    any mark in levelled.stands_on { under_marks.get(mark) == at }
+  }
+
+  claim every mark in levelled.stands_on {
+    if under_marks.get(mark) is some(other) { result is some(at) and at <= other }
+  }
+
   levelled.stands_on.filter_map(mark => under_marks.get(mark)).min()
 }
 
@@ -31,5 +192,17 @@ fn earlier(a: Size?, b: Size?) -> Size? {
 
 // Returns the first flagged loop that these values' loops rest on, given `first_flagged`'s answer.
 pub fn under_values(values: [Value], under_loops: [Size?]) -> Size? {
+  claim if result is some(at) {
+    any one in values {
+      one.occupation is some(source) and under_loops.get(source.loop_at) == some(some(at))
+    }
+  }
+
+  claim every one in values {
+    if one.occupation is some(source) and under_loops.get(source.loop_at) is some(some(other)) {
+      result is some(at) and at <= other
+    }
+  }
+
   values.filter_map(one => under_loops[try one.occupation?.loop_at]).min()
 }

@@ -24,6 +24,7 @@ pub fn level(
   carried: Map<Station, Carried>,
 ) -> Levelled {
   claim result.run == run and is_levelled(result, known, settled, carried)
+  claim has_its_footing(result, known, settled)
 
   // The harm would be a check that comes out at any height but its own mark's.
   claim is_anchored(result, known, settled, carried)
@@ -60,6 +61,22 @@ pub spec fn is_levelled(
   }
 }
 
+// Whether a reduced loop stands on just those of its checks' marks that have no catalog height.
+pub spec fn has_its_footing(levelled: Levelled, known: Catalog, settled: Names) -> Bool {
+  every mark: Station {
+    levelled.stands_on.has(mark)
+      == (levelled.outcome is :reduced(_)
+        and is_checked_on(levelled.run, mark, settled)
+        and height_in_catalog(mark, known) is none)
+  }
+}
+
+pub spec fn is_checked_on(run: Loop, station: Station, settled: Names) -> Bool {
+  station is :mark(at)
+    and (attached_mark(run.entries[0], settled) == at
+      or attached_mark(run.entries[run.entries.size - 1], settled) == at)
+}
+
 fn reduce(run: Loop, known: Catalog, settled: Names, carried: Map<Station, Carried>) -> Reduction {
   opening = known_height(run.opening(), known, settled, carried)
   closing = known_height(run.closing(), known, settled, carried)
@@ -80,6 +97,8 @@ fn known_height(
 
 // Returns the marks that a loop's checks are attached to, once each, with the opening one first.
 pub fn checked_marks(run: Loop, settled: Names) -> List<Size> {
+  claim every at: Size { result.has(at) == is_checked_on(run, :mark(at), settled) }
+
   var marks = [run.opening(), run.closing()].filter_map(check => settled.mark_for(check.station))
   marks.dedup()
   marks
@@ -245,7 +264,7 @@ pub fn values_in(
 }
 
 // Whether an entry is named, and in a loop that was reduced.
-spec fn has_value(levelled: Levelled, index: Int) -> Bool {
+pub spec fn has_value(levelled: Levelled, index: Int) -> Bool {
   levelled.outcome is :reduced(_)
     and levelled.run.entries.get(index) is some(entry)
     and entry.station != ""
@@ -260,7 +279,7 @@ spec fn value_count(levelled: Levelled) -> Int {
 }
 
 // Whether a value is this entry's corrected height, for the station that it was matched to.
-spec fn is_value_of(
+pub spec fn is_value_of(
   one: Value,
   levelled: Levelled,
   index: Int,
