@@ -30,6 +30,7 @@ pub spec fn rank(carried: Map<Station, Carried>, mark: Station) -> Int {
   carried.position(mark) else carried.size
 }
 
+// A round only looks at the loops that the one before it freed, so a long chain takes linear time.
 pub fn level(
   runs: [Loop],
   known: Catalog,
@@ -65,6 +66,8 @@ pub fn level(
       height = height_to_carry(values, tolerance) else continue
       spec before = network
       round.append(network.carry(mark, Carried { height, values }, held_up, known, settled))
+
+      // No loop that gave a value has changed.
       prove every _, group in found {
         are_trusted(group, network.loops, known, settled, limit)
       } by {
@@ -78,7 +81,7 @@ pub fn level(
       }
     }
 
-    round.sort()
+    round.sort()  // This keeps a carried height's loops in the book's order.
   }
 
   network
@@ -188,7 +191,6 @@ fn values_to_carry(
   within_limit = round.filter(at => not flags.is_beyond_limit(loops[at], limit))
   prove every at in within_limit { at < loops.size and not flags.miscloses(loops[at], limit) }
   found = survey.values_in(loops, within_limit, known, settled)
-  prove are_trusted(found, loops, known, settled, limit)
   groups = found.filter(one => waiting.has(one.station)).group_by(one => one.station)
   prove every _, values in groups {
     every one in values { found.has(one) }
@@ -229,6 +231,8 @@ fn Network.carry(
 
   spec before = self
   @carried[mark] = height
+
+  // The new height only matters to the loops that it held up, and none of those was reduced.
   prove every levelled in @loops {
     if not survey.is_checked_on(levelled.run, mark, settled) {
       is_up_to_date(levelled, known, settled, @carried)
@@ -249,6 +253,7 @@ fn Network.carry(
     if @loops[at].outcome is :reduced(_) { reduced.push(at) }
   }
 
+  // The new mark comes last, so it's after all that its loops stand on.
   prove every other, _ in before.carried {
     rank(@carried, other) == rank(before.carried, other) < before.carried.size
   }

@@ -56,10 +56,6 @@ pub fn first_flagged(reduced: Network, flagged: Set<Text>) -> List<Size?> {
     }
 
     mark = reduced.carried.key_at(rank)
-    prove every other: Station {
-      (network.rank(reduced.carried, other) == rank) == (other == mark)
-    }
-
     if under_mark(mark, reduced, flagged, under_marks) is some(at) { under_marks[mark] = at }
   }
 
@@ -108,6 +104,8 @@ spec fn is_flagged(at: Int, reduced: Network, flagged: Set<Text>) -> Bool {
   reduced.loops.get(at) is some(levelled) and flagged.has(levelled.run.name)
 }
 
+// Returns the first flagged loop that a carried height comes from, given those of the marks before
+// it.
 fn under_mark(
   mark: Station,
   reduced: Network,
