@@ -1319,6 +1319,29 @@ test "the flagged loop that's named is the first in the book, and not the neares
   })
 }
 
+test "a mean of loops that rest on different flagged loops names the first of those"
+    with scenarios {
+  rows = loop_on("A", "TBM A", [("Culvert", "2")])
+    + loop_on("B", "TBM B", [("Culvert", "2")])
+    + loop_on("C", "BM 1", [("TBM B", "2"), ("TBM C", "1")])
+    + loop_on("D", "BM 1", [("TBM A", "2"), ("TBM C", "2")])
+  with_temporary_marks(rows, () => {
+    (answer, first) = each(("3", "C"), ("4", "D"), ("5", "C"))
+    expect station_row(run_command("marks book", input: answer), "Culvert")
+      == "Culvert 100.0000 2 0.0 agreed, resting on flagged loop {first}"
+  })
+}
+
+test "a later round's value isn't carried past earlier ones that disagree" with scenarios {
+  rows = loop_on("1", "BM 1", [("TBM A", "2"), ("TBM B", "1"), ("TBM B", "1.1")])
+    + loop_on("2", "TBM A", [("TBM B", "1")])
+    + loop_on("3", "TBM B", [])
+  with_temporary_marks(rows, () => {
+    expect headings(run_command("marks book", input: "1\n"))
+      .ends_with("Loop 3: not reduced, as no height can be carried to \"TBM B\" (line 10)")
+  })
+}
+
 // ## A model of the whole program, in whole tenths of a millimetre
 
 // The heights are close, so that a line between the two marks has values that may agree.
