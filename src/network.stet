@@ -46,6 +46,8 @@ pub fn level(
     carried: none_yet,
   }
 
+  if network.loops.all(levelled => levelled.outcome is :reduced(_)) { return network }
+
   var waiting = waiting_loops(runs, known, settled)
   var round = survey.all_positions(network.loops)
   while not round.is_empty() and not waiting.is_empty() {

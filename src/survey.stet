@@ -264,7 +264,7 @@ pub fn values_in(
 }
 
 // Whether an entry is named, and in a loop that was reduced.
-pub spec fn has_value(levelled: Levelled, index: Int) -> Bool {
+spec fn has_value(levelled: Levelled, index: Int) -> Bool {
   levelled.outcome is :reduced(_)
     and levelled.run.entries.get(index) is some(entry)
     and entry.station != ""
