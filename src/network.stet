@@ -46,6 +46,13 @@ pub fn level(
     carried: none_yet,
   }
 
+  // This is the first round, which is all that a book needs if it only uses the catalog's heights.
+  prove every at, run in runs {
+    network.loops[at].run == run
+      and is_up_to_date(network.loops[at], known, settled, network.carried)
+  }
+
+  prove network.is_sound(runs, known, settled, tolerance, limit)
   if network.loops.all(levelled => levelled.outcome is :reduced(_)) { return network }
 
   var waiting = waiting_loops(runs, known, settled)
