@@ -1,7 +1,7 @@
 # Notes
 
 ## Open questions about the spec
-None.
+- **Should `--save-catalog` save a height that's from a flagged loop, or rests on one?** Its ticket fills in every height in the Stations table. But a catalog has nowhere to say that a height is in doubt, so tomorrow's report would give it, and all that stands on it, as good. That breaks rule 12, which the ticket doesn't name. So for now such a mark stays empty, and standard error says so. I can still type its height in myself.
 
 ## Rules that must always hold
 1. A station name is never attached to a catalog mark without my confirmation, unless it matches that mark, and no other, once case and spaces are folded.
@@ -17,6 +17,9 @@ None.
 11. Every carried height goes back to the catalog, through loops within the limit and values that agree. No loop rests on itself.
 12. No height that rests on a flagged loop, however far back, is reported without saying so.
 13. The order of the book's loops changes no carried or corrected height.
+14. Every height in a saved catalog is the catalog's own, or the one that the report gives for that very mark.
+15. A saved catalog can always be read as a catalog, with the same marks in the same order.
+16. No file that was already there is changed.
 
 ## Other rules
 - The book is a level book in CSV, with backsights, intermediate sights and foresights, and the catalog is a CSV of marks and heights.
@@ -48,3 +51,6 @@ None.
 - A loop rests on the loops that its checks were carried from, and on all that those rest on. That doesn't flag it, but if any of them is flagged, a last line names the first such in the book.
 - Choosing to flag a loop in place of keeping a value leaves the station that was asked about without a height. No other flag does. However a loop was flagged, its other stations are still compared and keep their heights.
 - A station's height comes from the loop of the sight that was kept, the loops that were averaged, or the loops that it was carried from. Its result ends "from flagged" with those of them that are flagged. If none is, it ends "resting on flagged" with the first flagged loop in the book that any of them rests on. A catalog height has neither note.
+- `--save-catalog FILE` writes a copy of the catalog, as it was when the run began, once the whole report is out. Each empty height becomes the one in the Stations table, with four decimals, and every other byte stays. A cell of only spaces is empty, and one that had quotes keeps them.
+- A mark stays empty if its Result has a "from flagged" or "resting on flagged" note, or if its height is beyond 10^14 m, which a catalog can't hold. Standard error has a line for each, in the table's order, before the count of the heights that were saved. That doesn't change the exit code.
+- FILE already exists if anything has its name, even a folder or a broken link. If the name is only taken during the run, or can't be looked up, FILE can't be written. Its folder isn't made.
