@@ -80,3 +80,10 @@ pub fn parse(text: Str) -> Catalog {
 
   Catalog.new(marks)
 }
+
+// Returns a catalog's text with these heights for the marks at these positions. The text has to be
+// one that `parse` accepts.
+pub fn with_heights(text: Str, heights: Map<Size, Level>) -> Text {
+  rows = sheet.read_rows(text, columns)
+  sheet.with_cells(text, "height", heights.map((at, height) => (rows[at].line, "{height}")))
+}

@@ -56,3 +56,63 @@ test "a name that folds to two marks matches neither" {
   marks = parse("mark,height\nBM 1 23,\nBM 12 3,")
   expect marks.exact_match(each("bm123", "BM 1 23")) is none
 }
+
+test "a height is written with four decimals, in its own mark's row" {
+  heights: Map<Size, Level> = Map.of_pairs([(2, -0.25), (0, 101.2)])
+  expect with_heights("mark,height\nA,\n\nB,1.5\n,\nC,\nD,", heights)
+    == "mark,height\nA,101.2000\n\nB,1.5\n,\nC,-0.2500\nD,"
+}
+
+// The ways to type an empty height, and what goes around the one that replaces it.
+table EmptyCell | written: Str | quote: Str {
+  bare          | ""           | ""
+  spaces        | " \t\u{a0}"  | ""
+  quoted        | "\"\""       | "\""
+  quoted_space  | "\" \""      | "\""
+}
+
+type Typed = blank_line | no_mark | published | left(EmptyCell) | filled(EmptyCell, Level)
+data TypedLine { typed: Typed, remark: Text, is_quoted: Bool, has_cr: Bool }
+
+// Returns the line that has these cells, starting from the one at `first`.
+fn rotated(cells: [Text], first: u8) -> Text {
+  (cells[first % cells.size..] + cells[..first % cells.size]).join(",")
+}
+
+test "nothing changes but the heights that are given, however the catalog was typed" (
+  lines: List<TypedLine>,
+  first: u8,
+  has_last_ending: Bool,
+) {
+  start = each("", "\u{feff}", "\r\n\n", "\u{feff}\n")
+  var before = "{start}{rotated(["\"Mark\"", " HEIGHT ", "", ""], first)}"
+  var after = copy before, heights = Map<Size, Level>(), count: Size = 0
+  for line in lines {
+    name: Text = if line.is_quoted { "\"BM  {count}, \"\"old\"\"\"" } else { " BM {count}" }
+
+    // A cell with several lines is refused, as sheet.tests shows.
+    remark = "\"{line.remark.replace("\n", " ").replace("\r", " ").replace("\"", "\"\"")}\""
+    var was: List<Text> = [name, " +01.50", remark, "=1"]
+    match line.typed {
+      :blank_line => was = [""]
+      :no_mark => was = ["", "", remark, ""]
+      :published => {}
+      :left(empty) | :filled(empty, _) => was[1] = empty.written
+    }
+
+    var now = copy was
+    if line.typed is :filled(empty, height) {
+      heights[count] = height
+      now[1] = "{empty.quote}{height}{empty.quote}"
+    }
+
+    if line.typed is not (:blank_line | :no_mark) { count += 1 }
+    ending = if line.has_cr { "\r\n" } else { "\n" }
+    before.add(ending + rotated(was, first))
+    after.add(ending + rotated(now, first))
+  }
+
+  ending = if has_last_ending { "\n" } else { "" }
+  expect parse(before + ending).marks.size == count
+  expect with_heights(before + ending, heights) == after + ending
+}

@@ -42,21 +42,38 @@ pub fn read_rows(text: Str, columns: [Str]) -> List<Row> {
   }
 
   lines = text.lines()
-  header_at = lines.find_where(line => not line.is_empty()) else 0
-  header = split_line(lines.get(header_at) else "", header_at + 1)
-  names = header.map(name => name.trim().lower_ascii())
+  (header_at, names) = read_header(lines)
   positions = columns.map(column => position_of(column, names, header_at + 1))
 
   var rows = List<Row>()
   for at, line in lines {
     if at <= header_at or line.is_empty() { continue }
     written = split_line(line, at + 1)
-    if written.size != header.size { fail csv_mistake(at + 1, :wrong_cell_count) }
+    if written.size != names.size { fail csv_mistake(at + 1, :wrong_cell_count) }
     cells = pick_cells(written, positions)
     if cells.any(cell => not cell.is_empty()) { rows.push(Row { line: at + 1, cells, columns }) }
   }
 
   rows
+}
+
+// Returns the text with new cells in one column, and the rest as it was, byte for byte. Each cell
+// comes with the line of its row. The text has to be one that `read_rows` accepts.
+pub fn with_cells(text: Str, column: Str, cells: [(Int, Text)]) -> Text {
+  (header_at, names) = read_header(text.lines())
+  position = position_of(column, names, header_at + 1)
+
+  // A row is one line, so its line is the number that `csv` gives it.
+  changes = cells.map(((line, cell)) => csv.Change.set(line, position, cell))
+  csv.with_changes(text, csv.Writer.for_programs(','), changes) catch _ {
+    panic("the text has been read, and has these rows")
+  }
+}
+
+// Returns the header's position among the lines, and the names of its columns.
+fn read_header(lines: [Str]) -> (Size, List<Text>) {
+  at = lines.find_where(line => not line.is_empty()) else 0
+  (at, split_line(lines.get(at) else "", at + 1).map(name => name.trim().lower_ascii()))
 }
 
 fn pick_cells(written: [Text], positions: [Size]) -> List<Text> {
