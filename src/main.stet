@@ -1,4 +1,4 @@
-// stationmatch CATALOG BOOK [--tolerance MM] [--misclosure MM]
+// stationmatch CATALOG BOOK [--tolerance MM] [--misclosure MM] [--save-catalog FILE]
 import cli
 import io
 import system
@@ -12,6 +12,7 @@ import ./network { Network }
 import ./operator { NoAnswer }
 import ./repeats
 import ./report
+import ./saving
 import ./sheet { Mistake }
 import ./survey
 
@@ -22,13 +23,16 @@ data Options {
   book_file: cli.File,  // CSV with loop, time, station, backsight, intermediate and foresight
   tolerance: Tolerance = 3,  // how far a station's values may differ, in millimetres
   misclosure: Tolerance = 12,  // how far a loop may misclose, in millimetres
+  // a new file for a copy of the catalog, with its empty heights filled in
+  save_catalog: cli.File?,
 }
 
 Options is cli.Cli {
   catalog_file as "CATALOG",
   book_file as "BOOK",
   tolerance as "-t --tolerance MM",
-  misclosure as "--misclosure MM"
+  misclosure as "--misclosure MM",
+  save_catalog as "--save-catalog FILE"
 }
 
 // There's no other way for a question to be asked, or for a name or a repeat to be settled.
@@ -37,7 +41,7 @@ claim never uses dispute.ask except [repeats.compare]
 claim never uses names.settle except [process]
 claim never uses repeats.compare except [process]
 
-// Why there's no report. Each case holds the message for the operator.
+// Why there's no report, or no saved catalog. Each case holds the message for the operator.
 type Failure = bad_input(Text) | lost_output(Text)
 
 fn load<T: Owned>(file: cli.File, parse: fn(Str) -> T fails Mistake) -> T {
@@ -45,6 +49,12 @@ fn load<T: Owned>(file: cli.File, parse: fn(Str) -> T fails Mistake) -> T {
   parse(text) catch e {
     fail Failure.bad_input("{file.setting()}: line {e.line}: {e.message}")
   }
+}
+
+fn refuse_if_taken(file: cli.File) {
+  // A name that can't be looked up can't be written either, and the save says so after the report.
+  is_taken = io.exists(file.path()) catch _ { false }
+  if is_taken { fail Failure.bad_input("{file.setting()}: already exists") }
 }
 
 // Returns whether the book is finished with, which is when every loop was reduced and none was
@@ -109,7 +119,8 @@ fn process(options: Options) -> Bool {
           and not findings.any(one => one.verdict is :decided(:rerun(_) | :overrule(_))))
   }
 
-  known = load(options.catalog_file, text => catalog.parse(text))
+  if options.save_catalog is some(file) { refuse_if_taken(file) }
+  (source, known) = load(options.catalog_file, text => (copy text, catalog.parse(text)))
   loops = load(options.book_file, text => book.parse(text))
   settled = names.settle(known, names.spellings(loops))
   reduced = network.level(loops, known, settled, options.tolerance, options.misclosure)
@@ -145,6 +156,12 @@ fn process(options: Options) -> Bool {
   page = report.render(known, settled, reduced, findings, options.tolerance, options.misclosure)
   io.write_stdout(page) catch e {
     fail Failure.lost_output("the report is incomplete: {e.unquoted()}")
+  }
+
+  if options.save_catalog is some(file) {
+    saving.save(file, source, known, findings) catch e {
+      fail Failure.lost_output("the catalog wasn't saved: {e.unquoted()}")
+    }
   }
 
   levelled.all(one => one.outcome is :reduced(_))

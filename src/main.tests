@@ -1,13 +1,16 @@
 // These tests run the real main on a simulated machine.
-import server/scenarios { CommandResult, becomes_true, run_command, start_command, write_file }
+import server/scenarios {
+  CommandResult, becomes_true, read_file, run_command, start_command, write_file,
+}
 
 const marks = "mark,height\nBM 12A,100\nBM 12B,101.5\nChurch Step,\nMill Bridge,\n"
+const book_header = "loop,time,station,backsight,intermediate,foresight\n"
 
 // Runs a scene on a machine that has the catalog above, and a book with these rows.
 fn with_book(rows: Str, scene: fn()) {
   scenarios.run(main, autostart: false, () => {
     write_file("marks", marks)
-    write_file("book", "loop,time,station,backsight,intermediate,foresight\n{rows}")
+    write_file("book", book_header + rows)
     scene()
   })
 }
@@ -1342,6 +1345,287 @@ test "a later round's value isn't carried past earlier ones that disagree" with 
   })
 }
 
+// ## Saving the heights for the next book
+
+const save_next = "marks book --save-catalog next.csv"
+
+test "the heights that one book sets are saved, and the next book opens on them" with scenarios {
+  first_day = """
+    1,08:00,BM 1,1.5000,,
+    1,08:30,tbm a,0.4000,,0.2990
+    1,09:00,BM 1,,,1.5990
+    2,10:00,TBM A,1.6000,,
+    2,10:10,TBM B,,0.8000,
+    2,10:20,tbmb,,0.7990,
+    2,10:30,TBM A,,,1.6000
+    3,11:00,TBM D,1.0000,,
+    3,11:10,TBM C,,0.5000,
+    3,11:20,TBM D,,,1.0000
+    """
+  second_day = """
+    4,08:00,TBM B,1.2000,,
+    4,08:20,TBM C,1.1000,,1.7000
+    4,08:40,TBM A,,,1.4025
+    """
+  with_book(first_day, () => {
+    write_file("marks", "mark,height\nBM 1,100\nTBM A,\nTBM B,\nTBM C,\nTBM D,\n")
+    expect run_command(save_next) == CommandResult {
+      exit_code: 1,
+      stderr: "Saved 2 new heights to next.csv.\n",
+      stdout: """
+        Names
+        Written as  Mark   Match
+        BM 1        BM 1   exact
+        tbm a       TBM A  exact
+        TBM A       TBM A  exact
+        TBM B       TBM B  exact
+        tbmb        TBM B  exact
+        TBM D       TBM D  exact
+        TBM C       TBM C  exact
+
+        Loop 1: misclosure +2.0 mm
+        Line  Time   Station  Reduced m  Drift mm  Corrected m
+           2  08:00  BM 1      100.0000       0.0     100.0000
+           3  08:30  tbm a     101.2010      +1.0     101.2000
+           4  09:00  BM 1      100.0020      +2.0     100.0000
+
+        Loop 2: misclosure 0.0 mm
+        It stands on "TBM A" at 101.2000 m, carried from loop 1.
+        Line  Time   Station  Reduced m  Drift mm  Corrected m
+           5  10:00  TBM A     101.2000       0.0     101.2000
+           6  10:10  TBM B     102.0000       0.0     102.0000
+           7  10:20  tbmb      102.0010       0.0     102.0010
+           8  10:30  TBM A     101.2000       0.0     101.2000
+
+        Loop 3: not reduced, as the catalog has no height for "TBM D" (line 9)
+
+        Stations, with a tolerance of 3.0 mm
+        Station  Height m  Catalog m  Values  Spread mm  Result
+        BM 1     100.0000   100.0000       2        0.0  agreed
+        TBM A    101.2000                  3        0.0  carried
+        TBM B    102.0005                  2        1.0  agreed
+
+        """,
+    }
+
+    expect read_file("next.csv")
+      == "mark,height\nBM 1,100\nTBM A,101.2000\nTBM B,102.0005\nTBM C,\nTBM D,\n"
+
+    write_file("day2.csv", book_header + second_day)
+    expect run_command("next.csv day2.csv --save-catalog third.csv") == CommandResult {
+      stderr: "Saved 1 new height to third.csv.\n",
+      stdout: """
+        Names
+        Written as  Mark   Match
+        TBM B       TBM B  exact
+        TBM C       TBM C  exact
+        TBM A       TBM A  exact
+
+        Loop 4: misclosure -2.0 mm
+        Line  Time   Station  Reduced m  Drift mm  Corrected m
+           2  08:00  TBM B     102.0005       0.0     102.0005
+           3  08:20  TBM C     101.5005      -1.0     101.5015
+           4  08:40  TBM A     101.1980      -2.0     101.2000
+
+        Stations, with a tolerance of 3.0 mm
+        Station  Height m  Catalog m  Values  Spread mm  Result
+        TBM B    102.0005   102.0005       1        0.0  not repeated
+        TBM C    101.5015                  1        0.0  not repeated
+        TBM A    101.2000   101.2000       1        0.0  not repeated
+
+        """,
+    }
+
+    expect run_command("next.csv day2.csv --save-catalog third.csv")
+      == CommandResult { exit_code: 2, stderr: "stationmatch: third.csv: already exists\n" }
+    expect read_file("third.csv")
+      == "mark,height\nBM 1,100\nTBM A,101.2000\nTBM B,102.0005\nTBM C,101.5015\nTBM D,\n"
+  })
+}
+
+test "a published height stays as it was typed, and a skipped name adds no row" with scenarios {
+  typed = """
+    note,height,mark
+    "brass, on the wall",100.0,BM 1
+
+    set in 2019,101.5,BM 2
+    temporary marks,,
+    "the ""red"" nail",,"Weir, north"
+    not found,,TBM Z
+
+    """.replace("\n", "\r\n")
+  first_day = """
+    1,08:00,BM 1,2.0000,,
+    1,08:10,"Weir, north",,0.8000,
+    1,08:20,BM 2,,0.5100,
+    1,08:25,peg,,1.0000,
+    1,08:30,BM 1,,,2.0000
+    2,09:00,BM 1,1.5000,,
+    2,09:10,"weir, north",,0.2940,
+    2,09:20,BM 1,,,1.5000
+    """
+  second_day = """
+    3,08:00,"Weir, north",1.3000,,
+    3,08:10,peg,,1.5060,
+    3,08:20,BM 2,,,1.0060
+    """
+  with_book(first_day, () => {
+    write_file("marks", typed)
+    plain = run_command("marks book", input: "s\n2\n1\n")
+    expect run_command(save_next, input: "s\n2\n1\n") == CommandResult {
+      stderr: plain.stderr + "Saved 1 new height to next.csv.\n",
+      stdout: """
+        Names
+        Written as   Mark         Match
+        BM 1         BM 1         exact
+        Weir, north  Weir, north  exact
+        BM 2         BM 2         exact
+        peg                       skipped
+        weir, north  Weir, north  exact
+
+        Loop 1: misclosure 0.0 mm
+        Line  Time   Station      Reduced m  Drift mm  Corrected m
+           2  08:00  BM 1          100.0000       0.0     100.0000
+           3  08:10  Weir, north   101.2000       0.0     101.2000
+           4  08:20  BM 2          101.4900       0.0     101.4900
+           5  08:25  peg           101.0000       0.0     101.0000
+           6  08:30  BM 1          100.0000       0.0     100.0000
+
+        Loop 2: misclosure 0.0 mm
+        Line  Time   Station      Reduced m  Drift mm  Corrected m
+           7  09:00  BM 1          100.0000       0.0     100.0000
+           8  09:10  weir, north   101.2060       0.0     101.2060
+           9  09:20  BM 1          100.0000       0.0     100.0000
+
+        Stations, with a tolerance of 3.0 mm
+        Station        Height m  Catalog m  Values  Spread mm  Result
+        BM 1           100.0000   100.0000       4        0.0  agreed
+        Weir, north    101.2060                  2        6.0  kept line 8
+        BM 2           101.4900   101.5000       2       10.0  kept line 4
+        peg (skipped)  101.0000                  1        0.0  not repeated
+
+        """,
+    }
+
+    expect read_file("next.csv") == typed.replace(",,\"Weir", ",101.2060,\"Weir")
+
+    write_file("day2.csv", book_header + second_day)
+    ran = run_command("next.csv day2.csv --save-catalog third.csv", input: "s\n")
+    expect ran.stderr.ends_with("\nSaved 0 new heights to third.csv.\n")
+    expect ran.exit_code == 0 and ran.stdout == """
+      Names
+      Written as   Mark         Match
+      Weir, north  Weir, north  exact
+      peg                       skipped
+      BM 2         BM 2         exact
+
+      Loop 3: misclosure 0.0 mm
+      Line  Time   Station      Reduced m  Drift mm  Corrected m
+         2  08:00  Weir, north   101.2060       0.0     101.2060
+         3  08:10  peg           101.0000       0.0     101.0000
+         4  08:20  BM 2          101.5000       0.0     101.5000
+
+      Stations, with a tolerance of 3.0 mm
+      Station        Height m  Catalog m  Values  Spread mm  Result
+      Weir, north    101.2060   101.2060       1        0.0  not repeated
+      peg (skipped)  101.0000                  1        0.0  not repeated
+      BM 2           101.5000   101.5000       1        0.0  not repeated
+
+      """
+    expect read_file("third.csv") == read_file("next.csv")
+  })
+}
+
+const low_marks = "mark,height\nBM 1,0.5\nSump,\n"
+
+// Runs a scene with a book that has one question, about Sump.
+fn with_sump(scene: fn()) {
+  rows = """
+    1,08:00,BM 1,1.0000,,
+    1,08:10,Sump,,1.7500,
+    1,08:20,Sump,,1.7600,
+    1,08:30,BM 1,,,1.0000
+    """
+  with_book(rows, () => {
+    write_file("marks", low_marks)
+    scene()
+  })
+}
+
+const sump_report = """
+  Names
+  Written as  Mark  Match
+  BM 1        BM 1  exact
+  Sump        Sump  exact
+
+  Loop 1: misclosure 0.0 mm
+  Line  Time   Station  Reduced m  Drift mm  Corrected m
+     2  08:00  BM 1        0.5000       0.0       0.5000
+     3  08:10  Sump       -0.2500       0.0      -0.2500
+     4  08:20  Sump       -0.2600       0.0      -0.2600
+     5  08:30  BM 1        0.5000       0.0       0.5000
+
+  Stations, with a tolerance of 3.0 mm
+  Station  Height m  Catalog m  Values  Spread mm  Result
+  BM 1       0.5000     0.5000       2        0.0  agreed
+  Sump      -0.2500                  2       10.0  kept line 3
+
+  """
+
+test "a run with no report leaves no file, so it can be run again" with scenarios {
+  with_sump(() => {
+    unanswered = run_command(save_next)
+    expect unanswered.exit_code == 3 and unanswered.stdout == "" and read_file("next.csv") is none
+    ran = run_command(save_next, input: "1\n")
+    expect ran.exit_code == 0 and ran.stdout == sump_report
+    expect ran.stderr.ends_with("\nSaved 1 new height to next.csv.\n")
+    expect read_file("next.csv") == "mark,height\nBM 1,0.5\nSump,-0.2500\n"
+  })
+}
+
+test "a report that can't be written leaves no file" with scenarios {
+  with_book(plain_loop, () => {
+    started = start_command(save_next)
+    started.close_output()
+    expect started.wait_for_exit(1m) == 3 and read_file("next.csv") is none
+  })
+}
+
+test "a file that can't be written is named after the report" with scenarios {
+  with_sump(() => {
+    file = each("nowhere/next.csv", "marks/next.csv", "n".repeat(300))
+    ran = run_command("marks book --save-catalog {file}", input: "1\n")
+    expect ran.exit_code == 3 and ran.stdout == sump_report and not ran.stderr.contains("Saved")
+    expect ran.stderr.contains("\nstationmatch: the catalog wasn't saved: {file}: ")
+  })
+}
+
+test "a file that exists is named before any question, and isn't changed" with scenarios {
+  with_sump(() => {
+    write_file("empty", "")
+    file = each("marks", "./book", "empty")
+    before = read_file(file)
+    expect run_command("marks book --save-catalog {file}", input: "1\n")
+      == CommandResult { exit_code: 2, stderr: "stationmatch: {file}: already exists\n" }
+    expect read_file(file) == before
+  })
+}
+
+test "a height that a catalog can't hold isn't saved, and one that it just can is" with scenarios {
+  rows = "1,8:00,BM 1,0,,\n1,8:00,TBM A,,-99999999999900,\n1,8:30,TBM B,,-99999999999900,\n"
+  with_temporary_marks(rows + "1,9:00,BM 1,,,0.0002\n", () => {
+    ran = run_command(save_next)
+    expect station_row(ran, "TBM B").starts_with("TBM B 100000000000000.0001 ")
+    expect ran.exit_code == 0 and ran.stderr == """
+      Didn't save the height of "TBM B", which is too large for a catalog.
+      Saved 1 new height to next.csv.
+
+      """
+    expect read_file("next.csv") == temporary_marks.replace("TBM A,", "TBM A,100000000000000.0000")
+    expect run_command("next.csv book").exit_code == 0
+  })
+}
+
 // ## A model of the whole program, in whole tenths of a millimetre
 
 // The heights are close, so that a line between the two marks has values that may agree.
@@ -1855,7 +2139,7 @@ fn heights_by_loop(job: [Circuit], order: [Int], options: Str) -> Set<Text> {
   var rows = ""
   for name in order { _ = write_circuit(edit rows, name, job[name]) }
   write_file("marks", close_marks)
-  write_file("book", "loop,time,station,backsight,intermediate,foresight\n{rows}")
+  write_file("book", book_header + rows)
   ran = run_command("marks book {options}", input: "1\n".repeat(job_marks.size))
   sections = ran.stdout.split_text("\n\n").filter(section => section.starts_with("Loop"))
   expect sections.size == job.size
