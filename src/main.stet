@@ -159,7 +159,7 @@ fn process(options: Options) -> Bool {
   }
 
   if options.save_catalog is some(file) {
-    saving.save(file, source, known, findings) catch e {
+    saving.save(file, source, known, reduced, findings, options.misclosure) catch e {
       fail Failure.lost_output("the catalog wasn't saved: {e.unquoted()}")
     }
   }

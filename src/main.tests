@@ -1626,6 +1626,53 @@ test "a height that a catalog can't hold isn't saved, and one that it just can i
   })
 }
 
+test "a height from a loop beyond the limit isn't saved, so the next book can't stand on it"
+    with scenarios {
+  rows = "1,8:00,BM 1,1.5,,\n1,8:30,TBM A,,1,\n1,9:00,BM 1,,,0.5\n"
+  with_temporary_marks(rows + loop_on("2", "BM 1", [("TBM B", "1")]), () => {
+    ran = run_command(save_next)
+    expect ran.exit_code == 1 and ran.stderr == limit_warning("1", "+1000.0", "12.0") + """
+      Didn't save the height of "TBM A", from flagged loop 1.
+      Saved 1 new height to next.csv.
+
+      """
+    expect read_file("next.csv") == temporary_marks.replace("TBM B,", "TBM B,101.0000")
+
+    write_file("day2.csv", book_header + loop_on("3", "TBM A", [("Culvert", "1")]))
+    expect headings(run_command("next.csv day2.csv"))
+      == "Loop 3: not reduced, as the catalog has no height for \"TBM A\" (line 2)"
+  })
+}
+
+test "a height that rests on a loop that I flagged isn't saved, however far back" with scenarios {
+  rows = loop_on("1", "BM 1", [("TBM A", "1"), ("Culvert", "1"), ("Culvert", "1.1")])
+    + loop_on("2", "TBM A", [("TBM B", "1")])
+    + loop_on("3", "TBM B", [("TBM C", "1"), ("BM 2", "1")])
+  with_temporary_marks(rows, () => {
+    ran = run_command(save_next, input: "3\n")
+    expect ran.exit_code == 1 and ran.stderr.ends_with("""
+      Type the number of your choice.
+      Didn't save the height of "TBM A", from flagged loop 1.
+      Didn't save the height of "TBM B", resting on flagged loop 1.
+      Didn't save the height of "TBM C", resting on flagged loop 1.
+      Saved 0 new heights to next.csv.
+
+      """)
+    expect read_file("next.csv") == temporary_marks
+  })
+}
+
+test "a height that's carried from a re-run is saved, though a flagged loop sighted its mark too"
+    with scenarios {
+  rows = "1,8:00,BM 1,2,,\n1,8:00,TBM A,,1,\n1,9:00,BM 1,,,1\n"
+    + loop_on("1R", "BM 1", [("TBM A", "1")])
+    + loop_on("2", "TBM A", [])
+  with_temporary_marks(rows, () => {
+    expect run_command(save_next).exit_code == 1
+    expect read_file("next.csv") == temporary_marks.replace("TBM A,", "TBM A,101.0000")
+  })
+}
+
 // ## A model of the whole program, in whole tenths of a millimetre
 
 // The heights are close, so that a line between the two marks has values that may agree.

@@ -262,8 +262,7 @@ fn stations_section(
       if mark?.height is some(height) { "{height}" } else { "" },
       "{finding.values.size}",
       display.millimetres(repeats.spread(finding.values)),
-      result_of(finding)
-        + warning(sources(finding, reduced.carried), reduced, flagged, under_loops),
+      result_of(finding) + flag_note(finding, reduced, flagged, under_loops),
     ])
   }
 
@@ -283,6 +282,18 @@ fn result_of(finding: Finding) -> Text {
 fn describe_kept(kept: Value) -> Text {
   source = kept.occupation else return "kept the catalog's height"
   if kept.is_carried() { "kept the carried height" } else { "kept line {source.line}" }
+}
+
+// Returns what a station's Result says of flagged loops, which is nothing if its height is sound.
+pub fn flag_note(
+  finding: Finding,
+  reduced: Network,
+  flagged: Set<Text>,
+  under_loops: [Size?],
+) -> Text {
+  proved require resting.are_first_flagged(under_loops, reduced, flagged)
+
+  warning(sources(finding, reduced.carried), reduced, flagged, under_loops)
 }
 
 // Returns the sights that a station's height comes from. The catalog's height comes from none.

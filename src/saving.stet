@@ -2,28 +2,50 @@
 import cli
 import io
 import ./catalog { Catalog }
-import ./lengths { Level }
+import ./flags
+import ./lengths { Level, Tolerance }
+import ./network { Network }
 import ./operator
 import ./repeats { Finding }
+import ./report
+import ./resting
 
 // `source` is the text that `known` was read from.
-pub fn save(file: cli.File, source: Str, known: Catalog, findings: [Finding]) {
-  heights = new_heights(known, findings)
+pub fn save(
+  file: cli.File,
+  source: Str,
+  known: Catalog,
+  reduced: Network,
+  findings: [Finding],
+  limit: Tolerance,
+) {
+  heights = new_heights(known, reduced, findings, limit)
   text = catalog.with_heights(source, heights) catch _ { panic("the catalog has been read") }
   io.save_new(file.path(), text)
   noun = if heights.size == 1 { "height" } else { "heights" }
   operator.say("Saved {heights.size} new {noun} to {file.setting()}.")
 }
 
-// Returns the heights to save, by their marks' positions in the catalog.
-fn new_heights(known: Catalog, findings: [Finding]) -> Map<Size, Level> {
+// Returns the heights to save, by their marks' positions in the catalog. One that's in doubt is
+// left out, since the next run would take it as good.
+fn new_heights(
+  known: Catalog,
+  reduced: Network,
+  findings: [Finding],
+  limit: Tolerance,
+) -> Map<Size, Level> {
+  flagged = flags.flagged_loops(reduced.loops, findings, limit)
+  under_loops = resting.first_flagged(reduced, flagged)
   var heights = Map<Size, Level>()
   for finding in findings {
     :mark(at) = finding.values[0].station else continue
     height = finding.height() else continue
     mark = known.marks[at]
     if mark.height is not none { continue }
-    if Level.of(height) is some(level) {
+    note = report.flag_note(finding, reduced, flagged, under_loops)
+    if not note.is_empty() {
+      operator.say("Didn't save the height of \"{mark.name}\"{note}.")
+    } else if Level.of(height) is some(level) {
       heights[at] = level
     } else {
       operator.say("Didn't save the height of \"{mark.name}\", which is too large for a catalog.")
