@@ -1673,6 +1673,47 @@ test "a height that's carried from a re-run is saved, though a flagged loop sigh
   })
 }
 
+test "a file that appears during a question isn't changed" with scenarios {
+  with_sump(() => {
+    started = start_command(save_next)
+    expect becomes_true(1s, () => started.stderr().contains("Type the number"))
+    write_file("next.csv", "someone else's")
+    started.type_text("1\n")
+    expect started.wait_for_exit(1m) == 3 and started.stdout() == sump_report
+    expect started.stderr().contains("the catalog wasn't saved: next.csv: ")
+    expect read_file("next.csv") == "someone else's"
+  })
+}
+
+test "the copy is of the catalog that the report used, even if that's edited during a question"
+    with scenarios {
+  with_sump(() => {
+    started = start_command(save_next)
+    expect becomes_true(1s, () => started.stderr().contains("Type the number"))
+    write_file("marks", "mark,height\nSump,\nBM 1,\n")
+    started.type_text("1\n")
+    expect started.wait_for_exit(1m) == 0
+    expect read_file("next.csv") == "mark,height\nBM 1,0.5\nSump,-0.2500\n"
+  })
+}
+
+test "of two runs that save to one file at once, one does and the other fails" with scenarios {
+  with_sump(() => {
+    runs = [start_command(save_next), start_command(save_next)]
+    expect becomes_true(1s, () => runs.all(run => run.stderr().contains("Type the number")))
+    runs[0].type_text("1\n")
+    runs[1].type_text("2\n")
+    codes = runs.map(run => run.wait_for_exit(1m))
+    expect codes == [0, 3] or codes == [3, 0]
+    expect read_file("next.csv")
+      == low_marks.replace("Sump,", if codes[0] == 0 { "Sump,-0.2500" } else { "Sump,-0.2600" })
+  })
+}
+
+test "a kill, a power cut or a failing disk leaves the whole file or none" with scenarios {
+  with_sump(() => scenarios.check_all_or_nothing(save_next, input: "1\n"))
+}
+
 // ## A model of the whole program, in whole tenths of a millimetre
 
 // The heights are close, so that a line between the two marks has values that may agree.
@@ -1973,6 +2014,29 @@ fn result_for(visits: [Visit], picked: Offer?, flagged: Set<Int>, stood_on: [Lis
   "{outcome}, resting on flagged loop {first}"
 }
 
+// Returns the catalog for the next book, and the lines that say what was saved.
+fn saved_for(
+  stations: [(List<Visit>, Offer?)],
+  flagged: Set<Int>,
+  stood_on: [List<Int>],
+) -> (Text, Text) {
+  var saved: Text = close_marks, messages = "", count = 0
+  for (visits, picked) in stations {
+    name = visits[0].name
+    height = height_of(visits, picked) else continue
+    if not close_marks.contains("\n{name},\n") { continue }
+    result = result_for(visits, picked, flagged, stood_on)
+    if result.cut_text(", ").1 is some(note) {
+      messages.add("Didn't save the height of \"{name}\", {note}.\n")
+    } else {
+      saved = saved.replace("\n{name},\n", "\n{name},{metres(height)}\n")
+      count += 1
+    }
+  }
+
+  (saved, "{messages}Saved {count.with_noun("new height")} to next.csv.\n")
+}
+
 // `name_picks` has the answer for each spelling, and `value_picks` the one for each station.
 fn expect_model(
   circuits: [Circuit],
@@ -2113,6 +2177,12 @@ fn expect_model(
       expect printed.any(line => line.starts_with("Loop {name}:") and line.contains("FLAGGED"))
         == flagged.has(name)
     }
+
+    (saved, messages) = saved_for(stations, flagged, stood_on)
+    expect run_command("{command} --save-catalog next.csv", input: answers)
+      == CommandResult { ..ran, stderr: ran.stderr + messages }
+    expect read_file("next.csv") == saved
+    expect read_file("marks") == close_marks
   })
 }
 
