@@ -6,12 +6,14 @@ set -eu
 size=300000
 header=loop,time,station,backsight,intermediate,foresight
 
-# Takes what the book is like, and the exit code that it should give.
+# Takes what the book is like, the exit code that it should give, and any options.
 run() {
+  title=$1 expected_code=$2
+  shift 2
   code=0
-  timeout 60 "$PROGRAM" marks book < answers > report 2> questions || code=$?
-  if [ "$code" != "$2" ]; then
-    echo "$1: exit code $code, where 124 means that it took over a minute"
+  timeout 60 "$PROGRAM" marks book "$@" < answers > report 2> questions || code=$?
+  if [ "$code" != "$expected_code" ]; then
+    echo "$title: exit code $code, where 124 means that it took over a minute"
     exit 1
   fi
 }
@@ -95,6 +97,10 @@ for step in 1 49999 7919; do
   grep -q "^T$links  *150.0000 .* not repeated, resting on flagged loop 0$" report
 done
 
+run "a chain that's all in doubt, so that none of it is saved" 1 --save-catalog unchanged
+test "$(grep -c "^Didn't save the height of .* flagged loop 0\.$" questions)" = $links
+cmp marks unchanged
+
 awk -v links=$links -v header=$header 'BEGIN {
   print header
   for (n = 0; n < links; n++) {
@@ -105,3 +111,22 @@ awk -v links=$links -v header=$header 'BEGIN {
 : > answers
 run "many loops on one mark, whose height is carried from as many" 0
 test "$(grep -c "carried from loops b0, b1, b2 and $((links - 3)) more\.$" report)" = $links
+
+# Prints a catalog whose marks, after the first, all have this height.
+catalog_at() {
+  awk -v size=$size -v height="$1" 'BEGIN {
+    printf "mark,height,note\r\nT0,100,\r\n"
+    for (n = 1; n < size; n++) printf "T%d,%s,\"peg, red\"\r\n", n, height
+  }'
+}
+
+catalog_at "" > marks
+awk -v size=$size -v header=$header 'BEGIN {
+  print header
+  print "1,08:00,T0,1,,"
+  for (n = size - 1; n > 0; n--) printf "1,08:30,T%d,,0.5,\n", n
+  print "1,09:00,T0,,,1"
+}' > book
+run "one loop that sets every mark, from the last to the first" 0 --save-catalog filled
+test "$(cat questions)" = "Saved $((size - 1)) new heights to filled."
+catalog_at 100.5000 | cmp - filled

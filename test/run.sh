@@ -30,5 +30,21 @@ expect_text out 'Loop 1: misclosure +4.0 mm'
 expect_exit 2 "$PROGRAM" marks missing
 expect_text err 'no such file or folder'
 
+expect_exit 0 "$PROGRAM" marks book --save-catalog next
+cmp marks next
+
+# A broken link is a name that's taken, and nothing is written through it.
+ln -s gone link
+mkdir folder
+for taken in next link folder; do
+  expect_exit 2 "$PROGRAM" marks book --save-catalog $taken
+  expect_text err "$taken: already exists"
+done
+test ! -e gone
+
+expect_exit 3 "$PROGRAM" marks book --save-catalog nowhere/next
+expect_text out 'Loop 1: misclosure +4.0 mm'
+expect_text err nowhere/next
+
 expect_exit 0 "$PROGRAM" --help
 expect_text out usage
