@@ -1,7 +1,7 @@
 // Saves a copy of the catalog with the report's heights filled in, for the next run.
 import cli
 import io
-import ./catalog { Catalog }
+import ./catalog { Catalog, Mark }
 import ./flags
 import ./lengths { Level, Tolerance }
 import ./network { Network }
@@ -21,9 +21,24 @@ pub fn save(
 ) {
   heights = new_heights(known, reduced, findings, limit)
   text = catalog.with_heights(source, heights) catch _ { panic("the catalog has been read") }
+
+  // A slip here would spoil every later book, so the copy is read back as the next run would read
+  // it.
+  saved = catalog.parse(text) catch _ { panic("the copy is a catalog") }
+  if saved.marks != filled_marks(known, heights) {
+    panic("the copy has the right marks and heights")
+  }
+
   io.save_new(file.path(), text)
   noun = if heights.size == 1 { "height" } else { "heights" }
   operator.say("Saved {heights.size} new {noun} to {file.setting()}.")
+}
+
+fn filled_marks(known: Catalog, heights: Map<Size, Level>) -> List<Mark> {
+  List.filled_by(known.marks.size, at => Mark {
+    name: known.marks[at].name,
+    height: known.marks[at].height else heights.get(at),
+  })
 }
 
 // Returns the heights to save, by their marks' positions in the catalog. One that's in doubt is
