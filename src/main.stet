@@ -41,6 +41,11 @@ claim never uses dispute.ask except [repeats.compare]
 claim never uses names.settle except [process]
 claim never uses repeats.compare except [process]
 
+// The only way to write a file is one that refuses a name that's taken.
+claim never uses files except [files.read, io.save_new]
+claim never uses io.save_new except [saving.save]
+claim never uses saving.save except [process]
+
 // Why there's no report, or no saved catalog. Each case holds the message for the operator.
 type Failure = bad_input(Text) | lost_output(Text)
 
@@ -111,6 +116,21 @@ fn process(options: Options) -> Bool {
   claim before repeats.compare(_, _) { flags.warn_of_misclosures returned _ }
   claim before io.write_stdout(bytes) { last report.render returned text and bytes == text.bytes }
   claim if succeeds { io.write_stdout returned _ }
+
+  // A catalog is saved just when it's asked for, after the whole report, and from the same results.
+  claim if succeeds {
+    (saving.save returned _) == (options.save_catalog is not none)
+  }
+
+  claim before saving.save(_, _, known, reduced, findings, limit) {
+    options.save_catalog is not none
+      and io.write_stdout returned _
+      and last report.render(marks, _, levelled, found, _, misclosure) returned _
+      and identical(marks, known)
+      and identical(levelled, reduced)
+      and found == findings
+      and misclosure == limit
+  }
 
   claim if succeeds {
     last report.render(_, _, reduced, findings, _, limit) returned _

@@ -292,8 +292,18 @@ pub fn flag_note(
   under_loops: [Size?],
 ) -> Text {
   proved require resting.are_first_flagged(under_loops, reduced, flagged)
+  claim (result != "") == is_in_doubt(finding, reduced, flagged)
 
   warning(sources(finding, reduced.carried), reduced, flagged, under_loops)
+}
+
+// Whether a station's height comes from a flagged loop, or from one that rests on a flagged loop.
+pub spec fn is_in_doubt(finding: Finding, reduced: Network, flagged: Set<Text>) -> Bool {
+  sights = sources(finding, reduced.carried)
+  (any one in sights {
+    one.occupation is some(source) and flagged.has(source.loop_name)
+  })
+    or any other in 0..reduced.loops.size { resting.is_doubted_by(other, sights, reduced, flagged) }
 }
 
 // Returns the sights that a station's height comes from. The catalog's height comes from none.

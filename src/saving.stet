@@ -19,6 +19,36 @@ pub fn save(
   findings: [Finding],
   limit: Tolerance,
 ) {
+  spec flagged = flags.flagged_loops(reduced.loops, findings, limit)
+  claim if succeeds { io.save_new returned _ }
+
+  // What's written reads as a catalog, with the same marks in the same order. Each keeps its own
+  // height, and a new height is the report's for that very mark.
+  claim before io.save_new(_, bytes, _) {
+    last catalog.parse(text) returned saved
+      and bytes == text.bytes
+      and saved.marks.size == known.marks.size
+      and every at, mark in saved.marks {
+        mark.name == known.marks[at].name
+          and if known.marks[at].height is some(own) {
+            mark.height == own
+          } else if mark.height is some(height) {
+            any finding in findings { gives(finding, at, height, reduced, flagged) }
+          }
+      }
+  }
+
+  // No mark is left empty that could have had a height.
+  claim before io.save_new(_, _, _) {
+    last catalog.parse returned saved and every finding in findings {
+      every at, mark in saved.marks {
+        every height: Level {
+          if gives(finding, at, height, reduced, flagged) { mark.height is not none }
+        }
+      }
+    }
+  }
+
   heights = new_heights(known, reduced, findings, limit)
   text = catalog.with_heights(source, heights) catch _ { panic("the catalog has been read") }
 
@@ -32,6 +62,21 @@ pub fn save(
   io.save_new(file.path(), text)
   noun = if heights.size == 1 { "height" } else { "heights" }
   operator.say("Saved {heights.size} new {noun} to {file.setting()}.")
+}
+
+// Whether a row of the Stations table gives this height to the mark at `at`, with no doubt on it.
+spec fn gives(
+  finding: Finding,
+  at: Int,
+  height: Level,
+  reduced: Network,
+  flagged: Set<Text>,
+) -> Bool {
+  finding.values[0].station is :mark(index)
+    and index == at
+    and finding.height() is some(reported)
+    and reported.units == height.units
+    and not report.is_in_doubt(finding, reduced, flagged)
 }
 
 fn filled_marks(known: Catalog, heights: Map<Size, Level>) -> List<Mark> {
@@ -49,6 +94,21 @@ fn new_heights(
   findings: [Finding],
   limit: Tolerance,
 ) -> Map<Size, Level> {
+  spec doubted = flags.flagged_loops(reduced.loops, findings, limit)
+  claim every at, height in result {
+    at < known.marks.size
+      and known.marks[at].height is none
+      and any finding in findings { gives(finding, at, height, reduced, doubted) }
+  }
+
+  claim every finding in findings {
+    every at, mark in known.marks {
+      every height: Level {
+        if mark.height is none and gives(finding, at, height, reduced, doubted) { result.has(at) }
+      }
+    }
+  }
+
   flagged = flags.flagged_loops(reduced.loops, findings, limit)
   under_loops = resting.first_flagged(reduced, flagged)
   var heights = Map<Size, Level>()
