@@ -78,21 +78,33 @@ A carried height that a reduced loop is checked on is treated in the same way. T
 | 3 | A question wasn't answered, or the report or the saved catalog couldn't be written |
 
 ## What's proved and what's tested
-Proved, with where each proof stops:
-- **Names.** Every name in the book is settled. It's attached to a mark only if it folds to that mark and no other, or if you were asked about that very name and typed the number beside that mark in the latest list. It's skipped only if you said so. The folding itself, which marks are offered, and that you're asked only once about a spelling and never about an exact match, are only tested.
-- **Loops.** A loop is reduced just when both of its checks are attached to marks with catalog or carried heights, and its own heights aren't too large to hold. They follow exactly from its readings. Each correction is the misclosure's share by time, to the nearest tenth of a millimetre. It's zero at the opening check and the whole misclosure at the closing check, so each comes out at that height for its own mark.
-- **Carrying.** A height is only carried to a catalog mark that has none. It's the mean, to the nearest tenth of a millimetre, of corrected heights of that mark that agree, from loops within the limit. Those loops were checked on catalog heights, or on heights that were carried before it, so no loop rests on itself. That the mean takes just the values of the right round, each once, that a height is carried whenever it can be, and that the order of the book's loops changes no carried or corrected height, are only tested.
-- **Resting on a flag.** A reduced loop has one more line under its heading just when it rests on a flagged loop, however far back, and the loop that's found for that line is the first such in the book. A station's Result has a "from flagged" note if a loop that its height comes from is flagged. If none is, it names the first flagged loop that those rest on, and has no note if there's none. The words of the loop's line, and the list in a "from flagged" note, are only tested.
-- **The values that are compared.** Each named entry of a reduced loop gives one value. It's the entry's corrected height, and goes to the mark that its spelling was attached to, or to its folded name if it was skipped. After those, a mark that has values and a catalog height, but no check, gets that height as one more. There are no others.
-- **Repeats.** A station with two values that differ beyond tolerance is asked about exactly once in a run, and no other station is. Each of its values and each of its loops is offered. The value that's kept, or the loop that's flagged, is the one beside the number that you typed, and "Flag all" flags every loop that gave it a value. The words after a value's height, how a list of loops is written, and the figures in the question are only tested.
-- **Heights.** Such a station's height is the value that you kept, or none if you chose to flag a loop instead. Any other station has its catalog height, or the carried height that a reduced loop was checked on, or else its values' mean to the nearest tenth of a millimetre. So a mark never gets a height other than the catalog's unless you chose it.
-- **Flags.** A loop is flagged just when its misclosure is beyond the limit, or a choice that you picked flags it. Keeping a value flags loops just when it's beyond tolerance of the catalog or carried height of a mark that reduced loops were checked on. It flags those loops and no others, and the choice ends by listing them. Before any question about values, as many lines are printed as there are loops beyond the limit. What those lines say, and the defaults of 3.0 and 12.0 mm, are only tested.
-- **The report.** It's made from those same results. The tables' rows show each name's mark, each entry's corrected height and each station's height, and a loop's heading says whether it was flagged. The other columns, the rest of a Result, the other lines under a loop's heading, the reason given for a loop that isn't reduced, and putting the tables together into the printed page, are only tested. Once the options are read, the exit code is 0 just when the report and any catalog to save were written, every loop was reduced and none was flagged.
-- **The files.** If a file is accepted, each line below its header was split into cells by itself, and is a row unless the cells that were picked from it are empty. Each row of the catalog becomes a mark. Each row of a loop becomes an entry with that row's station and readings, no two loops share a name, and a loop's times never go back. Splitting a line, which includes refusing an open quote, picking its cells by the header, splitting the book into loops, and reading numbers and times without rounding them are only tested. So is accepting every file that's right.
-- **Saving.** A catalog is only saved if you ask, after the whole report was written, and from the same results. Each new height is the Stations table's for that very mark, and is neither from a flagged loop nor rests on one. An empty mark gets every such height that a catalog can hold. Those two rely on the check below that the copy reads back. The only way that the program writes a file is a call that refuses a name that's taken. That the rest of the copy is the same byte for byte, the four decimals, that the file has the name that you gave, refusing it before any question, the messages, exit codes 2 and 3, and that a crash leaves the whole file or none, are only tested.
+These rules are proved for any run that doesn't panic, except for the parts that are marked as only tested.
 
-The proofs about questions go from the lines that are handed over for printing to the answer that's handed back. Printing those lines, and reading yours from a terminal or a pipe, are only tested. So is the way that a half is rounded. Nothing is proved about a run that panics.
+- **The files.** In a file that's accepted, no line below the header is lost, unless it has nothing in the columns that are read. Each row of the catalog becomes a mark, and each row of a loop keeps its station and readings. No two loops share a name, and a loop's times never go back.
+  - Only tested: reading the whole file, splitting it into cells and loops, and refusing an open quote. So are reading numbers without rounding, giving each row the time that you wrote, and accepting a file that's right.
+- **Names.** Every name in the book is attached to a mark or skipped. It's attached only if it matches just one mark, ignoring case and spaces, or if you were asked about it and typed the number beside that mark. It's skipped only if you said so.
+  - Only tested: how case and spaces are ignored, which marks are offered, and that you're asked once about a spelling and never about an exact match.
+- **Loops.** A loop is reduced just when both of its checks are on marks with catalog or carried heights, and its own heights aren't too large to hold. Those heights follow exactly from its readings. Drift is spread by time, to the nearest tenth of a millimetre, from zero at the opening check to the whole misclosure at the closing one. So each check comes out at its mark's height.
+- **Carrying.** A height is only carried to a catalog mark that has none. It's the mean, to the nearest tenth of a millimetre, of values for that mark that agree, from loops within the limit. It always goes back to the catalog, so no loop rests on itself.
+  - Only tested: that the mean takes each value of the right round once, that a height is carried whenever it can be, and that the order of the loops changes no carried or corrected height.
+- **The values that are compared.** Each named row of a reduced loop gives its corrected height to its own mark, or to its name if you skipped it. A mark's catalog height is one more value, if the mark was sighted and no reduced loop is checked on it. There are no others.
+- **Repeats.** You're asked exactly once about each station whose values differ beyond tolerance, and never about any other. You can keep any of its values, or flag any of its loops. What's kept or flagged is what was beside the number that you typed, and "Flag all" flags every loop that gave the station a value.
+- **Heights.** A station that you were asked about gets the value that you kept, or no height if you flagged a loop instead. Any other keeps its catalog height, or its carried height if a reduced loop is checked on it, or else gets the mean of its values. So a mark that has a catalog height never gets another unless you chose it.
+- **Flags.** A loop is flagged just when its misclosure is beyond the limit, or a choice that you picked flags it. Keeping a value flags loops just when it's beyond tolerance of the height that they were checked on at that mark, and the choice says so. Before any question about values, there's one warning for each loop beyond the limit.
+- **Resting on a flag.** A reduced loop gets a line under its heading just when it rests on a flagged loop, however far back. A station's Result says "from flagged" if its height comes from a flagged loop. Otherwise it names the first flagged loop in the book that the height rests on, if there is one.
+- **The report.** The tables show the right mark for each name, corrected height for each row, and height for each station. A loop's heading says whether it was flagged.
+  - Only tested: the misclosure that's printed in the heading, the other columns, and putting the page together.
+- **The exit code.** Once the options are read, it's 0 just when every loop was reduced, none was flagged, and the report and any catalog to save were written.
+  - Only tested: when it's 2 and when it's 3.
+- **Saving.** A catalog is only saved if you ask, and after the whole report. The heights that are picked for it are those in the Stations table, for marks that had none. One is left out just when it's from a flagged loop, rests on one, or is too large for a catalog. The program never asks to replace a file, though on some shared folders it could replace one that's created at the very instant of the save.
+  - Checked on every save: the copy is read back first, and the run stops unless it has the same marks in the same order, with your heights and just the new ones.
+  - Only tested: that every other byte stays, that new heights have four decimals, that the file has the name you gave, that a taken name is refused before any question, and that a crash leaves the whole file or none.
 
-Checked as the program runs: a loop has both its checks and takes some time, a reduced loop has a height for each entry, and a station has at least one value. Before a copy of the catalog is saved, it's read back, and has to have the same marks in the same order, with their own heights and just the new ones.
+Some things are only tested throughout:
+- The rest of the wording and figures in questions, messages, Results and the lines under a loop's heading, including which loops they list and why a loop wasn't reduced.
+- Printing a question, and reading your answer from a terminal or a pipe.
+- Which way a half is rounded, and the defaults of 3.0 and 12.0 mm.
+
+Every run also checks that a loop has both its checks and takes some time, that a reduced loop has a height for each row, and that a station has at least one value.
 
 Whole runs, with and without `--save-catalog`, are compared with a simple model, on books of up to four loops or lines, and on jobs of seven that carry heights, with any choice at each question. Such jobs are also compared with themselves in other orders. Scripts run books of up to 300,000 rows, against up to 300,000 marks, and chains of 50,000 loops in three orders. One saves 300,000 heights.
