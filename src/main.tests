@@ -1714,6 +1714,72 @@ test "a kill, a power cut or a failing disk leaves the whole file or none" with 
   with_sump(() => scenarios.check_all_or_nothing(save_next, input: "1\n"))
 }
 
+// ## Blank rows
+
+test "a line of spaces or tabs is passed over, and so is a short row of empty cells"
+    with scenarios {
+  rows = "1,08:00,BM 1,1.5,,\n \t\n1,08:30,A,,0.5,\n,,\n1,09:00,BM 1,,,1.504\n  \n"
+  with_book(rows, () => {
+    write_file("marks", "mark,height\nBM 1,100\n \nA,\n\t\n")
+    expect run_command(save_next) == CommandResult {
+      stderr: "Saved 1 new height to next.csv.\n",
+      stdout: """
+        Names
+        Written as  Mark  Match
+        BM 1        BM 1  exact
+        A           A     exact
+
+        Loop 1: misclosure -4.0 mm
+        Line  Time   Station  Reduced m  Drift mm  Corrected m
+           2  08:00  BM 1      100.0000       0.0     100.0000
+           4  08:30  A         101.0000      -2.0     101.0020
+           6  09:00  BM 1       99.9960      -4.0     100.0000
+
+        Stations, with a tolerance of 3.0 mm
+        Station  Height m  Catalog m  Values  Spread mm  Result
+        BM 1     100.0000   100.0000       2        0.0  agreed
+        A        101.0020                  1        0.0  not repeated
+
+        """,
+    }
+
+    expect read_file("next.csv") == "mark,height\nBM 1,100\n \nA,101.0020\n\t\n"
+  })
+}
+
+test "a row of empty cells above the header is passed over" with scenarios {
+  scenarios.run(main, autostart: false, () => {
+    write_file("marks", ",\n \nmark,height\nBM 1,100\nA,\n")
+    write_file(
+      "book",
+      ",,,,,\n{book_header}1,08:00,BM 1,1.5,,\n1,08:30,A,,0.5,\n1,09:00,BM 1,,,1.5\n",
+    )
+    expect run_command(save_next) == CommandResult {
+      stderr: "Saved 1 new height to next.csv.\n",
+      stdout: """
+        Names
+        Written as  Mark  Match
+        BM 1        BM 1  exact
+        A           A     exact
+
+        Loop 1: misclosure 0.0 mm
+        Line  Time   Station  Reduced m  Drift mm  Corrected m
+           3  08:00  BM 1      100.0000       0.0     100.0000
+           4  08:30  A         101.0000       0.0     101.0000
+           5  09:00  BM 1      100.0000       0.0     100.0000
+
+        Stations, with a tolerance of 3.0 mm
+        Station  Height m  Catalog m  Values  Spread mm  Result
+        BM 1     100.0000   100.0000       2        0.0  agreed
+        A        101.0000                  1        0.0  not repeated
+
+        """,
+    }
+
+    expect read_file("next.csv") == ",\n \nmark,height\nBM 1,100\nA,101.0000\n"
+  })
+}
+
 // ## A model of the whole program, in whole tenths of a millimetre
 
 // The heights are close, so that a line between the two marks has values that may agree.
