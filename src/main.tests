@@ -1780,6 +1780,59 @@ test "a row of empty cells above the header is passed over" with scenarios {
   })
 }
 
+table BlankCell  | written: Str {
+  empty          | ""
+  spaces         | "  "
+  tab            | "\t"
+  no_break_space | "\u{a0}"
+  quoted         | "\"\""
+  quoted_space   | "\" \""
+}
+
+// `place` picks the line that the row goes above, or the end of the file.
+data BlankRow { place: u8, cells: List<BlankCell>, has_cr: Bool }
+
+// Returns the text with the rows added, and the number that each of its own lines then has.
+fn with_blank_rows(text: Str, blanks: [BlankRow]) -> (Text, List<Int>) {
+  lines = text.lines()
+  var padded = "", numbers = List<Int>()
+  for at in 0..=lines.size {
+    for blank in blanks.filter(one => Int(one.place) % (lines.size + 1) == at) {
+      padded.add(blank.cells.map(cell => cell.written).join(","))
+      padded.add(if blank.has_cr { "\r\n" } else { "\n" })
+    }
+
+    line = lines.get(at) else break
+    padded.add("{line}\n")
+    numbers.push(padded.count("\n"))
+  }
+
+  (padded, numbers)
+}
+
+test "blank rows, wherever they are, change only line numbers, and stay in the saved catalog" (
+  in_marks: List<BlankRow>,
+  in_book: List<BlankRow>,
+) with scenarios {
+  start = each("", "\u{feff}")
+  with_book(two_loops, () => {
+    plain = run_command(save_next, input: "2\n")
+    saved = read_file("next.csv") else panic("the catalog was saved")
+    (padded, numbers) = with_blank_rows(book_header + two_loops, in_book)
+    write_file("marks", "{start}{with_blank_rows(marks, in_marks).0}")
+    write_file("book", "{start}{padded}")
+    ran = run_command("marks book --save-catalog padded.csv", input: "2\n")
+
+    var report = plain.stdout.replace("kept line 7", "kept line {numbers[6]}")
+    for at, number in reverse numbers {
+      report = report.replace("\n   {at + 1}  ", "\n{"{number}".pad_start(4)}  ")
+    }
+
+    expect ran.exit_code == 0 and ran.stdout == report
+    expect read_file("padded.csv") == "{start}{with_blank_rows(saved, in_marks).0}"
+  })
+}
+
 // ## A model of the whole program, in whole tenths of a millimetre
 
 // The heights are close, so that a line between the two marks has values that may agree.

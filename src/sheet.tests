@@ -121,3 +121,16 @@ test "a row has as many cells as the header" {
     wanted,
   ) fails Mistake { line: 2, message: "a row has a different number of cells than the header" }
 }
+
+test "a row isn't blank if any of its cells has something, even one that isn't read" {
+  row = each(",,,wall", " ,wall", "\",\"", "\"\"\"\"")
+  expect read_rows("mark,height,remarks\n \n{row}", wanted) fails Mistake {
+    line: 3,
+    message: "a row has a different number of cells than the header",
+  }
+
+  expect read_rows(",\n{row}\nmark,height,remarks", wanted) fails Mistake {
+    line: 2,
+    message: "the header has no column \"mark\"",
+  }
+}
