@@ -20,6 +20,7 @@
 14. Every height in a saved catalog is the catalog's own, or the one that the report gives for that very mark.
 15. A saved catalog can always be read as a catalog, with the same marks in the same order.
 16. No file that was already there is changed.
+17. Adding a blank row anywhere changes nothing in the report but line numbers.
 
 ## Other rules
 - The book is a level book in CSV, with backsights, intermediate sights and foresights, and the catalog is a CSV of marks and heights.
@@ -30,7 +31,7 @@
 - The five closest marks are offered, however far off they are, or more if more than five fold to the name. `/` alone brings the first list back.
 - No question has a default. An answer that isn't one of the choices is asked for again.
 - A line ends with LF or CR LF. A lone CR is refused, even in quotes, where it could hide a row.
-- Blank lines are passed over, and so is a row that has nothing in any column that's read.
+- A row is blank if its cells, however many, have nothing but spaces of any kind or tabs. It's passed over anywhere, and the header is the first row that isn't blank. Below that, a row with the header's number of cells is also passed over if it has nothing in any column that's read.
 - A catalog can't list a name twice, but may have names that fold alike.
 - A loop's rows are together, and its times never go back. It has to close later than it opens. Either all of its times have dates or none has. They have no time zone, and are taken to be on one clock, so a change of the clocks isn't noticed. A time that's finer than a millisecond is refused.
 - A reading may be negative, for an inverted staff. A reading or a height beyond 10^14 m can't be held, and is refused.

@@ -10,7 +10,7 @@ Matches the station names in a levelling field book to the survey catalog, reduc
     printf '1\n1\n2\n' | ./stationmatch example/catalog.csv example/book.csv --tolerance 5
 
 ## The files
-Both are UTF-8 CSV with a header, and other columns are ignored. Heights and readings are metres, with at most four decimals.
+Both are UTF-8 CSV with a header, and other columns are ignored. Heights and readings are metres, with at most four decimals. Blank lines and rows of blank cells are passed over, even above the header. They still count in line numbers, and stay in a saved catalog.
 
 A row is one line, and so is the header, so a remark can't have several lines. A quote that's still open at the end of its line is refused, with that line's number. Quoted commas and doubled quotes within a line are read. Don't use `"` as a ditto mark, since CSV reads it as a quote.
 

@@ -16,7 +16,11 @@ test "a mark may be at the datum, or below it" {
 }
 
 test "a mistake in a catalog is reported with its line" {
-  expect parse("") fails Mistake { line: 1, message: "the header has no column \"mark\"" }
+  expect parse(each("", "\n, \n")) fails Mistake {
+    line: 1,
+    message: "the header has no column \"mark\"",
+  }
+
   expect parse("mark\nA") fails Mistake { line: 1, message: "the header has no column \"height\"" }
   expect parse("\n\nmark\nA") fails Mistake { line: 3, .. }
   expect parse("mark,height\n,1") fails Mistake { line: 2, message: "the mark has no name" }

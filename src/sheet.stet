@@ -26,10 +26,10 @@ pub fn Row.mistake(self, message: Str) -> Mistake { Mistake { line: @line, messa
 // Returns the rows that aren't blank. The header has to name all of `columns`, in any order and any
 // case. Other columns, such as remarks, are ignored.
 pub fn read_rows(text: Str, columns: [Str]) -> List<Row> {
-  // No row is lost: each line below the header is a row, with its own cells, unless it's blank.
+  // No row is lost: each line but the header is a row, with its own cells, unless it's blank.
   claim if succeeds {
-    every at, line in text.lines() {
-      if line != "" and text.lines()[..at].any(above => above != "") {
+    last read_header returned header and every at, line in text.lines() {
+      if line != "" and at != header.0 and not is_blank_line(line, at + 1) {
         any split_line(given, number) returned written {
           given == line and number == at + 1 and any pick_cells(whole, _) returned cells {
             whole == written
@@ -49,6 +49,7 @@ pub fn read_rows(text: Str, columns: [Str]) -> List<Row> {
   for at, line in lines {
     if at <= header_at or line.is_empty() { continue }
     written = split_line(line, at + 1)
+    if is_blank(written) { continue }
     if written.size != names.size { fail csv_mistake(at + 1, :wrong_cell_count) }
     cells = pick_cells(written, positions)
     if cells.any(cell => not cell.is_empty()) { rows.push(Row { line: at + 1, cells, columns }) }
@@ -70,10 +71,25 @@ pub fn with_cells(text: Str, column: Str, cells: [(Int, Text)]) -> Text {
   }
 }
 
-// Returns the header's position among the lines, and the names of its columns.
+// Returns the position of the header, which is the first line that isn't blank, and the names of
+// its columns. If every line is blank, it has none.
 fn read_header(lines: [Str]) -> (Size, List<Text>) {
-  at = lines.find_where(line => not line.is_empty()) else 0
-  (at, split_line(lines.get(at) else "", at + 1).map(name => name.trim().lower_ascii()))
+  claim if succeeds {
+    every at in 0..result.0 { at < lines.size and is_blank_line(lines[at], at + 1) }
+  }
+
+  for at, line in lines {
+    written = split_line(line, at + 1)
+    if not is_blank(written) { return (at, written.map(name => name.trim().lower_ascii())) }
+  }
+
+  (0, [])
+}
+
+fn is_blank(written: [Text]) -> Bool { written.all(cell => unicode.trim(cell).is_empty()) }
+
+spec fn is_blank_line(text: Str, line: Int) -> Bool {
+  split_line(text, line) returns written and every cell in written { unicode.trim(cell) == "" }
 }
 
 fn pick_cells(written: [Text], positions: [Size]) -> List<Text> {
