@@ -183,6 +183,57 @@ test "another mark is picked from the list, or from a search" with scenarios {
   })
 }
 
+test "a name that's shortened and punctuated is offered its mark first, and so is a search"
+    with scenarios {
+  with_book("1,08:00,B.M. 12,1.5,,\n1,09:00,BM-12,,,1.5\n", () => {
+    write_file("marks", "mark,height\nBenchmark 12,100\nTP 1,\nTP 2,\nTP 3,\nTP 4,\nTP 5,\n")
+    ran = run_command("marks book", input: each("1\n1\n", "/BM-12\n1\n1\n"))
+    expect ran.exit_code == 0 and ran.stdout == """
+      Names
+      Written as  Mark          Match
+      B.M. 12     Benchmark 12  confirmed
+      BM-12       Benchmark 12  confirmed
+
+      Loop 1: misclosure 0.0 mm
+      Line  Time   Station  Reduced m  Drift mm  Corrected m
+         2  08:00  B.M. 12   100.0000       0.0     100.0000
+         3  09:00  BM-12     100.0000       0.0     100.0000
+
+      Stations, with a tolerance of 3.0 mm
+      Station       Height m  Catalog m  Values  Spread mm  Result
+      Benchmark 12  100.0000   100.0000       2        0.0  agreed
+
+      """
+  })
+}
+
+test "a mark that's punctuated is offered first for its name in full, and is still asked about"
+    with scenarios {
+  with_book("1,08:00,Benchmark 12 A,1.5,,\n1,09:00,BM 12A,,,1.5\n", () => {
+    write_file(
+      "marks",
+      "mark,height\nBenchmark 1,\nBenchmark 2,\nBenchmark 3,\nBenchmark 4,\nBenchmark 5,\nBM-12A,100\n",
+    )
+    ran = run_command("marks book", input: "1\n1\n")
+    expect ran.exit_code == 0 and ran.stdout == """
+      Names
+      Written as      Mark    Match
+      Benchmark 12 A  BM-12A  confirmed
+      BM 12A          BM-12A  confirmed
+
+      Loop 1: misclosure 0.0 mm
+      Line  Time   Station         Reduced m  Drift mm  Corrected m
+         2  08:00  Benchmark 12 A   100.0000       0.0     100.0000
+         3  09:00  BM 12A           100.0000       0.0     100.0000
+
+      Stations, with a tolerance of 3.0 mm
+      Station  Height m  Catalog m  Values  Spread mm  Result
+      BM-12A   100.0000   100.0000       2        0.0  agreed
+
+      """
+  })
+}
+
 test "nothing but an offered number confirms a mark" with scenarios {
   with_book(spelled_out, () => {
     answer = each("", "y", "0", "5", "-1", "1 2", "1x", "BM 12A", "/BM 12A", "99999999999999999999")
