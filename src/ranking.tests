@@ -56,6 +56,65 @@ test "a mark comes before those with other numbers, however either name is writt
     == "{listed.0.written}{number.zero_pad(listed.1)}"
 }
 
+const punctuation: [Str] = [".", "-", "/", "_", "#", "'", ":", "+", "(", ")", "–", "’", "·"]
+
+// Each pair picks a place in a name, and the punctuation that goes there.
+type Strokes = List<(u8, u8)>
+
+fn punctuated(name: Str, strokes: [(u8, u8)]) -> Text {
+  var pieces = name.char_list().map(letter => "{letter}")
+  for (place, kind) in strokes {
+    pieces.insert(Int(place) % (pieces.size + 1), punctuation[Int(kind) % punctuation.size])
+  }
+
+  pieces.join("")
+}
+
+fn catalog_of(names: [Text]) -> Catalog {
+  Catalog.new(names.map(name => catalog.Mark { name, height: none }))
+}
+
+// There are no zeros, since punctuation can make one a leading zero. The next test has those.
+const mixed_marks = "TP 1;TP 2;TP 3;TP 4;TP 5;Benchmark 1;Benchmark 2;Benchmark 12;BM 12A;BM 12B;CP 12;Church Street 3;Mill Bridge"
+
+test "the same marks are offered, wherever either name is punctuated" (
+  in_marks: [Strokes; 13],
+  in_name: Strokes,
+) {
+  name = each("BM 12", "Benchmark 12 A", "Ch St 3", "Mil Brigde", "TP l", "TP", "zzz")
+  plain = mixed_marks.split(';').map(mark => "{mark}")
+  marks = List.filled_by(plain.size, at => punctuated(plain[at], in_marks[at]))
+  expect closest(catalog_of(marks), punctuated(name, in_name)).sorted()
+    == closest(catalog_of(plain), name).sorted()
+}
+
+test "a mark comes first among other kinds, however its name and its numbers are punctuated" {
+  others = "TP 1;TP 2;TP 3;TP 4;TP 5;Benchmark 1;Benchmark 2;BM 3;BM 4"
+  (listed, typed) = each(("Benchmark", "B.M."), ("B/M-", "Benchmark"), ("Bench-mark #", "BM"))
+  (number, written) =
+    each(("007", "7."), ("102", "1-02"), ("1 02", "1.02"), ("1.02", "1-2"), ("1 2", "1/02"))
+  expect offered("{others};{listed} {number}", "{typed} {written}")[0] == "{listed} {number}"
+  expect offered("{others};{listed} {written}", "{typed} {number}")[0] == "{listed} {written}"
+}
+
+test "marks that fold the same come first, and then all that differ only in punctuation" {
+  expect offered("BM 012;BM 12;B.M. 12;bm-12;BM - 12", "BM-12")
+    == ["bm-12", "BM - 12", "BM 12", "B.M. 12", "BM 012"]
+  expect offered("A 1B;A-1;A.1;A/1;A_1;A#1;A:1;a1", "A 1")
+    == ["a1", "A-1", "A.1", "A/1", "A_1", "A#1", "A:1"]
+}
+
+test "of marks that are otherwise as close, the one that's punctuated like the name comes first" {
+  expect offered("P 112;P 11.2;P 1.12", "Peg 1.12")[0] == "P 1.12"
+  expect offered("P A';P A", "Peg A")[0] == "P A"
+  expect offered("P A;P A'", "Peg A'")[0] == "P A'"
+}
+
+test "a name that's only punctuation isn't taken for a short form of every other" {
+  expect offered("+;Gate", "Gaet") == ["Gate", "+"]
+  expect offered("Gate;-;+", "+")[0] == "+"
+}
+
 test "five marks are offered, or all that there are" {
   expect offered(district, each("BM", "zzz", "")).size == 5
   expect offered("A;B", "zzz") == ["A", "B"]
