@@ -28,7 +28,8 @@
 - Folding removes every space, and ignores case in any alphabet, but doesn't pair the Turkish İ with i, or I with ı. Punctuation, accents and leading zeros still count, so `BM 12` is asked about, and `BM 0012` is offered for it.
 - Each spelling is asked about once in a run, and the answer covers that spelling alone. Answers aren't saved.
 - A skipped name is still a station. It's attached to no mark, but it's reduced, and compared with the other skipped names that are the same once folded. So a `TP1` that means a different peg in each loop is asked about. Leave such a point unnamed.
-- The five closest marks are offered, however far off they are, or more if more than five fold to the name. `/` alone brings the first list back.
+- The five closest marks are offered, however far off they are, or more if more than five fold to the name once punctuation is ignored. `/` alone brings the first list back.
+- Marks that fold to the name come first, and then those that differ from it only in punctuation, which includes symbols such as `+`. The rest are ranked without their punctuation, which only breaks ties within the list. `1-02` finds both `102` and `1-2`.
 - No question has a default. An answer that isn't one of the choices is asked for again.
 - A line ends with LF or CR LF. A lone CR is refused, even in quotes, where it could hide a row.
 - A row is blank if its cells, however many, have nothing but spaces of any kind or tabs. It's passed over anywhere, and the header is the first row that isn't blank. Below that, a row with the header's number of cells is also passed over if it has nothing in any column that's read.

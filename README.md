@@ -48,6 +48,8 @@ A mark with an empty height gets the one in the Stations table, like `101.2000`,
 The file is written whether the exit code is 0 or 1, but only once the whole report is out. If FILE already exists, the run stops before any question.
 
 ## The questions
+A name is asked about unless it matches one mark, ignoring case and spaces. Punctuation doesn't keep a mark off the list, so `B.M. 12` finds `Benchmark 12`.
+
     Which mark is "Benchmark 12 A" (line 7)?
       1  BM 12A (100.0000 m)
       2  BM 12 (98.4120 m)

@@ -1,49 +1,86 @@
 // Ranks the catalog's marks by how likely a hand-written name is to mean each. It only proposes:
 // nothing here attaches a name.
+import unicode
 import extra/fuzzy
 import ./catalog { Catalog }
 
 const shortlist_size = 5
 
-// How a mark's folded name relates to the one that was written, with the likeliest first.
+// How a mark's folded name relates to the one that was written, with the likeliest first. After the
+// first two, punctuation is ignored.
 type Likeness =
   | same
-  | look_alike   // They differ only as l and 1, or O and 0, do, or in leading zeros.
-  | abbreviated  // One has the other's letters in order, and they have the same digits.
-  | one_slip     // A character is wrong, missing or extra, or two are swapped.
-  | partial      // One has the other's letters in order.
+  | repunctuated  // They differ only in punctuation.
+  | look_alike    // They differ only as l and 1, or O and 0, do, or in leading zeros.
+  | abbreviated   // One has the other's letters in order, and they have the same digits.
+  | one_slip      // A character is wrong, missing or extra, or two are swapped.
+  | partial       // One has the other's letters in order.
   | distant
 
 data Candidate { index: Size, likeness: Likeness, score: Int, slips: Int, has_other_digits: Bool }
 
-// Returns the positions of the closest marks, best first. Every mark with the same folded name is
-// among them, however many there are, so that searching for a mark's name always finds it.
+// A folded name. `plain` has no punctuation, and `short` has no leading zeros either.
+data Name { key: Str, plain: Text, short: Text }
+
+// Reads 1-02 as the number 102.
+fn Name.joined(key: Str) -> Name {
+  plain = unpunctuated(key)
+  Name { key, short: unpadded(plain), plain }
+}
+
+// Reads 1-02 as the numbers 1 and 2.
+fn Name.parted(key: Str) -> Name {
+  Name { key, plain: unpunctuated(key), short: unpunctuated(unpadded(key)) }
+}
+
+// Returns the positions of the closest marks, best first. Every mark with the same folded name,
+// punctuation aside, is among them, however many there are, so that searching for a mark's name
+// always finds it.
 pub fn closest(known: Catalog, name: Str) -> List<Size> {
   claim every index in result { index < known.marks.size }
 
   key = catalog.fold(name)
-  query = fuzzy.query(unpadded(key))
-  var candidates =
-    List.filled_by(known.keys.size, index => { compare(key, query, index, known.keys[index]) })
+  (joined, parted) = (Name.joined(key), Name.parted(key))
+  (joined_query, parted_query) = (fuzzy.query(joined.short), fuzzy.query(parted.short))
+  parted_digits = digits(parted.short)
+  var candidates = List.filled_by(known.keys.size, index => {
+    // Punctuation parts a number only where that gives the two names the same digits.
+    mark_key = known.keys[index]
+    if digits(unpadded(mark_key)) == parted_digits {
+      compare(parted, parted_query, index, Name.parted(mark_key))
+    } else {
+      compare(joined, joined_query, index, Name.joined(mark_key))
+    }
+  })
 
-  candidates.sort_by(one => (Int(one.likeness), -one.score, one.slips, one.has_other_digits))
-  count = max(shortlist_size, candidates.count(one => one.likeness == :same))
-  candidates.first_items(count).map(one => one.index)
+  candidates.sort_by(one => one.distance())
+  count = max(shortlist_size, candidates.count(one => one.likeness is :same | :repunctuated))
+
+  // Punctuation breaks ties only once the marks are picked, so that it can't hide one.
+  written = unpadded(key).char_list()
+  candidates.first_items(count)
+    .sorted_by(
+      one => (one.distance(), slips_between(written, unpadded(known.keys[one.index]).char_list()))
+    )
+    .map(one => one.index)
 }
 
-fn compare(key: Str, query: fuzzy.Query, index: Size, mark_key: Str) -> Candidate {
+fn Candidate.distance(self) -> (Int, Int, Int, Bool) {
+  (Int(@likeness), -@score, @slips, @has_other_digits)
+}
+
+fn compare(written: Name, query: fuzzy.Query, index: Size, mark: Name) -> Candidate {
   claim result.index == index
 
-  written = unpadded(key)
-  mark = unpadded(mark_key)
-
   // Crews both shorten names and spell them out, so either name may be the one inside the other.
-  score = query.score(mark) else fuzzy.query(mark).score(written)
-  slips = slips_between(written.char_list(), mark.char_list())
-  has_other_digits = digits(written) != digits(mark)
-  likeness: Likeness = if key == mark_key {
+  score = query.score(mark.short) else fuzzy.query(mark.short).score(written.short)
+  slips = slips_between(written.short.char_list(), mark.short.char_list())
+  has_other_digits = digits(written.short) != digits(mark.short)
+  likeness: Likeness = if written.key == mark.key {
     :same
-  } else if written == mark or shapes(key) == shapes(mark_key) {
+  } else if written.plain == mark.plain {
+    :repunctuated
+  } else if written.short == mark.short or shapes(written.plain) == shapes(mark.plain) {
     :look_alike
   } else if score is not none and not has_other_digits {
     :abbreviated
@@ -63,6 +100,16 @@ fn compare(key: Str, query: fuzzy.Query, index: Size, mark_key: Str) -> Candidat
     slips,
     has_other_digits,
   }
+}
+
+// A name that's all punctuation keeps it, since an empty one would be inside every other.
+fn unpunctuated(key: Str) -> Text {
+  var kept = ""
+  for letter in key.chars {
+    if not unicode.is_punctuation_or_symbol(letter) { kept.push_char(letter) }
+  }
+
+  if kept.is_empty() { key } else { kept }
 }
 
 // Drops each number's leading zeros, which a catalog often has and a crew often leaves out.
