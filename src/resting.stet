@@ -1,4 +1,4 @@
-// Follows carried heights back, to find the flagged loops that others rest on.
+// Follows carried heights back, to find the loops that others rest on.
 import ./network { Network }
 import ./survey { Levelled, Station, Value }
 
@@ -45,18 +45,34 @@ proof fn stands_lower(reduced: Network, at: Int, limit: Int) {
 pub fn first_flagged(reduced: Network, flagged: Set<Text>) -> List<Size?> {
   claim are_first_flagged(result, reduced, flagged)
 
+  loops = reduced.loops
+  labels: List<Size?> = List.filled_by(loops.size, at => {
+    if flagged.has(loops[at].run.name) { some(at) } else { none }
+  })
+
+  least_under(reduced, labels)
+}
+
+// Takes a label for each loop that's of interest. Returns, for each loop, the least label of those
+// that it rests on.
+pub fn least_under(reduced: Network, labels: [Size?]) -> List<Size?> {
+  proved require labels.size == reduced.loops.size
+  claim result.size == reduced.loops.size and every at, levelled in reduced.loops {
+    is_least_under_loop(result[at], levelled, reduced, labels)
+  }
+
   // The same for each carried mark. Its loops only stand on marks that come before it.
   var under_marks = Map<Station, Size>()
   for rank in 0..reduced.carried.size {
     invariant every mark, _ in under_marks { network.rank(reduced.carried, mark) < rank }
     invariant every mark: Station {
       if network.rank(reduced.carried, mark) < rank {
-        is_first_under_mark(under_marks.get(mark), mark, reduced, flagged)
+        is_least_under_mark(under_marks.get(mark), mark, reduced, labels)
       }
     }
 
     mark = reduced.carried.key_at(rank)
-    if under_mark(mark, reduced, flagged, under_marks) is some(at) { under_marks[mark] = at }
+    if under_mark(mark, reduced, labels, under_marks) is some(label) { under_marks[mark] = label }
   }
 
   reduced.loops.map(levelled => under_loop(levelled, under_marks))
@@ -84,71 +100,78 @@ spec fn is_first_under_loop(
     }
 }
 
-spec fn is_first_under_mark(
-  first: Size?,
+spec fn is_least_under_loop(
+  least: Size?,
+  levelled: Levelled,
+  reduced: Network,
+  labels: [Size?],
+) -> Bool {
+  (least is none or any at, label in labels { label == least and rests_on(reduced, levelled, at) })
+    and every at, label in labels {
+      if rests_on(reduced, levelled, at) { is_no_later(least, label) }
+    }
+}
+
+spec fn is_least_under_mark(
+  least: Size?,
   mark: Station,
   reduced: Network,
-  flagged: Set<Text>,
+  labels: [Size?],
 ) -> Bool {
-  (if first is some(at) {
-    is_flagged(at, reduced, flagged) and comes_from(reduced, mark, at)
-  })
-    and every other in 0..reduced.loops.size {
-      if is_flagged(other, reduced, flagged) and comes_from(reduced, mark, other) {
-        first is some(at) and at <= other
-      }
+  (least is none or any at, label in labels { label == least and comes_from(reduced, mark, at) })
+    and every at, label in labels {
+      if comes_from(reduced, mark, at) { is_no_later(least, label) }
     }
+}
+
+spec fn is_no_later(least: Size?, label: Size?) -> Bool {
+  if label is some(other) { least is some(one) and one <= other } else { true }
 }
 
 spec fn is_flagged(at: Int, reduced: Network, flagged: Set<Text>) -> Bool {
   reduced.loops.get(at) is some(levelled) and flagged.has(levelled.run.name)
 }
 
-// Returns the first flagged loop that a carried height comes from, given those of the marks before
-// it.
+// Returns the least label of the loops that a carried height comes from, given those of the marks
+// before it.
 fn under_mark(
   mark: Station,
   reduced: Network,
-  flagged: Set<Text>,
+  labels: [Size?],
   under_marks: Map<Station, Size>,
 ) -> Size? {
-  proved require reduced.carried.has(mark)
+  proved require reduced.carried.has(mark) and labels.size == reduced.loops.size
   proved require every below: Station {
     if network.rank(reduced.carried, below) < network.rank(reduced.carried, mark) {
-      is_first_under_mark(under_marks.get(below), below, reduced, flagged)
+      is_least_under_mark(under_marks.get(below), below, reduced, labels)
     }
   }
 
-  claim is_first_under_mark(result, mark, reduced, flagged)
+  claim is_least_under_mark(result, mark, reduced, labels)
 
-  var first: Size? = none
+  var least: Size? = none
   values = reduced.carried[mark].values
   for index, one in values {
-    invariant if first is some(at) {
-      is_flagged(at, reduced, flagged) and comes_from(reduced, mark, at)
-    }
-
+    invariant least is none
+      or any at, label in labels { label == least and comes_from(reduced, mark, at) }
     invariant every done in values[..index] {
-      every other in 0..reduced.loops.size {
-        if is_flagged(other, reduced, flagged) and owes(done, other, reduced) {
-          first is some(at) and at <= other
-        }
+      every at, label in labels {
+        if owes(done, at, reduced) { is_no_later(least, label) }
       }
     }
 
     source = one.occupation else panic("a height is carried from the book")
     levelled = reduced.loops[source.loop_at]
-    if flagged.has(levelled.run.name) { first = earlier(first, source.loop_at) }
     under = under_loop(levelled, under_marks)
     prove every below in levelled.stands_on {
-      is_first_under_mark(under_marks.get(below), below, reduced, flagged)
+      is_least_under_mark(under_marks.get(below), below, reduced, labels)
     }
 
-    prove is_first_under_loop(under, levelled, reduced, flagged)
-    first = earlier(first, under)
+    prove is_least_under_loop(under, levelled, reduced, labels)
+    least = earlier(least, earlier(labels[source.loop_at], under))
   }
 
-  first
+  least
 }
 
 // Whether the loop at `other` is flagged, and the loop of one of these values rests on it.
@@ -188,7 +211,7 @@ fn earlier(a: Size?, b: Size?) -> Size? {
   if a is some(one) and b is some(other) { min(one, other) } else { a else b }
 }
 
-// Returns the first flagged loop that these values' loops rest on, given `first_flagged`'s answer.
+// Returns the least of the labels that these values' loops have in `under_loops`.
 pub fn under_values(values: [Value], under_loops: [Size?]) -> Size? {
   claim if result is some(at) {
     any one in values {
