@@ -1765,6 +1765,273 @@ test "a kill, a power cut or a failing disk leaves the whole file or none" with 
   with_sump(() => scenarios.check_all_or_nothing(save_next, input: "1\n"))
 }
 
+// ## Marks in doubt
+
+test "a height isn't saved if its only line miscloses, and nor is one that stands on it"
+    with scenarios {
+  rows = """
+    1,08:00,BM 1,1.5,,
+    1,08:10,A,,0.4,
+    1,08:15,C,,1.2,
+    1,08:20,BM 1,,,1.5
+    2,09:00,A,1.5,,
+    2,09:20,BM 2,,,0.5
+    3,10:00,A,1.5,,
+    3,10:10,B,,1,
+    3,10:20,A,,,1.5
+
+    """
+  with_book(rows, () => {
+    write_file("marks", "mark,height\nBM 1,100\nBM 2,102\nA,\nB,\nC,\n")
+    ran = run_command(save_next)
+    expect ran.stderr == limit_warning("2", "+100.0", "12.0") + """
+      Didn't save the height of "A", as loop 2 miscloses on it.
+      Didn't save the height of "B", as it stands on "A", which is in doubt.
+      Saved 1 new height to next.csv.
+
+      """
+    expect read_file("next.csv") == "mark,height\nBM 1,100\nBM 2,102\nA,\nB,\nC,100.3000\n"
+    expect ran.exit_code == 1 and ran.stdout == """
+      Names
+      Written as  Mark  Match
+      BM 1        BM 1  exact
+      A           A     exact
+      C           C     exact
+      BM 2        BM 2  exact
+      B           B     exact
+
+      Loop 1: misclosure 0.0 mm
+      Line  Time   Station  Reduced m  Drift mm  Corrected m
+         2  08:00  BM 1      100.0000       0.0     100.0000
+         3  08:10  A         101.1000       0.0     101.1000
+         4  08:15  C         100.3000       0.0     100.3000
+         5  08:20  BM 1      100.0000       0.0     100.0000
+
+      Loop 2: misclosure +100.0 mm, FLAGGED for re-running
+      Its misclosure is beyond the limit of 12.0 mm.
+      It stands on "A" at 101.1000 m, carried from loop 1.
+      Line  Time   Station  Reduced m  Drift mm  Corrected m
+         6  09:00  A         101.1000       0.0     101.1000
+         7  09:20  BM 2      102.1000    +100.0     102.0000
+
+      Loop 3: misclosure 0.0 mm
+      It stands on "A" at 101.1000 m, carried from loop 1.
+      Line  Time   Station  Reduced m  Drift mm  Corrected m
+         8  10:00  A         101.1000       0.0     101.1000
+         9  10:10  B         101.6000       0.0     101.6000
+        10  10:20  A         101.1000       0.0     101.1000
+
+      Stations, with a tolerance of 3.0 mm
+      Station  Height m  Catalog m  Values  Spread mm  Result
+      BM 1     100.0000   100.0000       2        0.0  agreed
+      A        101.1000                  4        0.0  carried
+      C        100.3000                  1        0.0  not repeated
+      BM 2     102.0000   102.0000       1        0.0  not repeated
+      B        101.6000                  1        0.0  not repeated
+
+      """
+
+    write_file(
+      "day2.csv",
+      book_header + """
+        4,08:00,A,1.5,,
+        4,08:20,A,,,1.5
+        5,08:00,B,1.5,,
+        5,08:20,B,,,1.5
+        6,08:00,C,1.5,,
+        6,08:20,C,,,1.5
+
+        """,
+    )
+    expect run_command("next.csv day2.csv") == CommandResult {
+      exit_code: 1,
+      stdout: """
+        Names
+        Written as  Mark  Match
+        A           A     exact
+        B           B     exact
+        C           C     exact
+
+        Loop 4: not reduced, as the catalog has no height for "A" (line 2)
+
+        Loop 5: not reduced, as the catalog has no height for "B" (line 4)
+
+        Loop 6: misclosure 0.0 mm
+        Line  Time   Station  Reduced m  Drift mm  Corrected m
+           6  08:00  C         100.3000       0.0     100.3000
+           7  08:20  C         100.3000       0.0     100.3000
+
+        Stations, with a tolerance of 3.0 mm
+        Station  Height m  Catalog m  Values  Spread mm  Result
+        C        100.3000   100.3000       2        0.0  agreed
+
+        """,
+    }
+  })
+}
+
+test "a good re-run clears a mark, and a loop that miscloses on one mark puts none in doubt"
+    with scenarios {
+  rows = """
+    1,08:00,BM 1,1.5,,
+    1,08:10,A,,0.5,
+    1,08:15,C,,1.2,
+    1,08:20,BM 1,,,1.5
+    2,09:00,A,1.5,,
+    2,09:20,BM 2,,,0.4
+    3,10:00,A,1.5,,
+    3,10:10,B,,1,
+    3,10:20,A,,,1.5
+    2r,11:00,BM 2,0.5,,
+    2r,11:20,A,,,1.502
+    4,12:00,C,1.5,,
+    4,12:20,C,,,1.48
+
+    """
+  with_book(rows, () => {
+    write_file("marks", "mark,height\nBM 1,100\nBM 2,102\nA,\nB,\nC,\n")
+    ran = run_command(save_next)
+    expect ran.stderr
+      == limit_warning("2", "+100.0", "12.0")
+        + limit_warning("4", "+20.0", "12.0")
+        + "Saved 3 new heights to next.csv.\n"
+    expect read_file("next.csv")
+      == "mark,height\nBM 1,100\nBM 2,102\nA,101.0000\nB,101.5000\nC,100.3000\n"
+    expect ran.exit_code == 1 and ran.stdout == """
+      Names
+      Written as  Mark  Match
+      BM 1        BM 1  exact
+      A           A     exact
+      C           C     exact
+      BM 2        BM 2  exact
+      B           B     exact
+
+      Loop 1: misclosure 0.0 mm
+      Line  Time   Station  Reduced m  Drift mm  Corrected m
+         2  08:00  BM 1      100.0000       0.0     100.0000
+         3  08:10  A         101.0000       0.0     101.0000
+         4  08:15  C         100.3000       0.0     100.3000
+         5  08:20  BM 1      100.0000       0.0     100.0000
+
+      Loop 2: misclosure +100.0 mm, FLAGGED for re-running
+      Its misclosure is beyond the limit of 12.0 mm.
+      It stands on "A" at 101.0000 m, carried from loop 1.
+      Line  Time   Station  Reduced m  Drift mm  Corrected m
+         6  09:00  A         101.0000       0.0     101.0000
+         7  09:20  BM 2      102.1000    +100.0     102.0000
+
+      Loop 3: misclosure 0.0 mm
+      It stands on "A" at 101.0000 m, carried from loop 1.
+      Line  Time   Station  Reduced m  Drift mm  Corrected m
+         8  10:00  A         101.0000       0.0     101.0000
+         9  10:10  B         101.5000       0.0     101.5000
+        10  10:20  A         101.0000       0.0     101.0000
+
+      Loop 2r: misclosure -2.0 mm
+      It stands on "A" at 101.0000 m, carried from loop 1.
+      Line  Time   Station  Reduced m  Drift mm  Corrected m
+        11  11:00  BM 2      102.0000       0.0     102.0000
+        12  11:20  A         100.9980      -2.0     101.0000
+
+      Loop 4: misclosure +20.0 mm, FLAGGED for re-running
+      Its misclosure is beyond the limit of 12.0 mm.
+      It stands on "C" at 100.3000 m, carried from loop 1.
+      Line  Time   Station  Reduced m  Drift mm  Corrected m
+        13  12:00  C         100.3000       0.0     100.3000
+        14  12:20  C         100.3200     +20.0     100.3000
+
+      Stations, with a tolerance of 3.0 mm
+      Station  Height m  Catalog m  Values  Spread mm  Result
+      BM 1     100.0000   100.0000       2        0.0  agreed
+      A        101.0000                  5        0.0  carried
+      C        100.3000                  3        0.0  carried
+      BM 2     102.0000   102.0000       2        0.0  agreed
+      B        101.5000                  1        0.0  not repeated
+
+      """
+  })
+}
+
+test "a height isn't saved if it stands on a mark that I left without one" with scenarios {
+  rows = """
+    1,08:00,BM 1,1.5,,
+    1,08:30,BM 2,,0.4,
+    1,09:00,BM 1,,,1.5
+    2,09:10,BM 2,1.5,,
+    2,09:30,BM 2,,,1.5
+    3,10:00,BM 2,1.5,,
+    3,10:10,A,,1,
+    3,10:20,BM 2,,,1.5
+    4,11:00,A,1.5,,
+    4,11:10,B,,1.3,
+    4,11:20,A,,,1.5
+    5,12:00,BM 1,1.5,,
+    5,12:10,C,,1.2,
+    5,12:20,BM 1,,,1.5
+
+    """
+  with_book(rows, () => {
+    write_file("marks", "mark,height\nBM 1,100\nBM 2,101\nA,\nB,\nC,\n")
+    ran = run_command(save_next, input: "4\n")
+    expect ran.stderr.ends_with("""
+      Type the number of your choice.
+      Didn't save the height of "A", as it stands on "BM 2", which is in doubt.
+      Didn't save the height of "B", as it stands on "BM 2", which is in doubt.
+      Saved 1 new height to next.csv.
+
+      """)
+    expect read_file("next.csv") == "mark,height\nBM 1,100\nBM 2,101\nA,\nB,\nC,100.3000\n"
+    expect ran.exit_code == 1 and ran.stdout == """
+      Names
+      Written as  Mark  Match
+      BM 1        BM 1  exact
+      BM 2        BM 2  exact
+      A           A     exact
+      B           B     exact
+      C           C     exact
+
+      Loop 1: misclosure 0.0 mm
+      Line  Time   Station  Reduced m  Drift mm  Corrected m
+         2  08:00  BM 1      100.0000       0.0     100.0000
+         3  08:30  BM 2      101.1000       0.0     101.1000
+         4  09:00  BM 1      100.0000       0.0     100.0000
+
+      Loop 2: misclosure 0.0 mm, FLAGGED for re-running
+      Line  Time   Station  Reduced m  Drift mm  Corrected m
+         5  09:10  BM 2      101.0000       0.0     101.0000
+         6  09:30  BM 2      101.0000       0.0     101.0000
+
+      Loop 3: misclosure 0.0 mm
+      Line  Time   Station  Reduced m  Drift mm  Corrected m
+         7  10:00  BM 2      101.0000       0.0     101.0000
+         8  10:10  A         101.5000       0.0     101.5000
+         9  10:20  BM 2      101.0000       0.0     101.0000
+
+      Loop 4: misclosure 0.0 mm
+      It stands on "A" at 101.5000 m, carried from loop 3.
+      Line  Time   Station  Reduced m  Drift mm  Corrected m
+        10  11:00  A         101.5000       0.0     101.5000
+        11  11:10  B         101.7000       0.0     101.7000
+        12  11:20  A         101.5000       0.0     101.5000
+
+      Loop 5: misclosure 0.0 mm
+      Line  Time   Station  Reduced m  Drift mm  Corrected m
+        13  12:00  BM 1      100.0000       0.0     100.0000
+        14  12:10  C         100.3000       0.0     100.3000
+        15  12:20  BM 1      100.0000       0.0     100.0000
+
+      Stations, with a tolerance of 3.0 mm
+      Station  Height m  Catalog m  Values  Spread mm  Result
+      BM 1     100.0000   100.0000       4        0.0  agreed
+      BM 2                101.0000       5      100.0  re-run loop 2
+      A        101.5000                  3        0.0  carried
+      B        101.7000                  1        0.0  not repeated
+      C        100.3000                  1        0.0  not repeated
+
+      """
+  })
+}
+
 // ## Blank rows
 
 test "a line of spaces or tabs is passed over, and so is a short row of empty cells"
