@@ -2418,12 +2418,25 @@ fn listed(noun: Str, numbers: [Int]) -> Text {
   "{noun}{if numbers.size > 1 { "s" } else { "" }} {shown}{rest}"
 }
 
-// Returns the first flagged circuit that any of these rest on. `stood_on` has the circuits that
-// each one's checks were carried from.
-fn first_under(circuits: [Int], stood_on: [List<Int>], flagged: Set<Int>) -> Int? {
+// Returns the circuits that any of these rest on. `stood_on` has the circuits that each one's
+// checks were carried from.
+fn all_under(circuits: [Int], stood_on: [List<Int>]) -> List<Int> {
   var under = Set.of(circuits.flat_map(one => stood_on[one]))
   for _ in stood_on { under.extend(under.keys().flat_map(one => stood_on[one])) }
-  under.keys().filter(one => flagged.has(one)).min()
+  under.keys()
+}
+
+fn first_under(circuits: [Int], stood_on: [List<Int>], flagged: Set<Int>) -> Int? {
+  all_under(circuits, stood_on).filter(one => flagged.has(one)).min()
+}
+
+// Returns the circuits that a station's height comes from, unless it's the catalog's.
+fn sources_for(visits: [Visit], picked: Offer?) -> List<Int> {
+  if carry_of(visits) is some(carry) and height_of(visits, picked) == carry.height {
+    return carry.from
+  }
+
+  if picked?.keeps is some(kept) { [kept.circuit] } else { circuits_of(visits) }
 }
 
 // Returns how a station was settled, and which flagged loops its height rests on.
@@ -2431,19 +2444,17 @@ fn result_for(visits: [Visit], picked: Offer?, flagged: Set<Int>, stood_on: [Lis
   known = known_height(visits[0].station)
   is_alone = visits.size == 1 and extra_value(visits) is none
   var outcome: Text = if is_alone { "not repeated" } else { "agreed" }
-  var sources = circuits_of(visits)
   if picked is some(offer) {
     if offer.height is none { return "re-run {listed("loop", offer.flags)}" }
     kept = offer.keeps else return "kept the catalog's height"
     outcome = "kept line {kept.line}"
-    sources = [kept.circuit]
   }
 
   if carry_of(visits) is some(carry) and height_of(visits, picked) == carry.height {
     outcome = if picked is none { "carried" } else { "kept the carried height" }
-    sources = carry.from
   }
 
+  sources = sources_for(visits, picked)
   doubted = sources.filter(one => flagged.has(one))
   if height_of(visits, picked) == known { return outcome }
   if not doubted.is_empty() { return "{outcome}, from flagged {listed("loop", doubted)}" }
@@ -2451,10 +2462,46 @@ fn result_for(visits: [Visit], picked: Offer?, flagged: Set<Int>, stood_on: [Lis
   "{outcome}, resting on flagged loop {first}"
 }
 
+// Returns the first line that's checked on a carried height, if all such lines are `beyond` the
+// limit. `booked` has every station's visits.
+fn failed_line(visits: [Visit], booked: [Visit], beyond: Set<Int>) -> Int? {
+  lines = circuits_of(visits.filter(visit => visit.carry is not none)).filter(circuit => {
+    booked.any(
+      other => other.circuit == circuit and other.is_check and other.station != visits[0].station
+    )
+  })
+
+  if lines.all(line => beyond.has(line)) { lines.min() } else { none }
+}
+
+// Returns why a station's height is in doubt, or which mark in doubt it stands on.
+fn doubt_for(
+  visits: [Visit],
+  picked: Offer?,
+  stations: [(List<Visit>, Offer?)],
+  beyond: Set<Int>,
+  stood_on: [List<Int>],
+) -> Text? {
+  booked = stations.flat_map(station => station.0)
+  if failed_line(visits, booked, beyond) is some(line) { return "as loop {line} miscloses on it" }
+  sources = sources_for(visits, picked)
+  behind = sources + all_under(sources, stood_on)
+  for (others, answer) in stations {
+    is_in_doubt =
+      failed_line(others, booked, beyond) is not none or height_of(others, answer) is none
+    if is_in_doubt and others.any(other => other.is_check and behind.has(other.circuit)) {
+      return "as it stands on \"{others[0].name}\", which is in doubt"
+    }
+  }
+
+  none
+}
+
 // Returns the catalog for the next book, and the lines that say what was saved.
 fn saved_for(
   stations: [(List<Visit>, Offer?)],
   flagged: Set<Int>,
+  beyond: Set<Int>,
   stood_on: [List<Int>],
 ) -> (Text, Text) {
   var saved: Text = close_marks, messages = "", count = 0
@@ -2465,6 +2512,8 @@ fn saved_for(
     result = result_for(visits, picked, flagged, stood_on)
     if result.cut_text(", ").1 is some(note) {
       messages.add("Didn't save the height of \"{name}\", {note}.\n")
+    } else if doubt_for(visits, picked, stations, beyond, stood_on) is some(reason) {
+      messages.add("Didn't save the height of \"{name}\", {reason}.\n")
     } else {
       saved = saved.replace("\n{name},\n", "\n{name},{metres(height)}\n")
       count += 1
@@ -2525,6 +2574,7 @@ fn expect_model(
       }
     }
 
+    beyond = flagged  // No question has been answered yet.
     var disputes = List<(Text, List<Offer>)>()
     var stations = List<(List<Visit>, Offer?)>()
     for at, values in visits.group_by(visit => visit.station).values() {
@@ -2615,7 +2665,7 @@ fn expect_model(
         == flagged.has(name)
     }
 
-    (saved, messages) = saved_for(stations, flagged, stood_on)
+    (saved, messages) = saved_for(stations, flagged, beyond, stood_on)
     expect run_command("{command} --save-catalog next.csv", input: answers)
       == CommandResult { ..ran, stderr: ran.stderr + messages }
     expect read_file("next.csv") == saved
@@ -2685,6 +2735,49 @@ test "a job that carries heights is reported as the model has it, whatever is an
 ) with scenarios {
   job = job_of(links)
   expect_model(book_order(links).map(at => job[at]), tolerance + 2, limit + 4, [0; 10], value_picks)
+}
+
+// A loop with one sight. Its marks are picked by their places in `leg_marks`.
+data Leg { opening: u8, closing: u8, sighted: u8, has_bad_sight: Bool, has_bad_close: Bool }
+
+const leg_marks: [Spelling] = [:bench, :other_bench, :church, :mill, :stile]
+
+// Three good loops set the temporary marks. Those that follow test them, and may be 20 mm out.
+test "heights are saved as the model has it, whichever lines misclose and whatever is answered" (
+  setting: [(u8, u8); 3],
+  testing: [Leg; 3],
+  places: [u8; 6],
+  value_picks: [u8; 8],
+) with scenarios {
+  legs = List.filled_by(3, at => Leg {
+    opening: setting[at].0 % u8(at + 2),
+    closing: setting[at].1 % u8(at + 2),
+    sighted: u8(at + 2),
+    has_bad_sight: false,
+    has_bad_close: false,
+  }) + testing
+
+  job = legs.map(leg => {
+    stop = Stop {
+      spelling: leg_marks[leg.sighted % 5],
+      minutes: 0,
+      sight: if leg.has_bad_sight { 200 } else { 0 },
+      backsight: none,
+    }
+
+    Circuit {
+      opening: leg_marks[leg.opening % 5],
+      closing: leg_marks[leg.closing % 5],
+      readings: Readings {
+        stops: [stop],
+        backsight: 0,
+        foresight: if leg.has_bad_close { 200 } else { 0 },
+      },
+    }
+  })
+
+  order = List.filled_by(job.size, at => at).sorted_by(at => places[at])
+  expect_model(order.map(at => job[at]), 30, 120, [0; 10], value_picks)
 }
 
 // Returns what the report says of each loop's heights, without the lines and lists that follow the
