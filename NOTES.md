@@ -1,7 +1,7 @@
 # Notes
 
 ## Open questions about the spec
-- **Should `--save-catalog` save a height that's from a flagged loop, or rests on one?** Its ticket fills in every height in the Stations table. But a catalog has nowhere to say that a height is in doubt, so tomorrow's report would give it, and all that stands on it, as good. That breaks rule 12, which the ticket doesn't name. So for now such a mark stays empty, and standard error says so. I can still type its height in myself.
+- **Should a line clear a mark if its other end was levelled from that same mark?** Say that A is misread by 100 mm, so the line from A to BM 2 miscloses, and B is levelled from A. A line from A to B then closes, since both are 100 mm out. By the rule as I gave it, not every line on A is beyond the limit, so A isn't in doubt, and both are saved. The program follows that rule for now.
 
 ## Rules that must always hold
 1. A station name is never attached to a catalog mark without my confirmation, unless it matches that mark, and no other, once case and spaces are folded.
@@ -21,6 +21,7 @@
 15. A saved catalog can always be read as a catalog, with the same marks in the same order.
 16. No file that was already there is changed.
 17. Adding a blank row anywhere changes nothing in the report but line numbers.
+18. No newly saved height is from a flagged loop or rests on one, belongs to a mark in doubt, or stands on one. Every other that a catalog can hold is saved.
 
 ## Other rules
 - The book is a level book in CSV, with backsights, intermediate sights and foresights, and the catalog is a CSV of marks and heights.
@@ -54,5 +55,7 @@
 - Choosing to flag a loop in place of keeping a value leaves the station that was asked about without a height. No other flag does. However a loop was flagged, its other stations are still compared and keep their heights.
 - A station's height comes from the loop of the sight that was kept, the loops that were averaged, or the loops that it was carried from. Its result ends "from flagged" with those of them that are flagged. If none is, it ends "resting on flagged" with the first flagged loop in the book that any of them rests on. A catalog height has neither note.
 - `--save-catalog FILE` writes a copy of the catalog, as it was when the run began, once the whole report is out. Each empty height becomes the one in the Stations table, with four decimals, and every other byte stays. A cell of only spaces is empty, and one that had quotes keeps them.
-- A mark stays empty if its Result has a "from flagged" or "resting on flagged" note, or if its height is beyond 10^14 m, which a catalog can't hold. Standard error has a line for each, in the table's order, before the count of the heights that were saved. That doesn't change the exit code.
+- A mark stays empty if its Result has a "from flagged" or "resting on flagged" note, if its height is beyond 10^14 m, which a catalog can't hold, if it's in doubt, or if its height stands on a mark that is. Standard error has a line for each such height, in the table's order, before the count of the heights that were saved. That doesn't change the exit code.
+- That line gives only the first of those reasons that applies. It names the first line in the book that miscloses on the mark, or the first mark in doubt in the Stations table that the height stands on. A mark with no height in the report gets no line.
+- Whether a loop is a line goes by the marks that its checks are attached to, and not by their spellings. A line within the limit clears a mark even if I flagged that line.
 - FILE already exists if anything has its name, even a folder or a broken link. If the name is only taken during the run, or can't be looked up, FILE can't be written. Its folder isn't made.

@@ -40,10 +40,25 @@ There are two limits:
 
 A mark with an empty height gets the one in the Stations table, like `101.2000`, if it has one there. Nothing else changes, so a height that you typed stays as it is, even if you kept another value, and a skipped name adds no row.
 
-**A height that's from a flagged loop, or rests on one, isn't saved,** since the next report couldn't say that it's in doubt. Have the loop re-run, or type the height in yourself if you trust it. Nor is one beyond 10^14 m, which a catalog can't hold. Standard error names each such mark, and then gives the count:
+**A height that's from a flagged loop, or rests on one, isn't saved,** since the next report couldn't say so. Nor is one beyond 10^14 m, which a catalog can't hold.
+
+**Nor is the height of a mark in doubt, or one that stands on such a mark.** A *line* is a reduced loop that opens and closes on different marks. A mark is *in doubt* if either:
+- it has a carried height, at least one line is checked on it, and every such line is beyond the misclosure limit, whichever value you then keep; or
+- you answered its question by flagging, which left it without a height.
+
+A height *stands on* the checks of the loops that it comes from, and of all the loops that those rest on. Doubt only affects what's saved, so the report doesn't show it, and a catalog's own height stays.
+
+Standard error names each height that's left out, with the first reason that applies, and then gives the count. Have the loop re-run, or type the height in yourself if you trust it.
 
     Didn't save the height of "TBM A", from flagged loop 1.
+    Didn't save the height of "A", as loop 2 miscloses on it.
+    Didn't save the height of "B", as it stands on "A", which is in doubt.
     Saved 2 new heights to next.csv.
+
+A wrong height can still be saved:
+- **A misread sight that nothing tests is saved.** A loop that opens and closes on that mark doesn't test it, since it closes whatever the mark's height is.
+- **Rejecting one of a loop's values doesn't hold back its other heights.** To hold them back, flag the loop.
+- **Any line within the limit clears a mark,** even one whose other end was levelled from that mark, and so shares its error.
 
 The file is written whether the exit code is 0 or 1, but only once the whole report is out. If FILE already exists, the run stops before any question.
 

@@ -122,11 +122,12 @@ fn process(options: Options) -> Bool {
     (saving.save returned _) == (options.save_catalog is not none)
   }
 
-  claim before saving.save(_, _, known, reduced, findings, limit) {
+  claim before saving.save(_, _, known, settled, reduced, findings, limit) {
     options.save_catalog is not none
       and io.write_stdout returned _
-      and last report.render(marks, _, levelled, found, _, misclosure) returned _
+      and last report.render(marks, matches, levelled, found, _, misclosure) returned _
       and identical(marks, known)
+      and identical(matches, settled)
       and identical(levelled, reduced)
       and found == findings
       and misclosure == limit
@@ -179,7 +180,7 @@ fn process(options: Options) -> Bool {
   }
 
   if options.save_catalog is some(file) {
-    saving.save(file, source, known, reduced, findings, options.misclosure) catch e {
+    saving.save(file, source, known, settled, reduced, findings, options.misclosure) catch e {
       fail Failure.lost_output("the catalog wasn't saved: {e.unquoted()}")
     }
   }

@@ -2032,6 +2032,71 @@ test "a height isn't saved if it stands on a mark that I left without one" with 
   })
 }
 
+// Returns a line between two marks that's read as level.
+fn line_between(name: Str, opening: Str, closing: Str) -> Text {
+  "{name},8:00,{opening},2,,\n{name},9:00,{closing},,,2\n"
+}
+
+// Returns the lines of standard error that name an unsaved height, from its mark on.
+fn unsaved(ran: CommandResult) -> List<Text> {
+  ran.stderr.lines().filter_map(line => "{try line.strip_prefix("Didn't save the height of ")}")
+}
+
+test "a mark whose lines all misclose isn't saved, whichever value I keep" with scenarios {
+  rows = loop_on("1", "BM 1", [("TBM A", "1"), ("TBM B", "1")])
+    + line_between("Z", "BM 2", "tbma")
+    + line_between("Y", "TBM A", "BM 1")
+    + line_between("X", "TBM A", "tbm a")
+    + loop_on("2", "TBM B", [("TBM A", "1.9"), ("TBM A", "1.999")])
+  with_temporary_marks(rows, () => {
+    expect unsaved(run_command(save_next, input: each("1", "2", "3")))
+      == ["\"TBM A\", as loop Z miscloses on it."]
+    expect read_file("next.csv") == temporary_marks.replace("TBM B,", "TBM B,101.0000")
+  })
+}
+
+test "the mark in doubt that's named is the first in the table, and not the nearest"
+    with scenarios {
+  chain = [
+    loop_on("1", "BM 1", [("TBM A", "1")]),
+    loop_on("2", "TBM A", [("TBM B", "1.5")]),
+    loop_on("3", "TBM B", [("Culvert", "1")]),
+  ]
+  (rows, first) = each((chain.join(""), "TBM A"), (chain.reversed().join(""), "TBM B"))
+  with_temporary_marks(rows + line_between("4", "TBM A", "TBM B"), () => {
+    expect unsaved(run_command(save_next)).sorted() == [
+      "\"Culvert\", as it stands on \"{first}\", which is in doubt.",
+      "\"TBM A\", as loop 4 miscloses on it.",
+      "\"TBM B\", as loop 4 miscloses on it.",
+    ]
+  })
+}
+
+test "a flag, or a height that's too large, is the reason that's given before doubt"
+    with scenarios {
+  rows = loop_on("1", "BM 1", [("TBM A", "2")])
+    + "2,8:00,TBM A,2,,\n2,8:00,TBM B,,2,\n2,9:00,BM 2,,,2\n"
+    + "3,8:00,TBM A,0,,\n3,8:30,TBM C,,-99999999999900,\n3,9:00,TBM A,,,0.0002\n"
+  with_temporary_marks(rows, () => {
+    expect unsaved(run_command(save_next)) == [
+      "\"TBM A\", as loop 2 miscloses on it.",
+      "\"TBM B\", from flagged loop 2.",
+      "\"TBM C\", which is too large for a catalog.",
+    ]
+  })
+}
+
+test "a line that closes clears both its marks, even if one was levelled from the other"
+    with scenarios {
+  rows = loop_on("1", "BM 1", [("TBM A", "1")])
+    + line_between("2", "TBM A", "BM 2")
+    + loop_on("3", "TBM A", [("TBM B", "2")])
+    + line_between("4", "TBM A", "TBM B")
+  with_temporary_marks(rows, () => {
+    expect run_command(save_next).stderr.ends_with(" mm.\nSaved 2 new heights to next.csv.\n")
+  })
+}
+
 // ## Blank rows
 
 test "a line of spaces or tabs is passed over, and so is a short row of empty cells"

@@ -292,13 +292,13 @@ pub fn flag_note(
   under_loops: [Size?],
 ) -> Text {
   proved require resting.are_first_flagged(under_loops, reduced, flagged)
-  claim (result != "") == is_in_doubt(finding, reduced, flagged)
+  claim (result != "") == is_under_flag(finding, reduced, flagged)
 
   warning(sources(finding, reduced.carried), reduced, flagged, under_loops)
 }
 
 // Whether a station's height comes from a flagged loop, or from one that rests on a flagged loop.
-pub spec fn is_in_doubt(finding: Finding, reduced: Network, flagged: Set<Text>) -> Bool {
+pub spec fn is_under_flag(finding: Finding, reduced: Network, flagged: Set<Text>) -> Bool {
   sights = sources(finding, reduced.carried)
   (any one in sights {
     one.occupation is some(source) and flagged.has(source.loop_name)
@@ -307,7 +307,7 @@ pub spec fn is_in_doubt(finding: Finding, reduced: Network, flagged: Set<Text>) 
 }
 
 // Returns the sights that a station's height comes from. The catalog's height comes from none.
-fn sources(finding: Finding, carried: Map<Station, Carried>) -> List<Value> {
+pub fn sources(finding: Finding, carried: Map<Station, Carried>) -> List<Value> {
   claim match finding.verdict {
     :agreed => if finding.values.first_where(one => one.is_known()) is some(known) {
       is_source_of(result, known, carried)

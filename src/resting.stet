@@ -189,7 +189,7 @@ pub spec fn is_doubted_by(
 }
 
 // Whether a value is from the loop at `other`, or from one that rests on it.
-spec fn owes(one: Value, other: Int, reduced: Network) -> Bool {
+pub spec fn owes(one: Value, other: Int, reduced: Network) -> Bool {
   one.occupation is some(source)
     and (source.loop_at == other
       or reduced.loops.get(source.loop_at) is some(levelled) and rests_on(reduced, levelled, other))
@@ -226,4 +226,10 @@ pub fn under_values(values: [Value], under_loops: [Size?]) -> Size? {
   }
 
   values.filter_map(one => under_loops[try one.occupation?.loop_at]).min()
+}
+
+// Returns the least label of these values' loops and of all that those rest on, given
+// `least_under`'s answer.
+pub fn least_behind(values: [Value], labels: [Size?], under_loops: [Size?]) -> Size? {
+  earlier(under_values(values, labels), under_values(values, under_loops))
 }

@@ -97,9 +97,17 @@ for step in 1 49999 7919; do
   grep -q "^T$links  *150.0000 .* not repeated, resting on flagged loop 0$" report
 done
 
-run "a chain that's all in doubt, so that none of it is saved" 1 --save-catalog unchanged
+run "a chain that all rests on a flag, so that none of it is saved" 1 --save-catalog unchanged
 test "$(grep -c "^Didn't save the height of .* flagged loop 0\.$" questions)" = $links
 cmp marks unchanged
+
+chain 49999
+printf 'line,08:00,T1,1,,\nline,09:00,T0,,,2\n' >> book
+echo 2 > answers
+run "a chain whose first new mark is in doubt, so that none of it is saved" 1 --save-catalog doubted
+grep -q "^Didn't save the height of .T1., as loop line miscloses on it\.$" questions
+test "$(grep -c ' as it stands on "T1", which is in doubt\.$' questions)" = $links
+cmp marks doubted
 
 awk -v links=$links -v header=$header 'BEGIN {
   print header

@@ -1,0 +1,125 @@
+// Finds the marks that are in doubt, and the heights that stand on them.
+import ./flags
+import ./lengths { Tolerance }
+import ./names { Names }
+import ./network { Network }
+import ./repeats { Finding }
+import ./report
+import ./resting
+import ./survey { Levelled, Station, Value }
+
+// Why a height can't be trusted. It holds the position of a line in the book, or of a mark in the
+// Stations table.
+pub type Reason = misclosed(Size) | stands_on(Size)
+
+// Returns the reason for each finding, if it has one.
+pub fn reasons(
+  findings: [Finding],
+  reduced: Network,
+  settled: Names,
+  limit: Tolerance,
+) -> List<Reason?> {
+  claim result.size == findings.size and every at, finding in findings {
+    if finding.height() is not none {
+      (result[at] is not none) == is_doubtful(finding, findings, reduced, settled, limit)
+    }
+  }
+
+  failed = failed_lines(reduced, settled, limit)
+  at_checks = first_doubted_checks(findings, failed, reduced, settled)
+  under_loops = resting.least_under(reduced, at_checks)
+  findings.map(finding => {
+    if failed.get(finding.values[0].station) is some(line) { return some(Reason.misclosed(line)) }
+    sights = report.sources(finding, reduced.carried)
+    resting.least_behind(sights, at_checks, under_loops).map(row => Reason.stands_on(row))
+  })
+}
+
+// Whether a station is in doubt, or its height stands on one that is.
+pub spec fn is_doubtful(
+  finding: Finding,
+  findings: [Finding],
+  reduced: Network,
+  settled: Names,
+  limit: Tolerance,
+) -> Bool {
+  is_in_doubt(finding, reduced, settled, limit) or any other in findings {
+    is_in_doubt(other, reduced, settled, limit)
+      and stands_on(
+        report.sources(finding, reduced.carried),
+        other.values[0].station,
+        reduced,
+        settled,
+      )
+  }
+}
+
+spec fn is_in_doubt(finding: Finding, reduced: Network, settled: Names, limit: Tolerance) -> Bool {
+  finding.verdict is :decided(:rerun(_))
+    or fails_its_lines(finding.values[0].station, reduced, settled, limit)
+}
+
+// Whether a mark's carried height has lines checked on it, and they're all beyond the limit.
+spec fn fails_its_lines(mark: Station, reduced: Network, settled: Names, limit: Tolerance) -> Bool {
+  (any levelled in reduced.loops { is_line_on(levelled, mark, settled) })
+    and every levelled in reduced.loops {
+      if is_line_on(levelled, mark, settled) { flags.miscloses(levelled, limit) }
+    }
+}
+
+// Whether a loop was reduced with this mark's carried height at one end, and another mark at the
+// other.
+spec fn is_line_on(levelled: Levelled, mark: Station, settled: Names) -> Bool {
+  levelled.stands_on.has(mark)
+    and settled.mark_for(levelled.run.opening().station)
+      != settled.mark_for(levelled.run.closing().station)
+}
+
+// Whether a mark is a check of these sights' loops, or of any that those rest on.
+spec fn stands_on(sights: [Value], mark: Station, reduced: Network, settled: Names) -> Bool {
+  any at, levelled in reduced.loops {
+    survey.is_checked_on(levelled.run, mark, settled)
+      and any one in sights { resting.owes(one, at, reduced) }
+  }
+}
+
+// Returns the first line on each carried mark whose lines are all beyond the limit.
+fn failed_lines(reduced: Network, settled: Names, limit: Tolerance) -> Map<Station, Size> {
+  claim every mark: Station {
+    result.has(mark) == fails_its_lines(mark, reduced, settled, limit)
+  }
+
+  var failed = Map<Station, Size>(), cleared = Set<Station>()
+  for at, levelled in reduced.loops {
+    if survey.checked_marks(levelled.run, settled).size < 2 { continue }
+    for mark in levelled.stands_on {
+      if not flags.is_beyond_limit(levelled, limit) {
+        cleared.add(mark)
+      } else if not failed.has(mark) {
+        failed[mark] = at
+      }
+    }
+  }
+
+  failed.retain((mark, _) => not cleared.has(mark))
+  failed
+}
+
+// Returns, for each loop, the first row of the Stations table that's in doubt and is one of its
+// checks.
+fn first_doubted_checks(
+  findings: [Finding],
+  failed: Map<Station, Size>,
+  reduced: Network,
+  settled: Names,
+) -> List<Size?> {
+  var rows = Map<Station, Size>()
+  for row, finding in findings {
+    station = finding.values[0].station
+    if failed.has(station) or finding.height() is none { rows[station] = row }
+  }
+
+  reduced.loops.map(levelled => {
+    survey.checked_marks(levelled.run, settled).filter_map(at => rows.get(:mark(at))).min()
+  })
+}
