@@ -97,8 +97,8 @@ A carried height that a reduced loop is checked on is treated in the same way. T
 ## What's proved and what's tested
 These rules are proved for any run that doesn't panic, except for the parts that are marked as only tested.
 
-- **The files.** In a file that's accepted, no line below the header is lost, unless it has nothing in the columns that are read. Each row of the catalog becomes a mark, and each row of a loop keeps its station and readings. No two loops share a name, and a loop's times never go back.
-  - Only tested: reading the whole file, splitting it into cells and loops, and refusing an open quote. So are reading numbers without rounding, giving each row the time that you wrote, and accepting a file that's right.
+- **The files.** In a file that's accepted, no line but the header is lost, unless it has nothing in the columns that are read. Each row of the catalog becomes a mark, and each row of a loop keeps its station and readings. No two loops share a name, and a loop's times never go back.
+  - Only tested: reading the whole file, splitting it into cells and loops, and refusing an open quote. So are reading numbers without rounding, giving each row the time that you wrote, accepting a file that's right, and that a blank row changes nothing but line numbers.
 - **Names.** Every name in the book is attached to a mark or skipped. It's attached only if it matches just one mark, ignoring case and spaces, or if you were asked about it and typed the number beside that mark. It's skipped only if you said so.
   - Only tested: how case and spaces are ignored, which marks are offered, and that you're asked once about a spelling and never about an exact match.
 - **Loops.** A loop is reduced just when both of its checks are on marks with catalog or carried heights, and its own heights aren't too large to hold. Those heights follow exactly from its readings. Drift is spread by time, to the nearest tenth of a millimetre, from zero at the opening check to the whole misclosure at the closing one. So each check comes out at its mark's height.
@@ -113,9 +113,9 @@ These rules are proved for any run that doesn't panic, except for the parts that
   - Only tested: the misclosure that's printed in the heading, the other columns, and putting the page together.
 - **The exit code.** Once the options are read, it's 0 just when every loop was reduced, none was flagged, and the report and any catalog to save were written.
   - Only tested: when it's 2 and when it's 3.
-- **Saving.** A catalog is only saved if you ask, and after the whole report. The heights that are picked for it are those in the Stations table, for marks that had none. One is left out just when it's from a flagged loop, rests on one, or is too large for a catalog. The program never asks to replace a file, though on some shared folders it could replace one that's created at the very instant of the save.
+- **Saving.** A catalog is only saved if you ask, and after the whole report. The heights that are picked for it are those in the Stations table, for marks that had none. One is left out just when it's from a flagged loop or rests on one, is too large for a catalog, or belongs to a mark in doubt or stands on one. The program never asks to replace a file, though on some shared folders it could replace one that's created at the very instant of the save.
   - Checked on every save: the copy is read back first, and the run stops unless it has the same marks in the same order, with your heights and just the new ones.
-  - Only tested: that every other byte stays, that new heights have four decimals, that the file has the name you gave, that a taken name is refused before any question, and that a crash leaves the whole file or none.
+  - Only tested: the reason that's given for a height that's left out, and the loop or mark that it names. So are that every other byte stays, that new heights have four decimals, that the file has the name you gave, that a taken name is refused before any question, and that a crash leaves the whole file or none.
 
 Some things are only tested throughout:
 - The rest of the wording and figures in questions, messages, Results and the lines under a loop's heading, including which loops they list and why a loop wasn't reduced.
@@ -124,4 +124,4 @@ Some things are only tested throughout:
 
 Every run also checks that a loop has both its checks and takes some time, that a reduced loop has a height for each row, and that a station has at least one value.
 
-Whole runs, with and without `--save-catalog`, are compared with a simple model, on books of up to four loops or lines, and on jobs of seven that carry heights, with any choice at each question. Such jobs are also compared with themselves in other orders. Scripts run books of up to 300,000 rows, against up to 300,000 marks, and chains of 50,000 loops in three orders. One saves 300,000 heights.
+Whole runs, with and without `--save-catalog`, are compared with a simple model, on books of up to four loops or lines, on jobs of six whose lines may misclose, and on jobs of seven that carry heights, with any choice at each question. The jobs of seven are also compared with themselves in other orders. Scripts run books of up to 300,000 rows, against up to 300,000 marks, and chains of 50,000 loops in three orders. One saves 300,000 heights.

@@ -31,7 +31,7 @@ pub fn reasons(
   findings.map(finding => {
     if failed.get(finding.values[0].station) is some(line) { return some(Reason.misclosed(line)) }
     sights = report.sources(finding, reduced.carried)
-    resting.least_behind(sights, at_checks, under_loops).map(row => Reason.stands_on(row))
+    resting.least_behind(sights, reduced, at_checks, under_loops).map(row => Reason.stands_on(row))
   })
 }
 
@@ -71,8 +71,9 @@ spec fn fails_its_lines(mark: Station, reduced: Network, settled: Names, limit: 
 // other.
 spec fn is_line_on(levelled: Levelled, mark: Station, settled: Names) -> Bool {
   levelled.stands_on.has(mark)
-    and settled.mark_for(levelled.run.opening().station)
-      != settled.mark_for(levelled.run.closing().station)
+    and settled.mark_for(levelled.run.opening().station) is some(opening)
+    and settled.mark_for(levelled.run.closing().station) is some(closing)
+    and opening != closing
 }
 
 // Whether a mark is a check of these sights' loops, or of any that those rest on.
@@ -91,18 +92,37 @@ fn failed_lines(reduced: Network, settled: Names, limit: Tolerance) -> Map<Stati
 
   var failed = Map<Station, Size>(), cleared = Set<Station>()
   for at, levelled in reduced.loops {
-    if survey.checked_marks(levelled.run, settled).size < 2 { continue }
-    for mark in levelled.stands_on {
-      if not flags.is_beyond_limit(levelled, limit) {
-        cleared.add(mark)
-      } else if not failed.has(mark) {
-        failed[mark] = at
+    invariant every mark: Station {
+      failed.has(mark) == any done in reduced.loops[..at] {
+        is_line_on(done, mark, settled) and flags.miscloses(done, limit)
       }
+    }
+
+    invariant every mark: Station {
+      cleared.has(mark) == any done in reduced.loops[..at] {
+        is_line_on(done, mark, settled) and not flags.miscloses(done, limit)
+      }
+    }
+
+    marks = tested_marks(levelled, settled)
+    if flags.is_beyond_limit(levelled, limit) {
+      for mark in marks {
+        if not failed.has(mark) { failed[mark] = at }
+      }
+    } else {
+      cleared.extend(marks)
     }
   }
 
   failed.retain((mark, _) => not cleared.has(mark))
   failed
+}
+
+// Returns the marks whose carried heights a loop tests, which is none unless it's a line.
+fn tested_marks(levelled: Levelled, settled: Names) -> List<Station> {
+  claim every mark: Station { result.has(mark) == is_line_on(levelled, mark, settled) }
+
+  if survey.checked_marks(levelled.run, settled).size == 2 { levelled.stands_on } else { [] }
 }
 
 // Returns, for each loop, the first row of the Stations table that's in doubt and is one of its
@@ -113,8 +133,21 @@ fn first_doubted_checks(
   reduced: Network,
   settled: Names,
 ) -> List<Size?> {
+  claim result.size == reduced.loops.size and every at, levelled in reduced.loops {
+    (result[at] is not none) == any finding in findings {
+      (failed.has(finding.values[0].station) or finding.verdict is :decided(:rerun(_)))
+        and survey.is_checked_on(levelled.run, finding.values[0].station, settled)
+    }
+  }
+
   var rows = Map<Station, Size>()
   for row, finding in findings {
+    invariant every mark: Station {
+      rows.has(mark) == any done in findings[..row] {
+        done.values[0].station == mark and (failed.has(mark) or done.verdict is :decided(:rerun(_)))
+      }
+    }
+
     station = finding.values[0].station
     if failed.has(station) or finding.height() is none { rows[station] = row }
   }

@@ -57,9 +57,7 @@ pub fn first_flagged(reduced: Network, flagged: Set<Text>) -> List<Size?> {
 // that it rests on.
 pub fn least_under(reduced: Network, labels: [Size?]) -> List<Size?> {
   proved require labels.size == reduced.loops.size
-  claim result.size == reduced.loops.size and every at, levelled in reduced.loops {
-    is_least_under_loop(result[at], levelled, reduced, labels)
-  }
+  claim are_least_under(result, reduced, labels)
 
   // The same for each carried mark. Its loops only stand on marks that come before it.
   var under_marks = Map<Station, Size>()
@@ -98,6 +96,12 @@ spec fn is_first_under_loop(
         first is some(at) and at <= other
       }
     }
+}
+
+pub spec fn are_least_under(under_loops: [Size?], reduced: Network, labels: [Size?]) -> Bool {
+  under_loops.size == labels.size == reduced.loops.size and every at, levelled in reduced.loops {
+    is_least_under_loop(under_loops[at], levelled, reduced, labels)
+  }
 }
 
 spec fn is_least_under_loop(
@@ -230,6 +234,16 @@ pub fn under_values(values: [Value], under_loops: [Size?]) -> Size? {
 
 // Returns the least label of these values' loops and of all that those rest on, given
 // `least_under`'s answer.
-pub fn least_behind(values: [Value], labels: [Size?], under_loops: [Size?]) -> Size? {
+pub fn least_behind(
+  values: [Value],
+  reduced: Network,
+  labels: [Size?],
+  under_loops: [Size?],
+) -> Size? {
+  proved require are_least_under(under_loops, reduced, labels)
+  claim (result is not none) == any at, label in labels {
+    label is not none and any one in values { owes(one, at, reduced) }
+  }
+
   earlier(under_values(values, labels), under_values(values, under_loops))
 }
