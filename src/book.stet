@@ -74,7 +74,8 @@ pub fn parse(text: Str) -> List<Loop> {
   }
 
   var names = Set<Text>()
-  rows.chunks_by(row => row.text("loop")).map(run => {
+  runs = rows.chunks_by(row => row.text("loop"))
+  loops = runs.map(run => {
     name = run[0].text("loop")
     if not names.add(name) {
       fail run[0].mistake("the rows of loop {name} aren't together")
@@ -82,6 +83,11 @@ pub fn parse(text: Str) -> List<Loop> {
 
     parse_loop(name, run)
   })
+
+  // Without these steps, the claim that no row is left out takes a long search.
+  prove runs.sum(run => run.size) == rows.size
+  prove loops.size == runs.size and every at, run in runs { loops[at].entries.size == run.size }
+  loops
 }
 
 fn parse_loop(name: Str, rows: [Row]) -> Loop {
