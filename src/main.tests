@@ -2,23 +2,16 @@
 import server/scenarios {
   CommandResult, becomes_true, read_file, run_command, start_command, write_file,
 }
-
-const marks = "mark,height\nBM 12A,100\nBM 12B,101.5\nChurch Step,\nMill Bridge,\n"
-const book_header = "loop,time,station,backsight,intermediate,foresight\n"
-
-// Runs a scene on a machine that has the catalog above, and a book with these rows.
-fn with_book(rows: Str, scene: fn()) {
-  scenarios.run(main, autostart: false, () => {
-    write_file("marks", marks)
-    write_file("book", book_header + rows)
-    scene()
-  })
+import ./whole_runs/helpers {
+  book_header, headings, limit_warning, loop_on, plain_loop, save_next, station_row,
+  temporary_marks, two_benches, two_loops, usual_marks, with_files,
 }
 
-const plain_loop = "1,08:00,BM 12A,1.5,,\n1,08:15,church step,1,,0.5\n1,09:00,bm12a,,,1.996\n"
+// Runs a scene on a machine that has the program, and no files yet.
+pub fn on_machine(scene: fn()) { scenarios.run(main, autostart: false, scene) }
 
 test "a book whose names all match is reduced with no questions" with scenarios {
-  with_book(plain_loop, () => {
+  with_files(usual_marks, plain_loop, () => {
     expect run_command("marks book") == CommandResult {
       stdout: """
         Names
@@ -44,7 +37,7 @@ test "a book whose names all match is reduced with no questions" with scenarios 
 }
 
 test "a loop with a check of unknown height isn't reduced, and the others are" with scenarios {
-  with_book("0,07:00,BM 12A,1,,\n0,07:30,Mill Bridge,,,1\n{plain_loop}", () => {
+  with_files(usual_marks, "0,07:00,BM 12A,1,,\n0,07:30,Mill Bridge,,,1\n{plain_loop}", () => {
     ran = run_command("marks book")
     expect ran.exit_code == 1 and ran.stdout.contains("Loop 1: misclosure +4.0 mm\n")
     expect ran.stdout.contains(
@@ -55,7 +48,8 @@ test "a loop with a check of unknown height isn't reduced, and the others are" w
 
 test "a line from one known mark to another is reduced from the one that it opens on"
     with scenarios {
-  with_book("1,08:00,BM 12A,1.5,,\n1,08:15,Church Step,1,,0.5\n1,09:00,BM 12B,,,0.496\n", () => {
+  rows = "1,08:00,BM 12A,1.5,,\n1,08:15,Church Step,1,,0.5\n1,09:00,BM 12B,,,0.496\n"
+  with_files(usual_marks, rows, () => {
     expect run_command("marks book").stdout.contains("""
       Loop 1: misclosure +4.0 mm
       Line  Time   Station      Reduced m  Drift mm  Corrected m
@@ -67,7 +61,7 @@ test "a line from one known mark to another is reduced from the one that it open
 }
 
 test "a loop whose heights are too large to hold isn't reduced" with scenarios {
-  with_book("1,08:00,BM 12A,100000000000000,,\n1,09:00,BM 12A,,,0\n", () => {
+  with_files(usual_marks, "1,08:00,BM 12A,100000000000000,,\n1,09:00,BM 12A,,,0\n", () => {
     ran = run_command("marks book")
     expect ran.exit_code == 1
       and ran.stdout.ends_with(
@@ -77,7 +71,7 @@ test "a loop whose heights are too large to hold isn't reduced" with scenarios {
 }
 
 test "a file that's missing or wrong is named" with scenarios {
-  with_book("1,08:00,BM 12A,1,,", () => {
+  with_files(usual_marks, "1,08:00,BM 12A,1,,", () => {
     expect run_command("x book")
       == CommandResult { exit_code: 2, stderr: "stationmatch: x: no such file or folder\n" }
     expect run_command("marks book") == CommandResult {
@@ -90,7 +84,7 @@ test "a file that's missing or wrong is named" with scenarios {
 const open_quote = "a quote (\") is still open at the end of the line"
 
 test "ditto marks don't hide the row between them" with scenarios {
-  with_book(plain_loop, () => {
+  with_files(usual_marks, plain_loop, () => {
     write_file(
       "ditto_marks",
       "mark,type,height\nChurch Step,bolt,\nBM 12A,\",100\nBM 12B,\",101.5\n",
@@ -112,10 +106,8 @@ test "ditto marks don't hide the row between them" with scenarios {
   })
 }
 
-const two_benches = "mark,height\nBM 1,100.0000\nBM 2,101.5000\nPeg,\n"
-
 test "ditto marks don't hide a row that's a cell short" with scenarios {
-  scenarios.run(main, autostart: false, () => {
+  on_machine(() => {
     write_file("marks", two_benches)
     write_file(
       "book",
@@ -133,23 +125,20 @@ test "ditto marks don't hide a row that's a cell short" with scenarios {
 }
 
 test "a remark of several lines is refused, and one with a comma and quotes isn't" with scenarios {
-  with_book("1,08:00,BM 1,1.5,,\n1,09:00,BM 1,,,1.5\n", () => {
-    write_file(
-      "marks",
-      """
-        mark,height,note
-        BM 2,101.5000,"bolt, by the ""Swan""\"
-        BM 1,100.0000,"rivet
-        in the wall"
-        """,
-    )
+  marks = """
+    mark,height,note
+    BM 2,101.5000,"bolt, by the ""Swan""\"
+    BM 1,100.0000,"rivet
+    in the wall"
+    """
+  with_files(marks, "1,08:00,BM 1,1.5,,\n1,09:00,BM 1,,,1.5\n", () => {
     expect run_command("marks book")
       == CommandResult { exit_code: 2, stderr: "stationmatch: marks: line 3: {open_quote}\n" }
   })
 }
 
 test "a report that can't be written is a failure" with scenarios {
-  with_book(plain_loop, () => {
+  with_files(usual_marks, plain_loop, () => {
     started = start_command("marks book")
     started.close_output()
     expect started.wait_for_exit(1m) == 3
@@ -160,7 +149,7 @@ const spelled_out = "1,08:00,Benchmark 12 A,1.5,,\n1,09:00,Benchmark 12 A,,,1.5\
 const name_hint = "Type a number to confirm it, /NAME to look for another, or s to skip.\n"
 
 test "a name that doesn't match is asked about once, with the closest mark first" with scenarios {
-  with_book(spelled_out, () => {
+  with_files(usual_marks, spelled_out, () => {
     ran = run_command("marks book", input: "1\n")
     expect ran.stderr == """
 
@@ -176,7 +165,7 @@ test "a name that doesn't match is asked about once, with the closest mark first
 }
 
 test "another mark is picked from the list, or from a search" with scenarios {
-  with_book(spelled_out, () => {
+  with_files(usual_marks, spelled_out, () => {
     ran = run_command("marks book", input: each("2", " 2 \r\n", "/12b\n1\n", "/mill\n/\n2\n"))
     expect ran.stdout.contains("Benchmark 12 A  BM 12B  confirmed\n")
     expect ran.stdout.contains("101.5000")
@@ -185,8 +174,8 @@ test "another mark is picked from the list, or from a search" with scenarios {
 
 test "a name that's shortened and punctuated is offered its mark first, and so is a search"
     with scenarios {
-  with_book("1,08:00,B.M. 12,1.5,,\n1,09:00,BM-12,,,1.5\n", () => {
-    write_file("marks", "mark,height\nBenchmark 12,100\nTP 1,\nTP 2,\nTP 3,\nTP 4,\nTP 5,\n")
+  marks = "mark,height\nBenchmark 12,100\nTP 1,\nTP 2,\nTP 3,\nTP 4,\nTP 5,\n"
+  with_files(marks, "1,08:00,B.M. 12,1.5,,\n1,09:00,BM-12,,,1.5\n", () => {
     ran = run_command("marks book", input: each("1\n1\n", "/BM-12\n1\n1\n"))
     expect ran.exit_code == 0 and ran.stdout == """
       Names
@@ -209,11 +198,8 @@ test "a name that's shortened and punctuated is offered its mark first, and so i
 
 test "a mark that's punctuated is offered first for its name in full, and is still asked about"
     with scenarios {
-  with_book("1,08:00,Benchmark 12 A,1.5,,\n1,09:00,BM 12A,,,1.5\n", () => {
-    write_file(
-      "marks",
-      "mark,height\nBenchmark 1,\nBenchmark 2,\nBenchmark 3,\nBenchmark 4,\nBenchmark 5,\nBM-12A,100\n",
-    )
+  marks = "mark,height\nBenchmark 1,\nBenchmark 2,\nBenchmark 3,\nBenchmark 4,\nBenchmark 5,\nBM-12A,100\n"
+  with_files(marks, "1,08:00,Benchmark 12 A,1.5,,\n1,09:00,BM 12A,,,1.5\n", () => {
     ran = run_command("marks book", input: "1\n1\n")
     expect ran.exit_code == 0 and ran.stdout == """
       Names
@@ -235,7 +221,7 @@ test "a mark that's punctuated is offered first for its name in full, and is sti
 }
 
 test "nothing but an offered number confirms a mark" with scenarios {
-  with_book(spelled_out, () => {
+  with_files(usual_marks, spelled_out, () => {
     answer = each("", "y", "0", "5", "-1", "1 2", "1x", "BM 12A", "/BM 12A", "99999999999999999999")
     ran = run_command("marks book", input: "{answer}\nS\n")
     expect ran.stderr.count(name_hint) == 2
@@ -251,7 +237,7 @@ test "nothing but an offered number confirms a mark" with scenarios {
 }
 
 test "a confirmation covers only the spelling that was asked about" with scenarios {
-  with_book("1,08:00,Benchmark 12 A,1.5,,\n1,09:00,benchmark 12a,,,1.5\n", () => {
+  with_files(usual_marks, "1,08:00,Benchmark 12 A,1.5,,\n1,09:00,benchmark 12a,,,1.5\n", () => {
     ran = run_command("marks book", input: "1\nskip\n")
     expect ran.stdout.contains(
       "Benchmark 12 A  BM 12A  confirmed\nbenchmark 12a           skipped\n"
@@ -260,7 +246,7 @@ test "a confirmation covers only the spelling that was asked about" with scenari
 }
 
 test "there's no report if the answers run out" with scenarios {
-  with_book(spelled_out, () => {
+  with_files(usual_marks, spelled_out, () => {
     ran = run_command("marks book")
     expect ran.exit_code == 3 and ran.stdout == ""
     expect ran.stderr.ends_with("no report, as a question wasn't answered: the input ended\n")
@@ -268,14 +254,14 @@ test "there's no report if the answers run out" with scenarios {
 }
 
 test "a name can't send codes to the terminal" with scenarios {
-  with_book("\u{1b}[1m,08:00,\u{1b}[8mX,1,,\n\u{1b}[1m,09:00,BM 12A,,,1\n", () => {
+  with_files(usual_marks, "\u{1b}[1m,08:00,\u{1b}[8mX,1,,\n\u{1b}[1m,09:00,BM 12A,,,1\n", () => {
     ran = run_command("marks book", input: each("1\n", "s\n"))
     expect ran.stdout.contains("[8mX") and not (ran.stdout + ran.stderr).contains("\u{1b}")
   })
 }
 
 test "on a terminal, an answer can be edited, and Ctrl-C or Ctrl-D gives up" with scenarios {
-  with_book(spelled_out, () => {
+  with_files(usual_marks, spelled_out, () => {
     (keys, exit_code) = each(("s\u{7f}2\r", 0), ("1\u{3}", 3), ("\u{4}", 3))
     started = start_command("marks book", has_terminal: true)
     expect becomes_true(1s, () => started.terminal_output().contains(">"))
@@ -286,33 +272,15 @@ test "on a terminal, an answer can be edited, and Ctrl-C or Ctrl-D gives up" wit
 }
 
 test "a tolerance is millimetres, to a tenth" with scenarios {
-  with_book(plain_loop, () => {
+  with_files(usual_marks, plain_loop, () => {
     expect run_command("marks book -t 0.5").stdout.contains("a tolerance of 0.5 mm")
     ran = run_command("marks book --tolerance={each("-1", "0.05", "3mm")}")
     expect ran.exit_code == 2 and ran.stdout == "" and ran.stderr.contains("--tolerance")
   })
 }
 
-// Church Step is 101.000 and then 101.008. Mill Bridge is 100.500 and then 100.501.
-const two_loops = """
-  1,08:00,BM 12A,1.5,,
-  1,08:10,Church Step,,0.5,
-  1,08:20,Mill Bridge,,1,
-  1,09:00,BM 12A,,,1.5
-  2,10:00,BM 12A,1.5,,
-  2,10:10,CHURCH STEP,,0.492,
-  2,10:20,Mill Bridge,,0.999,
-  2,11:00,BM 12A,,,1.5
-  """
-
-// Returns the report's row for a station, with single spaces between its cells.
-fn station_row(ran: CommandResult, name: Str) -> Text {
-  row = ran.stdout.lines().last_where(line => line.starts_with(name)) else panic("no such row")
-  row.words().list().join(" ")
-}
-
 test "a repeat beyond tolerance is asked about, and one within it isn't" with scenarios {
-  with_book(two_loops, () => {
+  with_files(usual_marks, two_loops, () => {
     ran = run_command("marks book", input: "2\n")
     expect ran.stderr == """
 
@@ -334,7 +302,7 @@ test "a repeat beyond tolerance is asked about, and one within it isn't" with sc
 }
 
 test "a flagged loop leaves the station without a height, and marks the others" with scenarios {
-  with_book(two_loops, () => {
+  with_files(usual_marks, two_loops, () => {
     (answer, loops) = each(("3", "loop 1"), ("4", "loop 2"), ("5", "loops 1, 2"))
     ran = run_command("marks book", input: answer)
     expect ran.exit_code == 1
@@ -353,7 +321,7 @@ test "flagging all the loops flags each that visited the station, and no other" 
     rows.add("{name},8:00,BM 12A,1,,\n{name},8:30,{station},,{name % 2},\n{name},9:00,BM 12A,,,1\n")
   }
 
-  with_book(rows, () => {
+  with_files(usual_marks, rows, () => {
     ran = run_command("marks book", input: "7\n")
     expect ran.exit_code == 1 and ran.stderr.contains("  7  Flag all 4 loops for re-running\n")
     expect ran.stdout.lines().filter(line => line.contains("FLAGGED")).map(line => "{line[..6]}")
@@ -363,7 +331,7 @@ test "flagging all the loops flags each that visited the station, and no other" 
 }
 
 test "flagging a loop doesn't spare its other repeats their questions" with scenarios {
-  with_book(two_loops, () => {
+  with_files(usual_marks, two_loops, () => {
     ran = run_command("marks book -t 0.9", input: "4\n2\n")
     expect station_row(ran, "Mill Bridge").ends_with("kept line 8, from flagged loop 2")
   })
@@ -380,7 +348,7 @@ test "a catalog height that's kept isn't from a flagged loop that saw the same" 
     2,10:10,BM 12B,,1.1,
     2,11:00,BM 12B,,,1
     """
-  with_book(rows, () => {
+  with_files(usual_marks, rows, () => {
     ran = run_command("marks book", input: "1\n3\n")
     expect station_row(ran, "Church Step") == "Church Step 2 100.0 re-run loop 1"
     expect station_row(ran, "BM 12B") == "BM 12B 101.5000 101.5000 4 100.0 kept line 7"
@@ -388,7 +356,8 @@ test "a catalog height that's kept isn't from a flagged loop that saw the same" 
 }
 
 test "a visit to a known mark is compared with the checks on it" with scenarios {
-  with_book("1,08:00,BM 12A,1.5,,\n1,08:30,Benchmark 12 A,,1.49,\n1,09:00,bm12a,,,1.5", () => {
+  rows = "1,08:00,BM 12A,1.5,,\n1,08:30,Benchmark 12 A,,1.49,\n1,09:00,bm12a,,,1.5"
+  with_files(usual_marks, rows, () => {
     ran = run_command("marks book", input: "1\n1\n")
     expect ran.stderr.ends_with("""
         1  Keep 100.0000 m, the catalog's height (loop 1; lines 2, 4)
@@ -403,19 +372,17 @@ test "a visit to a known mark is compared with the checks on it" with scenarios 
 
 test "a mark keeps its catalog height, whether a line only opens or only closes on it"
     with scenarios {
-  with_book(
-    "1,8:00,BM 12A,2,,\n1,8:10,BM 12A,,1.998,\n1,8:20,BM 12B,,0.498,\n1,9:00,BM 12B,,,0.5",
-    () => {
-      ran = run_command("marks book")
-      expect station_row(ran, "BM 12A") == "BM 12A 100.0000 100.0000 2 2.0 agreed"
-      expect station_row(ran, "BM 12B") == "BM 12B 101.5000 101.5000 2 2.0 agreed"
-    },
-  )
+  rows = "1,8:00,BM 12A,2,,\n1,8:10,BM 12A,,1.998,\n1,8:20,BM 12B,,0.498,\n1,9:00,BM 12B,,,0.5"
+  with_files(usual_marks, rows, () => {
+    ran = run_command("marks book")
+    expect station_row(ran, "BM 12A") == "BM 12A 100.0000 100.0000 2 2.0 agreed"
+    expect station_row(ran, "BM 12B") == "BM 12B 101.5000 101.5000 2 2.0 agreed"
+  })
 }
 
 test "skipped names are compared with each other, and unnamed points aren't" with scenarios {
   rows = "1,8:00,BM 12A,1,,\n1,8:10,TP 1,,2,\n1,8:20,,,3,\n1,8:30,,,4,\n1,8:40,tp1,,5,\n"
-  with_book(rows + "1,9:00,BM 12A,,,1", () => {
+  with_files(usual_marks, rows + "1,9:00,BM 12A,,,1", () => {
     ran = run_command("marks book", input: "s\ns\n2\n")
     expect ran.exit_code == 0 and ran.stderr.count("The values for") == 1
     expect station_row(ran, "TP 1") == "TP 1 (skipped) 96.0000 2 3000.0 kept line 6"
@@ -424,20 +391,8 @@ test "skipped names are compared with each other, and unnamed points aren't" wit
 
 // ## Heights that mustn't pass as good ones
 
-fn with_two_benches(rows: Str, scene: fn()) {
-  with_book(rows, () => {
-    write_file("marks", two_benches)
-    scene()
-  })
-}
-
-fn limit_warning(name: Str, misclosure: Str, limit: Str) -> Text {
-  "Loop {name} is flagged for re-running, as its misclosure of {misclosure} mm is beyond the limit "
-    + "of {limit} mm.\n"
-}
-
 test "a staff that's misread by 1 m flags its loop without a question" with scenarios {
-  with_two_benches("1,08:00,BM 1,1.5,,\n1,08:30,Peg,,1.0,\n1,09:00,BM 1,,,0.5\n", () => {
+  with_files(two_benches, "1,08:00,BM 1,1.5,,\n1,08:30,Peg,,1.0,\n1,09:00,BM 1,,,0.5\n", () => {
     expect run_command("marks book") == CommandResult {
       exit_code: 1,
       stderr: limit_warning("1", "+1000.0", "12.0"),
@@ -473,7 +428,7 @@ test "a loop at the limit that's given passes, and one beyond it is still compar
     2,10:20,Peg,,1.0032,
     2,11:00,BM 1,,,1.5051
     """
-  with_two_benches(rows, () => {
+  with_files(two_benches, rows, () => {
     expect run_command("marks book --misclosure 5") == CommandResult {
       exit_code: 1,
       stderr: limit_warning("2", "-5.1", "5.0"),
@@ -508,7 +463,7 @@ test "a loop at the limit that's given passes, and one beyond it is still compar
 
 test "the limit is 12.0 mm of either sign, unless it's given" with scenarios {
   (foresight, exit_code) = each(("1.488", 0), ("1.512", 0), ("1.4879", 1), ("1.5121", 1))
-  with_two_benches("1,08:00,BM 1,1.5,,\n1,09:00,BM 1,,,{foresight}\n", () => {
+  with_files(two_benches, "1,08:00,BM 1,1.5,,\n1,09:00,BM 1,,,{foresight}\n", () => {
     ran = run_command("marks book")
     expect ran.exit_code == exit_code and ran.stderr.count("\n") == exit_code
     expect ran.stdout.count("FLAGGED") == exit_code
@@ -518,7 +473,7 @@ test "the limit is 12.0 mm of either sign, unless it's given" with scenarios {
 }
 
 test "a limit is millimetres, to a tenth" with scenarios {
-  with_book(plain_loop, () => {
+  with_files(usual_marks, plain_loop, () => {
     ran = run_command("marks book --misclosure={each("-1", "0.05", "3mm")}")
     expect ran.exit_code == 2 and ran.stdout == "" and ran.stderr.contains("--misclosure")
   })
@@ -526,7 +481,7 @@ test "a limit is millimetres, to a tenth" with scenarios {
 
 test "every loop that's beyond the limit is named before a value is asked about" with scenarios {
   rows = "A,8:00,BM 1,1,,\nA,8:00,Peg,,1,\nA,9:00,BM 1,,,0.9\n"
-  with_two_benches(rows + "B,9:00,BM 1,1,,\nB,9:00,Peg,,2,\nB,9:30,BM 1,,,1.2\n", () => {
+  with_files(two_benches, rows + "B,9:00,BM 1,1,,\nB,9:00,Peg,,2,\nB,9:30,BM 1,,,1.2\n", () => {
     ran = run_command("marks book", input: "2\n")
     warnings = limit_warning("A", "+100.0", "12.0") + limit_warning("B", "-200.0", "12.0")
     expect ran.exit_code == 1 and ran.stderr.starts_with("{warnings}\nThe values for \"Peg\"")
@@ -535,7 +490,7 @@ test "every loop that's beyond the limit is named before a value is asked about"
 }
 
 test "a sight that's 900 mm from the catalog's height is asked about" with scenarios {
-  with_two_benches("1,08:00,BM 1,1.5,,\n1,08:30,BM 2,,0.9,\n1,09:00,BM 1,,,1.5\n", () => {
+  with_files(two_benches, "1,08:00,BM 1,1.5,,\n1,08:30,BM 2,,0.9,\n1,09:00,BM 1,,,1.5\n", () => {
     expect run_command("marks book", input: "2\n") == CommandResult {
       stderr: """
 
@@ -574,7 +529,7 @@ test "a sight that's 900 mm from the catalog's height is asked about" with scena
 
 test "a mark whose sight is just within tolerance keeps the catalog's height" with scenarios {
   rows = "1,08:00,BM 1,1.5,,\n1,08:20,BM 2,,-0.007,\n1,08:40,Peg,,1.0,\n1,09:00,BM 1,,,1.488\n"
-  with_two_benches(rows, () => {
+  with_files(two_benches, rows, () => {
     expect run_command("marks book") == CommandResult {
       stdout: """
         Names
@@ -608,7 +563,7 @@ test "a mark whose sight is just within tolerance keeps the catalog's height" wi
 
 test "a sight of the catalog's very height shares its choice, in the sight's place" with scenarios {
   rows = "1,8:00,BM 1,2,,\n1,8:00,BM 2,,0.5,\n1,8:00,BM 2,,0.6,\n1,9:00,BM 1,,,1\n"
-  with_two_benches(rows, () => {
+  with_files(two_benches, rows, () => {
     ran = run_command("marks book", input: "1\n")
     expect ran.stderr.ends_with("""
         1  Keep 101.5000 m, the catalog's height (loop 1; line 3)
@@ -623,7 +578,7 @@ test "a sight of the catalog's very height shares its choice, in the sight's pla
 
 test "a check in a loop that isn't reduced doesn't stand in for the catalog" with scenarios {
   rows = "1,8:00,BM 2,1,,\n1,9:00,Peg,,,1\n2,8:00,BM 1,2,,\n2,8:30,BM 2,,0.6,\n2,9:00,BM 1,,,2\n"
-  with_two_benches(rows, () => {
+  with_files(two_benches, rows, () => {
     ran = run_command("marks book", input: "1\n")
     expect ran.stderr.contains(
       "  1  Keep 101.4000 m (loop 2; line 5)\n  2  Keep 101.5000 m, the catalog's height\n"
@@ -636,7 +591,7 @@ const on_second_bench = "2,10:00,BM 2,1.0,,\n2,10:30,Peg,,1.2,\n2,11:00,BM 2,,,1
 
 test "rejecting a check's catalog height flags the loop that stands on it" with scenarios {
   rows = "1,08:00,BM 1,1.5,,\n1,08:30,BM 2,,0.01,\n1,09:00,BM 1,,,1.5\n"
-  with_two_benches(rows + on_second_bench, () => {
+  with_files(two_benches, rows + on_second_bench, () => {
     expect run_command("marks book", input: "1\n") == CommandResult {
       exit_code: 1,
       stderr: """
@@ -685,7 +640,7 @@ test "rejecting a check's catalog height flags the loop that stands on it" with 
 
 test "keeping a value that's just within tolerance of a check flags nothing" with scenarios {
   rows = "1,08:00,BM 1,1.5,,\n1,08:20,BM 2,,0.01,\n1,08:40,BM 2,,0.003,\n1,09:00,BM 1,,,1.5\n"
-  with_two_benches(rows + on_second_bench, () => {
+  with_files(two_benches, rows + on_second_bench, () => {
     ran = run_command("marks book", input: "2\n")
     expect ran.exit_code == 0 and ran.stdout == """
       Names
@@ -719,7 +674,7 @@ test "keeping a value that's just within tolerance of a check flags nothing" wit
 
 test "a choice flags a check's loop from just beyond tolerance, above or below" with scenarios {
   sights = ["1.0031", "1.003", "0.997", "0.9969"].map(sight => "1,8:30,BM 1,,{sight},\n").join("")
-  with_two_benches("1,8:00,BM 1,1,,\n{sights}1,9:00,BM 1,,,1\n", () => {
+  with_files(two_benches, "1,8:00,BM 1,1,,\n{sights}1,9:00,BM 1,,,1\n", () => {
     (answer, exit_code) = each(("1", 0), ("2", 1), ("3", 0), ("4", 0), ("5", 1))
     ran = run_command("marks book", input: answer)
     expect ran.exit_code == exit_code and ran.stderr.contains("""
@@ -748,48 +703,28 @@ test "a loop's reasons are the limit, its opening mark and then its closing one"
     5,8:00,bm1,2,,
     5,9:00,BM 1,,,2
     """
-  with_two_benches(rows, () => {
+  with_files(two_benches, rows, () => {
     ran = run_command("marks book", input: "2\n1\n")
     expect ran.stderr.contains("(loop 1; line 3), and flag loops 1, 2, 3 and 1 more\n")
     expect ran.stderr.contains("(loop 1; line 4), and flag loops 2, 3\n")
-    expect ran.stdout.lines()
-        .filter(line => line.starts_with("Loop") or line.starts_with("It"))
-        .join("\n")
-      == """
-        Loop 1: misclosure 0.0 mm, FLAGGED for re-running
-        It was checked on "BM 1", whose catalog height wasn't kept.
-        Loop 2: misclosure +100.0 mm, FLAGGED for re-running
-        Its misclosure is beyond the limit of 12.0 mm.
-        It was checked on "BM 2", whose catalog height wasn't kept.
-        It was checked on "BM 1", whose catalog height wasn't kept.
-        Loop 3: misclosure 0.0 mm, FLAGGED for re-running
-        It was checked on "BM 1", whose catalog height wasn't kept.
-        It was checked on "BM 2", whose catalog height wasn't kept.
-        Loop 4: not reduced, as the catalog has no height for "Peg" (line 11)
-        Loop 5: misclosure 0.0 mm, FLAGGED for re-running
-        It was checked on "BM 1", whose catalog height wasn't kept.
-        """
+    expect headings(ran) == """
+      Loop 1: misclosure 0.0 mm, FLAGGED for re-running
+      It was checked on "BM 1", whose catalog height wasn't kept.
+      Loop 2: misclosure +100.0 mm, FLAGGED for re-running
+      Its misclosure is beyond the limit of 12.0 mm.
+      It was checked on "BM 2", whose catalog height wasn't kept.
+      It was checked on "BM 1", whose catalog height wasn't kept.
+      Loop 3: misclosure 0.0 mm, FLAGGED for re-running
+      It was checked on "BM 1", whose catalog height wasn't kept.
+      It was checked on "BM 2", whose catalog height wasn't kept.
+      Loop 4: not reduced, as the catalog has no height for "Peg" (line 11)
+      Loop 5: misclosure 0.0 mm, FLAGGED for re-running
+      It was checked on "BM 1", whose catalog height wasn't kept.
+      """
   })
 }
 
 // ## Carrying heights from loop to loop
-
-const temporary_marks =
-  "mark,height\nBM 1,100.0000\nBM 2,103.0000\nTBM A,\nTBM B,\nTBM C,\nCulvert,\n"
-
-fn with_temporary_marks(rows: Str, scene: fn()) {
-  with_book(rows, () => {
-    write_file("marks", temporary_marks)
-    scene()
-  })
-}
-
-// Returns a loop that opens and closes on a mark with a reading of 2 m. Each sight is a station and
-// its reading.
-fn loop_on(name: Str, mark: Str, sights: [(Str, Str)]) -> Text {
-  between = sights.map(((station, reading)) => "{name},8:30,{station},,{reading},\n").join("")
-  "{name},8:00,{mark},2,,\n{between}{name},9:00,{mark},,,2\n"
-}
 
 test "a chain of loops is reduced in one run, from either end" with scenarios {
   chain = [
@@ -797,7 +732,7 @@ test "a chain of loops is reduced in one run, from either end" with scenarios {
     loop_on("2", "tbm a", [("TBM B", "1.5")]),
     loop_on("3", "TBM B", [("Culvert", "1.75")]),
   ]
-  with_temporary_marks(each(chain.join(""), chain.reversed().join("")), () => {
+  with_files(temporary_marks, each(chain.join(""), chain.reversed().join("")), () => {
     ran = run_command("marks book")
     expect ran.exit_code == 0
       and station_row(ran, "Culvert") == "Culvert 101.7500 1 0.0 not repeated"
@@ -809,7 +744,7 @@ test "a carried height is the mean of one round's values, and a later round's do
   rows = loop_on("1", "BM 1", [("TBM A", "1"), ("TBM A", "0.9997"), ("TBM B", "2")])
     + loop_on("2", "TBM B", [("TBM A", "0.998")])
     + loop_on("3", "TBM A", [("Culvert", "2")])
-  with_temporary_marks(rows, () => {
+  with_files(temporary_marks, rows, () => {
     ran = run_command("marks book")
     expect station_row(ran, "TBM A") == "TBM A 101.0002 5 2.0 carried"
     expect station_row(ran, "Culvert").starts_with("Culvert 101.0002 ")
@@ -819,14 +754,14 @@ test "a carried height is the mean of one round's values, and a later round's do
 test "a mark that no loop is checked on gets the mean of every round's values" with scenarios {
   rows = loop_on("1", "BM 1", [("TBM A", "2"), ("Culvert", "1")])
     + loop_on("2", "TBM A", [("Culvert", "0.998")])
-  with_temporary_marks(rows, () => {
+  with_files(temporary_marks, rows, () => {
     expect station_row(run_command("marks book"), "Culvert") == "Culvert 101.0010 2 2.0 agreed"
   })
 }
 
 test "values that differ by just the tolerance are carried" with scenarios {
   rows = loop_on("1", "BM 1", [("TBM A", "1"), ("TBM A", "0.997")]) + loop_on("2", "TBM A", [])
-  with_temporary_marks(rows, () => {
+  with_files(temporary_marks, rows, () => {
     expect run_command("marks book").exit_code == 0
     expect run_command("marks book -t 2.9", input: "1\n").stdout.contains("Loop 2: not reduced")
   })
@@ -847,7 +782,7 @@ test "a skipped name carries nothing, and nor do loops that only wait for each o
     4,11:15,TBM A,,0.4000,
     4,11:30,BM 1,,,1.6000
     """
-  with_temporary_marks(rows, () => {
+  with_files(temporary_marks, rows, () => {
     ran = run_command("marks book", input: "s\n")
     expect ran.exit_code == 1 and ran.stdout == """
       Names
@@ -881,7 +816,7 @@ test "a skipped name carries nothing, and nor do loops that only wait for each o
 test "a carried height is offered, and a value that's far from it flags its loops" with scenarios {
   rows = loop_on("1", "BM 1", [("TBM A", "1")])
     + loop_on("2", "TBM A", [("TBM A", "1.99"), ("TBM A", "1.997")])
-  with_temporary_marks(rows, () => {
+  with_files(temporary_marks, rows, () => {
     (answer, exit_code, row) = each(
       ("1", 0, "TBM A 101.0000 5 10.0 kept the carried height"),
       ("2", 1, "TBM A 101.0100 5 10.0 kept line 6, from flagged loop 2"),
@@ -913,7 +848,7 @@ test "values that disagree carry nothing, even if one of them is then kept" with
     3,12:00,TBM B,1.0000,,
     3,12:30,TBM B,,,1.0000
     """
-  with_temporary_marks(rows, () => {
+  with_files(temporary_marks, rows, () => {
     ran = run_command("marks book", input: "1\n")
     expect ran.exit_code == 1 and ran.stdout == """
       Names
@@ -943,11 +878,6 @@ test "values that disagree carry nothing, even if one of them is then kept" with
   })
 }
 
-// Returns the headings of the report's loops, and the lines under them.
-fn headings(ran: CommandResult) -> Text {
-  ran.stdout.lines().filter(line => line.starts_with("Loop") or line.starts_with("It")).join("\n")
-}
-
 test "a loop that isn't reduced gives its opening check's reason, unless that has a height"
     with scenarios {
   rows = loop_on("1", "BM 1", [("TBM A", "1"), ("TBM B", "1"), ("TBM B", "1.1")]) + """
@@ -960,7 +890,7 @@ test "a loop that isn't reduced gives its opening check's reason, unless that ha
     5,8:00,TBM A,1,,
     5,9:00,Peg,,,1
     """
-  with_temporary_marks(rows, () => {
+  with_files(temporary_marks, rows, () => {
     expect headings(run_command("marks book", input: "s\n1\n")) == """
       Loop 1: misclosure 0.0 mm
       Loop 2: not reduced, as no height can be carried to "TBM B" (line 8)
@@ -973,7 +903,7 @@ test "a loop that isn't reduced gives its opening check's reason, unless that ha
 
 test "a mean that's too large to hold isn't carried" with scenarios {
   rows = "1,8:00,BM 1,0,,\n1,8:30,TBM A,,-99999999999900,\n1,9:00,BM 1,,,0.002\n"
-  with_temporary_marks(rows + loop_on("2", "TBM A", []), () => {
+  with_files(temporary_marks, rows + loop_on("2", "TBM A", []), () => {
     expect headings(run_command("marks book"))
       .ends_with("Loop 2: not reduced, as no height can be carried to \"TBM A\" (line 5)")
   })
@@ -989,7 +919,7 @@ test "a loop on a temporary mark says where its height came from" with scenarios
     2,10:40,TBM B,0.9000,,0.6020
     2,11:00,TBM A,,,1.7010
     """
-  with_temporary_marks(rows, () => {
+  with_files(temporary_marks, rows, () => {
     ran = run_command("marks book")
     expect ran.stderr == ""
     expect ran.exit_code == 0 and ran.stdout == """
@@ -1043,7 +973,7 @@ test "a line between two carried marks is reduced, though it comes first in the 
     2,09:45,TBM A,,2.2995,
     2,10:00,BM 2,,,0.5000
     """
-  with_temporary_marks(rows, () => {
+  with_files(temporary_marks, rows, () => {
     ran = run_command("marks book")
     expect ran.stderr == ""
     expect ran.exit_code == 0 and ran.stdout == """
@@ -1111,7 +1041,7 @@ test "a height is carried from a loop's re-run, and not from the loop beyond the
     1R,13:30,TBM A,1.2000,,0.3940
     1R,14:00,BM 1,,,2.3940
     """
-  with_temporary_marks(rows, () => {
+  with_files(temporary_marks, rows, () => {
     ran = run_command("marks book", input: "2\n")
     expect ran.stderr.contains("Keep 101.2000 m, the carried height (loops 2, 1R; lines 6, 8, 12)")
     expect ran.exit_code == 1 and ran.stdout == """
@@ -1161,15 +1091,13 @@ test "the loops that a height came from are in the book's order, whichever mark 
   rows = [("E", "TBM B"), ("D", "TBM A"), ("C", "TBM B"), ("B", "TBM A")]
     .map(((name, mark)) => loop_on(name, mark, [("TBM C", "1"), ("TBM C", "1")]))
     .join("")
-  with_temporary_marks(
-    loop_on("A", "BM 1", [("TBM A", "2"), ("TBM B", "2")]) + rows + loop_on("F", "tbmc", []),
-    () => {
-      expect headings(run_command("marks book")).ends_with("""
-        Loop F: misclosure 0.0 mm
-        It stands on "TBM C" at 101.0000 m, carried from loops E, D, C and 1 more.
-        """)
-    },
-  )
+  book = loop_on("A", "BM 1", [("TBM A", "2"), ("TBM B", "2")]) + rows + loop_on("F", "tbmc", [])
+  with_files(temporary_marks, book, () => {
+    expect headings(run_command("marks book")).ends_with("""
+      Loop F: misclosure 0.0 mm
+      It stands on "TBM C" at 101.0000 m, carried from loops E, D, C and 1 more.
+      """)
+  })
 }
 
 test "rejecting a carried height flags its loop, and the next one rests on that" with scenarios {
@@ -1185,7 +1113,7 @@ test "rejecting a carried height flags its loop, and the next one rests on that"
     3,12:40,Culvert,,2.0000,
     3,13:00,TBM B,,,0.5000
     """
-  with_temporary_marks(rows, () => {
+  with_files(temporary_marks, rows, () => {
     ran = run_command("marks book", input: "2\n")
     expect ran.stderr.contains("Keep 101.2100 m (loop 3; line 9), and flag loop 2")
     expect ran.exit_code == 1 and ran.stdout == """
@@ -1248,7 +1176,7 @@ test "a flag is traced through every loop that rests on it, but not to a catalog
     4,14:30,Culvert,,0.9900,
     4,15:00,BM 1,,,1.5000
     """
-  with_temporary_marks(rows, () => {
+  with_files(temporary_marks, rows, () => {
     ran = run_command("marks book", input: "3\n")
     expect ran.exit_code == 1 and ran.stdout == """
       Names
@@ -1319,7 +1247,7 @@ test "the flagged loop that's named is the first in the book, and not the neares
     D,14:30,BM 2,,0.4900,
     D,15:00,BM 1,,,3.5000
     """
-  with_temporary_marks(rows, () => {
+  with_files(temporary_marks, rows, () => {
     ran = run_command("marks book", input: "2\n")
     expect ran.stderr.contains("and flag loops B, A")
     expect ran.exit_code == 1 and ran.stdout == """
@@ -1379,7 +1307,7 @@ test "a mean of loops that rest on different flagged loops names the first of th
     + loop_on("B", "TBM B", [("Culvert", "2")])
     + loop_on("C", "BM 1", [("TBM B", "2"), ("TBM C", "1")])
     + loop_on("D", "BM 1", [("TBM A", "2"), ("TBM C", "2")])
-  with_temporary_marks(rows, () => {
+  with_files(temporary_marks, rows, () => {
     (answer, first) = each(("3", "C"), ("4", "D"), ("5", "C"))
     expect station_row(run_command("marks book", input: answer), "Culvert")
       == "Culvert 100.0000 2 0.0 agreed, resting on flagged loop {first}"
@@ -1390,15 +1318,13 @@ test "a later round's value isn't carried past earlier ones that disagree" with 
   rows = loop_on("1", "BM 1", [("TBM A", "2"), ("TBM B", "1"), ("TBM B", "1.1")])
     + loop_on("2", "TBM A", [("TBM B", "1")])
     + loop_on("3", "TBM B", [])
-  with_temporary_marks(rows, () => {
+  with_files(temporary_marks, rows, () => {
     expect headings(run_command("marks book", input: "1\n"))
       .ends_with("Loop 3: not reduced, as no height can be carried to \"TBM B\" (line 10)")
   })
 }
 
 // ## Saving the heights for the next book
-
-const save_next = "marks book --save-catalog next.csv"
 
 test "the heights that one book sets are saved, and the next book opens on them" with scenarios {
   first_day = """
@@ -1418,8 +1344,8 @@ test "the heights that one book sets are saved, and the next book opens on them"
     4,08:20,TBM C,1.1000,,1.7000
     4,08:40,TBM A,,,1.4025
     """
-  with_book(first_day, () => {
-    write_file("marks", "mark,height\nBM 1,100\nTBM A,\nTBM B,\nTBM C,\nTBM D,\n")
+  marks = "mark,height\nBM 1,100\nTBM A,\nTBM B,\nTBM C,\nTBM D,\n"
+  with_files(marks, first_day, () => {
     expect run_command(save_next) == CommandResult {
       exit_code: 1,
       stderr: "Saved 2 new heights to next.csv.\n",
@@ -1520,8 +1446,7 @@ test "a published height stays as it was typed, and a skipped name adds no row" 
     3,08:10,peg,,1.5060,
     3,08:20,BM 2,,,1.0060
     """
-  with_book(first_day, () => {
-    write_file("marks", typed)
+  with_files(typed, first_day, () => {
     plain = run_command("marks book", input: "s\n2\n1\n")
     expect run_command(save_next, input: "s\n2\n1\n") == CommandResult {
       stderr: plain.stderr + "Saved 1 new height to next.csv.\n",
@@ -1597,10 +1522,7 @@ fn with_sump(scene: fn()) {
     1,08:20,Sump,,1.7600,
     1,08:30,BM 1,,,1.0000
     """
-  with_book(rows, () => {
-    write_file("marks", low_marks)
-    scene()
-  })
+  with_files(low_marks, rows, () => { scene() })
 }
 
 const sump_report = """
@@ -1635,7 +1557,7 @@ test "a run with no report leaves no file, so it can be run again" with scenario
 }
 
 test "a report that can't be written leaves no file" with scenarios {
-  with_book(plain_loop, () => {
+  with_files(usual_marks, plain_loop, () => {
     started = start_command(save_next)
     started.close_output()
     expect started.wait_for_exit(1m) == 3 and read_file("next.csv") is none
@@ -1664,7 +1586,7 @@ test "a file that exists is named before any question, and isn't changed" with s
 
 test "a height that a catalog can't hold isn't saved, and one that it just can is" with scenarios {
   rows = "1,8:00,BM 1,0,,\n1,8:00,TBM A,,-99999999999900,\n1,8:30,TBM B,,-99999999999900,\n"
-  with_temporary_marks(rows + "1,9:00,BM 1,,,0.0002\n", () => {
+  with_files(temporary_marks, rows + "1,9:00,BM 1,,,0.0002\n", () => {
     ran = run_command(save_next)
     expect station_row(ran, "TBM B").starts_with("TBM B 100000000000000.0001 ")
     expect ran.exit_code == 0 and ran.stderr == """
@@ -1680,7 +1602,7 @@ test "a height that a catalog can't hold isn't saved, and one that it just can i
 test "a height from a loop beyond the limit isn't saved, so the next book can't stand on it"
     with scenarios {
   rows = "1,8:00,BM 1,1.5,,\n1,8:30,TBM A,,1,\n1,9:00,BM 1,,,0.5\n"
-  with_temporary_marks(rows + loop_on("2", "BM 1", [("TBM B", "1")]), () => {
+  with_files(temporary_marks, rows + loop_on("2", "BM 1", [("TBM B", "1")]), () => {
     ran = run_command(save_next)
     expect ran.exit_code == 1 and ran.stderr == limit_warning("1", "+1000.0", "12.0") + """
       Didn't save the height of "TBM A", from flagged loop 1.
@@ -1699,7 +1621,7 @@ test "a height that rests on a loop that I flagged isn't saved, however far back
   rows = loop_on("1", "BM 1", [("TBM A", "1"), ("Culvert", "1"), ("Culvert", "1.1")])
     + loop_on("2", "TBM A", [("TBM B", "1")])
     + loop_on("3", "TBM B", [("TBM C", "1"), ("BM 2", "1")])
-  with_temporary_marks(rows, () => {
+  with_files(temporary_marks, rows, () => {
     ran = run_command(save_next, input: "3\n")
     expect ran.exit_code == 1 and ran.stderr.ends_with("""
       Type the number of your choice.
@@ -1718,7 +1640,7 @@ test "a height that's carried from a re-run is saved, though a flagged loop sigh
   rows = "1,8:00,BM 1,2,,\n1,8:00,TBM A,,1,\n1,9:00,BM 1,,,1\n"
     + loop_on("1R", "BM 1", [("TBM A", "1")])
     + loop_on("2", "TBM A", [])
-  with_temporary_marks(rows, () => {
+  with_files(temporary_marks, rows, () => {
     expect run_command(save_next).exit_code == 1
     expect read_file("next.csv") == temporary_marks.replace("TBM A,", "TBM A,101.0000")
   })
@@ -1781,8 +1703,8 @@ test "a height isn't saved if its only line miscloses, and nor is one that stand
     3,10:20,A,,,1.5
 
     """
-  with_book(rows, () => {
-    write_file("marks", "mark,height\nBM 1,100\nBM 2,102\nA,\nB,\nC,\n")
+  marks = "mark,height\nBM 1,100\nBM 2,102\nA,\nB,\nC,\n"
+  with_files(marks, rows, () => {
     ran = run_command(save_next)
     expect ran.stderr == limit_warning("2", "+100.0", "12.0") + """
       Didn't save the height of "A", as loop 2 miscloses on it.
@@ -1888,8 +1810,8 @@ test "a good re-run clears a mark, and a loop that miscloses on one mark puts no
     4,12:20,C,,,1.48
 
     """
-  with_book(rows, () => {
-    write_file("marks", "mark,height\nBM 1,100\nBM 2,102\nA,\nB,\nC,\n")
+  marks = "mark,height\nBM 1,100\nBM 2,102\nA,\nB,\nC,\n"
+  with_files(marks, rows, () => {
     ran = run_command(save_next)
     expect ran.stderr
       == limit_warning("2", "+100.0", "12.0")
@@ -1970,8 +1892,8 @@ test "a height isn't saved if it stands on a mark that I left without one" with 
     5,12:20,BM 1,,,1.5
 
     """
-  with_book(rows, () => {
-    write_file("marks", "mark,height\nBM 1,100\nBM 2,101\nA,\nB,\nC,\n")
+  marks = "mark,height\nBM 1,100\nBM 2,101\nA,\nB,\nC,\n"
+  with_files(marks, rows, () => {
     ran = run_command(save_next, input: "4\n")
     expect ran.stderr.ends_with("""
       Type the number of your choice.
@@ -2048,7 +1970,7 @@ test "a mark whose lines all misclose isn't saved, whichever value I keep" with 
     + line_between("Y", "TBM A", "BM 1")
     + line_between("X", "TBM A", "tbm a")
     + loop_on("2", "TBM B", [("TBM A", "1.9"), ("TBM A", "1.999")])
-  with_temporary_marks(rows, () => {
+  with_files(temporary_marks, rows, () => {
     expect unsaved(run_command(save_next, input: each("1", "2", "3")))
       == ["\"TBM A\", as loop Z miscloses on it."]
     expect read_file("next.csv") == temporary_marks.replace("TBM B,", "TBM B,101.0000")
@@ -2063,7 +1985,7 @@ test "the mark in doubt that's named is the first in the table, and not the near
     loop_on("3", "TBM B", [("Culvert", "1")]),
   ]
   (rows, first) = each((chain.join(""), "TBM A"), (chain.reversed().join(""), "TBM B"))
-  with_temporary_marks(rows + line_between("4", "TBM A", "TBM B"), () => {
+  with_files(temporary_marks, rows + line_between("4", "TBM A", "TBM B"), () => {
     expect unsaved(run_command(save_next)).sorted() == [
       "\"Culvert\", as it stands on \"{first}\", which is in doubt.",
       "\"TBM A\", as loop 4 miscloses on it.",
@@ -2077,7 +1999,7 @@ test "a flag, or a height that's too large, is the reason that's given before do
   rows = loop_on("1", "BM 1", [("TBM A", "2")])
     + "2,8:00,TBM A,2,,\n2,8:00,TBM B,,2,\n2,9:00,BM 2,,,2\n"
     + "3,8:00,TBM A,0,,\n3,8:30,TBM C,,-99999999999900,\n3,9:00,TBM A,,,0.0002\n"
-  with_temporary_marks(rows, () => {
+  with_files(temporary_marks, rows, () => {
     expect unsaved(run_command(save_next)) == [
       "\"TBM A\", as loop 2 miscloses on it.",
       "\"TBM B\", from flagged loop 2.",
@@ -2092,7 +2014,7 @@ test "a line that closes clears both its marks, even if one was levelled from th
     + line_between("2", "TBM A", "BM 2")
     + loop_on("3", "TBM A", [("TBM B", "2")])
     + line_between("4", "TBM A", "TBM B")
-  with_temporary_marks(rows, () => {
+  with_files(temporary_marks, rows, () => {
     expect run_command(save_next).stderr.ends_with(" mm.\nSaved 2 new heights to next.csv.\n")
   })
 }
@@ -2102,8 +2024,8 @@ test "a line that closes clears both its marks, even if one was levelled from th
 test "a line of spaces or tabs is passed over, and so is a short row of empty cells"
     with scenarios {
   rows = "1,08:00,BM 1,1.5,,\n \t\n1,08:30,A,,0.5,\n,,\n1,09:00,BM 1,,,1.504\n  \n"
-  with_book(rows, () => {
-    write_file("marks", "mark,height\nBM 1,100\n \nA,\n\t\n")
+  marks = "mark,height\nBM 1,100\n \nA,\n\t\n"
+  with_files(marks, rows, () => {
     expect run_command(save_next) == CommandResult {
       stderr: "Saved 1 new height to next.csv.\n",
       stdout: """
@@ -2131,7 +2053,7 @@ test "a line of spaces or tabs is passed over, and so is a short row of empty ce
 }
 
 test "a row of empty cells above the header is passed over" with scenarios {
-  scenarios.run(main, autostart: false, () => {
+  on_machine(() => {
     write_file("marks", ",\n \nmark,height\nBM 1,100\nA,\n")
     write_file(
       "book",
@@ -2198,11 +2120,11 @@ test "blank rows, wherever they are, change only line numbers, and stay in the s
   in_book: List<BlankRow>,
 ) with scenarios {
   start = each("", "\u{feff}")
-  with_book(two_loops, () => {
+  with_files(usual_marks, two_loops, () => {
     plain = run_command(save_next, input: "2\n")
     saved = read_file("next.csv") else panic("the catalog was saved")
     (padded, numbers) = with_blank_rows(book_header + two_loops, in_book)
-    write_file("marks", "{start}{with_blank_rows(marks, in_marks).0}")
+    write_file("marks", "{start}{with_blank_rows(usual_marks, in_marks).0}")
     write_file("book", "{start}{padded}")
     ran = run_command("marks book --save-catalog padded.csv", input: "2\n")
 
@@ -2601,9 +2523,7 @@ fn expect_model(
   spellings = Set.of(stands.join([]).map(one => one.spelling)).keys().filter(one => one != :unnamed)
   inexact = spellings.filter(one => one.exact == "")
   command = "marks book -t {millimetres(tolerance)} --misclosure {millimetres(limit)}"
-  with_book(rows, () => {
-    write_file("marks", close_marks)
-
+  with_files(close_marks, rows, () => {
     // The order of the marks isn't modelled, so a first run shows what's beside each number.
     var answers = inexact.map(one => "{"12345s"[name_picks[Int(one)] % 6..][..1]}\n").join("")
     questions = run_command(command, input: answers).stderr
@@ -2874,7 +2794,7 @@ test "the order of the book's loops changes no carried or corrected height" (
   job = job_of(links)
   order = book_order(links)
   options = "-t {millimetres(tolerance + 2)} --misclosure {millimetres(limit + 4)}"
-  scenarios.run(main, autostart: false, () => {
+  on_machine(() => {
     heights = heights_by_loop(job, order.sorted(), options)
     expect heights_by_loop(job, order, options) == heights
     expect heights_by_loop(job, order.reversed(), options) == heights
