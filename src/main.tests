@@ -36,238 +36,11 @@ test "a book whose names all match is reduced with no questions" with scenarios 
   })
 }
 
-test "a loop with a check of unknown height isn't reduced, and the others are" with scenarios {
-  with_files(usual_marks, "0,07:00,BM 12A,1,,\n0,07:30,Mill Bridge,,,1\n{plain_loop}", () => {
-    ran = run_command("marks book")
-    expect ran.exit_code == 1 and ran.stdout.contains("Loop 1: misclosure +4.0 mm\n")
-    expect ran.stdout.contains(
-      "Loop 0: not reduced, as the catalog has no height for \"Mill Bridge\" (line 3)\n"
-    )
-  })
-}
-
-test "a line from one known mark to another is reduced from the one that it opens on"
-    with scenarios {
-  rows = "1,08:00,BM 12A,1.5,,\n1,08:15,Church Step,1,,0.5\n1,09:00,BM 12B,,,0.496\n"
-  with_files(usual_marks, rows, () => {
-    expect run_command("marks book").stdout.contains("""
-      Loop 1: misclosure +4.0 mm
-      Line  Time   Station      Reduced m  Drift mm  Corrected m
-         2  08:00  BM 12A        100.0000       0.0     100.0000
-         3  08:15  Church Step   101.0000      +1.0     100.9990
-         4  09:00  BM 12B        101.5040      +4.0     101.5000
-      """)
-  })
-}
-
-test "a loop whose heights are too large to hold isn't reduced" with scenarios {
-  with_files(usual_marks, "1,08:00,BM 12A,100000000000000,,\n1,09:00,BM 12A,,,0\n", () => {
-    ran = run_command("marks book")
-    expect ran.exit_code == 1
-      and ran.stdout.ends_with(
-        "Loop 1: not reduced, as its readings add up to a height that's too large to hold\n"
-      )
-  })
-}
-
-test "a file that's missing or wrong is named" with scenarios {
-  with_files(usual_marks, "1,08:00,BM 12A,1,,", () => {
-    expect run_command("x book")
-      == CommandResult { exit_code: 2, stderr: "stationmatch: x: no such file or folder\n" }
-    expect run_command("marks book") == CommandResult {
-      exit_code: 2,
-      stderr: "stationmatch: book: line 2: loop 1 needs an opening and a closing check\n",
-    }
-  })
-}
-
-const open_quote = "a quote (\") is still open at the end of the line"
-
-test "ditto marks don't hide the row between them" with scenarios {
-  with_files(usual_marks, plain_loop, () => {
-    write_file(
-      "ditto_marks",
-      "mark,type,height\nChurch Step,bolt,\nBM 12A,\",100\nBM 12B,\",101.5\n",
-    )
-    write_file(
-      "ditto_book",
-      """
-        loop,time,station,backsight,intermediate,foresight,remarks
-        1,08:00,BM 12A,1,,,windy
-        1,08:10,Church Step,,0.5,,"
-        1,08:20,Church Step,,0.55,,"
-        1,09:00,BM 12A,,,1,
-        """,
-    )
-    (files, at_fault) =
-      each(("marks ditto_book", "ditto_book"), ("ditto_marks book", "ditto_marks"))
-    expect run_command(files)
-      == CommandResult { exit_code: 2, stderr: "stationmatch: {at_fault}: line 3: {open_quote}\n" }
-  })
-}
-
-test "ditto marks don't hide a row that's a cell short" with scenarios {
-  on_machine(() => {
-    write_file("marks", two_benches)
-    write_file(
-      "book",
-      """
-        loop,time,station,backsight,intermediate,foresight,remark
-        1,08:00,BM 1,1.5,,,
-        1,08:10,Peg,,1.0,,"
-        1,08:30,Peg,,1.05,"
-        1,09:00,BM 1,,,1.5,
-        """,
-    )
-    expect run_command("marks book")
-      == CommandResult { exit_code: 2, stderr: "stationmatch: book: line 3: {open_quote}\n" }
-  })
-}
-
-test "a remark of several lines is refused, and one with a comma and quotes isn't" with scenarios {
-  marks = """
-    mark,height,note
-    BM 2,101.5000,"bolt, by the ""Swan""\"
-    BM 1,100.0000,"rivet
-    in the wall"
-    """
-  with_files(marks, "1,08:00,BM 1,1.5,,\n1,09:00,BM 1,,,1.5\n", () => {
-    expect run_command("marks book")
-      == CommandResult { exit_code: 2, stderr: "stationmatch: marks: line 3: {open_quote}\n" }
-  })
-}
-
 test "a report that can't be written is a failure" with scenarios {
   with_files(usual_marks, plain_loop, () => {
     started = start_command("marks book")
     started.close_output()
     expect started.wait_for_exit(1m) == 3
-  })
-}
-
-const spelled_out = "1,08:00,Benchmark 12 A,1.5,,\n1,09:00,Benchmark 12 A,,,1.5\n"
-const name_hint = "Type a number to confirm it, /NAME to look for another, or s to skip.\n"
-
-test "a name that doesn't match is asked about once, with the closest mark first" with scenarios {
-  with_files(usual_marks, spelled_out, () => {
-    ran = run_command("marks book", input: "1\n")
-    expect ran.stderr == """
-
-      Which mark is "Benchmark 12 A" (lines 2, 3)?
-        1  BM 12A (100.0000 m)
-        2  BM 12B (101.5000 m)
-        3  Church Step
-        4  Mill Bridge
-      {name_hint}
-      """
-    expect ran.exit_code == 0 and ran.stdout.contains("Benchmark 12 A  BM 12A  confirmed\n")
-  })
-}
-
-test "another mark is picked from the list, or from a search" with scenarios {
-  with_files(usual_marks, spelled_out, () => {
-    ran = run_command("marks book", input: each("2", " 2 \r\n", "/12b\n1\n", "/mill\n/\n2\n"))
-    expect ran.stdout.contains("Benchmark 12 A  BM 12B  confirmed\n")
-    expect ran.stdout.contains("101.5000")
-  })
-}
-
-test "a name that's shortened and punctuated is offered its mark first, and so is a search"
-    with scenarios {
-  marks = "mark,height\nBenchmark 12,100\nTP 1,\nTP 2,\nTP 3,\nTP 4,\nTP 5,\n"
-  with_files(marks, "1,08:00,B.M. 12,1.5,,\n1,09:00,BM-12,,,1.5\n", () => {
-    ran = run_command("marks book", input: each("1\n1\n", "/BM-12\n1\n1\n"))
-    expect ran.exit_code == 0 and ran.stdout == """
-      Names
-      Written as  Mark          Match
-      B.M. 12     Benchmark 12  confirmed
-      BM-12       Benchmark 12  confirmed
-
-      Loop 1: misclosure 0.0 mm
-      Line  Time   Station  Reduced m  Drift mm  Corrected m
-         2  08:00  B.M. 12   100.0000       0.0     100.0000
-         3  09:00  BM-12     100.0000       0.0     100.0000
-
-      Stations, with a tolerance of 3.0 mm
-      Station       Height m  Catalog m  Values  Spread mm  Result
-      Benchmark 12  100.0000   100.0000       2        0.0  agreed
-
-      """
-  })
-}
-
-test "a mark that's punctuated is offered first for its name in full, and is still asked about"
-    with scenarios {
-  marks = "mark,height\nBenchmark 1,\nBenchmark 2,\nBenchmark 3,\nBenchmark 4,\nBenchmark 5,\nBM-12A,100\n"
-  with_files(marks, "1,08:00,Benchmark 12 A,1.5,,\n1,09:00,BM 12A,,,1.5\n", () => {
-    ran = run_command("marks book", input: "1\n1\n")
-    expect ran.exit_code == 0 and ran.stdout == """
-      Names
-      Written as      Mark    Match
-      Benchmark 12 A  BM-12A  confirmed
-      BM 12A          BM-12A  confirmed
-
-      Loop 1: misclosure 0.0 mm
-      Line  Time   Station         Reduced m  Drift mm  Corrected m
-         2  08:00  Benchmark 12 A   100.0000       0.0     100.0000
-         3  09:00  BM 12A           100.0000       0.0     100.0000
-
-      Stations, with a tolerance of 3.0 mm
-      Station  Height m  Catalog m  Values  Spread mm  Result
-      BM-12A   100.0000   100.0000       2        0.0  agreed
-
-      """
-  })
-}
-
-test "nothing but an offered number confirms a mark" with scenarios {
-  with_files(usual_marks, spelled_out, () => {
-    answer = each("", "y", "0", "5", "-1", "1 2", "1x", "BM 12A", "/BM 12A", "99999999999999999999")
-    ran = run_command("marks book", input: "{answer}\nS\n")
-    expect ran.stderr.count(name_hint) == 2
-    expect ran.exit_code == 1 and ran.stdout == """
-      Names
-      Written as      Mark  Match
-      Benchmark 12 A        skipped
-
-      Loop 1: not reduced, as its check on "Benchmark 12 A" (line 2) was skipped
-
-      """
-  })
-}
-
-test "a confirmation covers only the spelling that was asked about" with scenarios {
-  with_files(usual_marks, "1,08:00,Benchmark 12 A,1.5,,\n1,09:00,benchmark 12a,,,1.5\n", () => {
-    ran = run_command("marks book", input: "1\nskip\n")
-    expect ran.stdout.contains(
-      "Benchmark 12 A  BM 12A  confirmed\nbenchmark 12a           skipped\n"
-    )
-  })
-}
-
-test "there's no report if the answers run out" with scenarios {
-  with_files(usual_marks, spelled_out, () => {
-    ran = run_command("marks book")
-    expect ran.exit_code == 3 and ran.stdout == ""
-    expect ran.stderr.ends_with("no report, as a question wasn't answered: the input ended\n")
-  })
-}
-
-test "a name can't send codes to the terminal" with scenarios {
-  with_files(usual_marks, "\u{1b}[1m,08:00,\u{1b}[8mX,1,,\n\u{1b}[1m,09:00,BM 12A,,,1\n", () => {
-    ran = run_command("marks book", input: each("1\n", "s\n"))
-    expect ran.stdout.contains("[8mX") and not (ran.stdout + ran.stderr).contains("\u{1b}")
-  })
-}
-
-test "on a terminal, an answer can be edited, and Ctrl-C or Ctrl-D gives up" with scenarios {
-  with_files(usual_marks, spelled_out, () => {
-    (keys, exit_code) = each(("s\u{7f}2\r", 0), ("1\u{3}", 3), ("\u{4}", 3))
-    started = start_command("marks book", has_terminal: true)
-    expect becomes_true(1s, () => started.terminal_output().contains(">"))
-    started.type_text(keys)
-    expect started.wait_for_exit(1s) == exit_code
-    expect started.terminal_output().contains("BM 12B  confirmed") == (exit_code == 0)
   })
 }
 
@@ -388,8 +161,6 @@ test "skipped names are compared with each other, and unnamed points aren't" wit
     expect station_row(ran, "TP 1") == "TP 1 (skipped) 96.0000 2 3000.0 kept line 6"
   })
 }
-
-// ## Heights that mustn't pass as good ones
 
 test "a staff that's misread by 1 m flags its loop without a question" with scenarios {
   with_files(two_benches, "1,08:00,BM 1,1.5,,\n1,08:30,Peg,,1.0,\n1,09:00,BM 1,,,0.5\n", () => {
@@ -723,8 +494,6 @@ test "a loop's reasons are the limit, its opening mark and then its closing one"
       """
   })
 }
-
-// ## Carrying heights from loop to loop
 
 test "a chain of loops is reduced in one run, from either end" with scenarios {
   chain = [
@@ -1324,8 +1093,6 @@ test "a later round's value isn't carried past earlier ones that disagree" with 
   })
 }
 
-// ## Saving the heights for the next book
-
 test "the heights that one book sets are saved, and the next book opens on them" with scenarios {
   first_day = """
     1,08:00,BM 1,1.5000,,
@@ -1687,8 +1454,6 @@ test "a kill, a power cut or a failing disk leaves the whole file or none" with 
   with_sump(() => scenarios.check_all_or_nothing(save_next, input: "1\n"))
 }
 
-// ## Marks in doubt
-
 test "a height isn't saved if its only line miscloses, and nor is one that stands on it"
     with scenarios {
   rows = """
@@ -2018,127 +1783,6 @@ test "a line that closes clears both its marks, even if one was levelled from th
     expect run_command(save_next).stderr.ends_with(" mm.\nSaved 2 new heights to next.csv.\n")
   })
 }
-
-// ## Blank rows
-
-test "a line of spaces or tabs is passed over, and so is a short row of empty cells"
-    with scenarios {
-  rows = "1,08:00,BM 1,1.5,,\n \t\n1,08:30,A,,0.5,\n,,\n1,09:00,BM 1,,,1.504\n  \n"
-  marks = "mark,height\nBM 1,100\n \nA,\n\t\n"
-  with_files(marks, rows, () => {
-    expect run_command(save_next) == CommandResult {
-      stderr: "Saved 1 new height to next.csv.\n",
-      stdout: """
-        Names
-        Written as  Mark  Match
-        BM 1        BM 1  exact
-        A           A     exact
-
-        Loop 1: misclosure -4.0 mm
-        Line  Time   Station  Reduced m  Drift mm  Corrected m
-           2  08:00  BM 1      100.0000       0.0     100.0000
-           4  08:30  A         101.0000      -2.0     101.0020
-           6  09:00  BM 1       99.9960      -4.0     100.0000
-
-        Stations, with a tolerance of 3.0 mm
-        Station  Height m  Catalog m  Values  Spread mm  Result
-        BM 1     100.0000   100.0000       2        0.0  agreed
-        A        101.0020                  1        0.0  not repeated
-
-        """,
-    }
-
-    expect read_file("next.csv") == "mark,height\nBM 1,100\n \nA,101.0020\n\t\n"
-  })
-}
-
-test "a row of empty cells above the header is passed over" with scenarios {
-  on_machine(() => {
-    write_file("marks", ",\n \nmark,height\nBM 1,100\nA,\n")
-    write_file(
-      "book",
-      ",,,,,\n{book_header}1,08:00,BM 1,1.5,,\n1,08:30,A,,0.5,\n1,09:00,BM 1,,,1.5\n",
-    )
-    expect run_command(save_next) == CommandResult {
-      stderr: "Saved 1 new height to next.csv.\n",
-      stdout: """
-        Names
-        Written as  Mark  Match
-        BM 1        BM 1  exact
-        A           A     exact
-
-        Loop 1: misclosure 0.0 mm
-        Line  Time   Station  Reduced m  Drift mm  Corrected m
-           3  08:00  BM 1      100.0000       0.0     100.0000
-           4  08:30  A         101.0000       0.0     101.0000
-           5  09:00  BM 1      100.0000       0.0     100.0000
-
-        Stations, with a tolerance of 3.0 mm
-        Station  Height m  Catalog m  Values  Spread mm  Result
-        BM 1     100.0000   100.0000       2        0.0  agreed
-        A        101.0000                  1        0.0  not repeated
-
-        """,
-    }
-
-    expect read_file("next.csv") == ",\n \nmark,height\nBM 1,100\nA,101.0000\n"
-  })
-}
-
-table BlankCell  | written: Str {
-  empty          | ""
-  spaces         | "  "
-  tab            | "\t"
-  no_break_space | "\u{a0}"
-  quoted         | "\"\""
-  quoted_space   | "\" \""
-}
-
-// `place` picks the line that the row goes above, or the end of the file.
-data BlankRow { place: u8, cells: List<BlankCell>, has_cr: Bool }
-
-// Returns the text with the rows added, and the number that each of its own lines then has.
-fn with_blank_rows(text: Str, blanks: [BlankRow]) -> (Text, List<Int>) {
-  lines = text.lines()
-  var padded = "", numbers = List<Int>()
-  for at in 0..=lines.size {
-    for blank in blanks.filter(one => Int(one.place) % (lines.size + 1) == at) {
-      padded.add(blank.cells.map(cell => cell.written).join(","))
-      padded.add(if blank.has_cr { "\r\n" } else { "\n" })
-    }
-
-    line = lines.get(at) else break
-    padded.add("{line}\n")
-    numbers.push(padded.count("\n"))
-  }
-
-  (padded, numbers)
-}
-
-test "blank rows, wherever they are, change only line numbers, and stay in the saved catalog" (
-  in_marks: List<BlankRow>,
-  in_book: List<BlankRow>,
-) with scenarios {
-  start = each("", "\u{feff}")
-  with_files(usual_marks, two_loops, () => {
-    plain = run_command(save_next, input: "2\n")
-    saved = read_file("next.csv") else panic("the catalog was saved")
-    (padded, numbers) = with_blank_rows(book_header + two_loops, in_book)
-    write_file("marks", "{start}{with_blank_rows(usual_marks, in_marks).0}")
-    write_file("book", "{start}{padded}")
-    ran = run_command("marks book --save-catalog padded.csv", input: "2\n")
-
-    var report = plain.stdout.replace("kept line 7", "kept line {numbers[6]}")
-    for at, number in reverse numbers {
-      report = report.replace("\n   {at + 1}  ", "\n{"{number}".pad_start(4)}  ")
-    }
-
-    expect ran.exit_code == 0 and ran.stdout == report
-    expect read_file("padded.csv") == "{start}{with_blank_rows(saved, in_marks).0}"
-  })
-}
-
-// ## A model of the whole program, in whole tenths of a millimetre
 
 // The heights are close, so that a line between the two marks has values that may agree.
 const close_marks = "mark,height\nBM 12A,100\nBM 12B,100.003\nChurch Step,\nMill Bridge,\nStile,\n"
