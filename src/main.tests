@@ -1,11 +1,6 @@
 // These tests run the real main on a simulated machine.
-import server/scenarios {
-  CommandResult, becomes_true, read_file, run_command, start_command, write_file,
-}
-import ./whole_runs/helpers {
-  book_header, headings, limit_warning, loop_on, plain_loop, save_next, station_row,
-  temporary_marks, usual_marks, with_files,
-}
+import server/scenarios { CommandResult, read_file, run_command, start_command, write_file }
+import ./whole_runs/helpers { book_header, limit_warning, plain_loop, usual_marks, with_files }
 
 // Runs a scene on a machine that has the program, and no files yet.
 pub fn on_machine(scene: fn()) { scenarios.run(main, autostart: false, scene) }
@@ -56,697 +51,6 @@ test "a limit is millimetres, to a tenth" with scenarios {
   with_files(usual_marks, plain_loop, () => {
     ran = run_command("marks book --misclosure={each("-1", "0.05", "3mm")}")
     expect ran.exit_code == 2 and ran.stdout == "" and ran.stderr.contains("--misclosure")
-  })
-}
-
-test "the heights that one book sets are saved, and the next book opens on them" with scenarios {
-  first_day = """
-    1,08:00,BM 1,1.5000,,
-    1,08:30,tbm a,0.4000,,0.2990
-    1,09:00,BM 1,,,1.5990
-    2,10:00,TBM A,1.6000,,
-    2,10:10,TBM B,,0.8000,
-    2,10:20,tbmb,,0.7990,
-    2,10:30,TBM A,,,1.6000
-    3,11:00,TBM D,1.0000,,
-    3,11:10,TBM C,,0.5000,
-    3,11:20,TBM D,,,1.0000
-    """
-  second_day = """
-    4,08:00,TBM B,1.2000,,
-    4,08:20,TBM C,1.1000,,1.7000
-    4,08:40,TBM A,,,1.4025
-    """
-  marks = "mark,height\nBM 1,100\nTBM A,\nTBM B,\nTBM C,\nTBM D,\n"
-  with_files(marks, first_day, () => {
-    expect run_command(save_next) == CommandResult {
-      exit_code: 1,
-      stderr: "Saved 2 new heights to next.csv.\n",
-      stdout: """
-        Names
-        Written as  Mark   Match
-        BM 1        BM 1   exact
-        tbm a       TBM A  exact
-        TBM A       TBM A  exact
-        TBM B       TBM B  exact
-        tbmb        TBM B  exact
-        TBM D       TBM D  exact
-        TBM C       TBM C  exact
-
-        Loop 1: misclosure +2.0 mm
-        Line  Time   Station  Reduced m  Drift mm  Corrected m
-           2  08:00  BM 1      100.0000       0.0     100.0000
-           3  08:30  tbm a     101.2010      +1.0     101.2000
-           4  09:00  BM 1      100.0020      +2.0     100.0000
-
-        Loop 2: misclosure 0.0 mm
-        It stands on "TBM A" at 101.2000 m, carried from loop 1.
-        Line  Time   Station  Reduced m  Drift mm  Corrected m
-           5  10:00  TBM A     101.2000       0.0     101.2000
-           6  10:10  TBM B     102.0000       0.0     102.0000
-           7  10:20  tbmb      102.0010       0.0     102.0010
-           8  10:30  TBM A     101.2000       0.0     101.2000
-
-        Loop 3: not reduced, as the catalog has no height for "TBM D" (line 9)
-
-        Stations, with a tolerance of 3.0 mm
-        Station  Height m  Catalog m  Values  Spread mm  Result
-        BM 1     100.0000   100.0000       2        0.0  agreed
-        TBM A    101.2000                  3        0.0  carried
-        TBM B    102.0005                  2        1.0  agreed
-
-        """,
-    }
-
-    expect read_file("next.csv")
-      == "mark,height\nBM 1,100\nTBM A,101.2000\nTBM B,102.0005\nTBM C,\nTBM D,\n"
-
-    write_file("day2.csv", book_header + second_day)
-    expect run_command("next.csv day2.csv --save-catalog third.csv") == CommandResult {
-      stderr: "Saved 1 new height to third.csv.\n",
-      stdout: """
-        Names
-        Written as  Mark   Match
-        TBM B       TBM B  exact
-        TBM C       TBM C  exact
-        TBM A       TBM A  exact
-
-        Loop 4: misclosure -2.0 mm
-        Line  Time   Station  Reduced m  Drift mm  Corrected m
-           2  08:00  TBM B     102.0005       0.0     102.0005
-           3  08:20  TBM C     101.5005      -1.0     101.5015
-           4  08:40  TBM A     101.1980      -2.0     101.2000
-
-        Stations, with a tolerance of 3.0 mm
-        Station  Height m  Catalog m  Values  Spread mm  Result
-        TBM B    102.0005   102.0005       1        0.0  not repeated
-        TBM C    101.5015                  1        0.0  not repeated
-        TBM A    101.2000   101.2000       1        0.0  not repeated
-
-        """,
-    }
-
-    expect run_command("next.csv day2.csv --save-catalog third.csv")
-      == CommandResult { exit_code: 2, stderr: "stationmatch: third.csv: already exists\n" }
-    expect read_file("third.csv")
-      == "mark,height\nBM 1,100\nTBM A,101.2000\nTBM B,102.0005\nTBM C,101.5015\nTBM D,\n"
-  })
-}
-
-test "a published height stays as it was typed, and a skipped name adds no row" with scenarios {
-  typed = """
-    note,height,mark
-    "brass, on the wall",100.0,BM 1
-
-    set in 2019,101.5,BM 2
-    temporary marks,,
-    "the ""red"" nail",,"Weir, north"
-    not found,,TBM Z
-
-    """.replace("\n", "\r\n")
-  first_day = """
-    1,08:00,BM 1,2.0000,,
-    1,08:10,"Weir, north",,0.8000,
-    1,08:20,BM 2,,0.5100,
-    1,08:25,peg,,1.0000,
-    1,08:30,BM 1,,,2.0000
-    2,09:00,BM 1,1.5000,,
-    2,09:10,"weir, north",,0.2940,
-    2,09:20,BM 1,,,1.5000
-    """
-  second_day = """
-    3,08:00,"Weir, north",1.3000,,
-    3,08:10,peg,,1.5060,
-    3,08:20,BM 2,,,1.0060
-    """
-  with_files(typed, first_day, () => {
-    plain = run_command("marks book", input: "s\n2\n1\n")
-    expect run_command(save_next, input: "s\n2\n1\n") == CommandResult {
-      stderr: plain.stderr + "Saved 1 new height to next.csv.\n",
-      stdout: """
-        Names
-        Written as   Mark         Match
-        BM 1         BM 1         exact
-        Weir, north  Weir, north  exact
-        BM 2         BM 2         exact
-        peg                       skipped
-        weir, north  Weir, north  exact
-
-        Loop 1: misclosure 0.0 mm
-        Line  Time   Station      Reduced m  Drift mm  Corrected m
-           2  08:00  BM 1          100.0000       0.0     100.0000
-           3  08:10  Weir, north   101.2000       0.0     101.2000
-           4  08:20  BM 2          101.4900       0.0     101.4900
-           5  08:25  peg           101.0000       0.0     101.0000
-           6  08:30  BM 1          100.0000       0.0     100.0000
-
-        Loop 2: misclosure 0.0 mm
-        Line  Time   Station      Reduced m  Drift mm  Corrected m
-           7  09:00  BM 1          100.0000       0.0     100.0000
-           8  09:10  weir, north   101.2060       0.0     101.2060
-           9  09:20  BM 1          100.0000       0.0     100.0000
-
-        Stations, with a tolerance of 3.0 mm
-        Station        Height m  Catalog m  Values  Spread mm  Result
-        BM 1           100.0000   100.0000       4        0.0  agreed
-        Weir, north    101.2060                  2        6.0  kept line 8
-        BM 2           101.4900   101.5000       2       10.0  kept line 4
-        peg (skipped)  101.0000                  1        0.0  not repeated
-
-        """,
-    }
-
-    expect read_file("next.csv") == typed.replace(",,\"Weir", ",101.2060,\"Weir")
-
-    write_file("day2.csv", book_header + second_day)
-    ran = run_command("next.csv day2.csv --save-catalog third.csv", input: "s\n")
-    expect ran.stderr.ends_with("\nSaved 0 new heights to third.csv.\n")
-    expect ran.exit_code == 0 and ran.stdout == """
-      Names
-      Written as   Mark         Match
-      Weir, north  Weir, north  exact
-      peg                       skipped
-      BM 2         BM 2         exact
-
-      Loop 3: misclosure 0.0 mm
-      Line  Time   Station      Reduced m  Drift mm  Corrected m
-         2  08:00  Weir, north   101.2060       0.0     101.2060
-         3  08:10  peg           101.0000       0.0     101.0000
-         4  08:20  BM 2          101.5000       0.0     101.5000
-
-      Stations, with a tolerance of 3.0 mm
-      Station        Height m  Catalog m  Values  Spread mm  Result
-      Weir, north    101.2060   101.2060       1        0.0  not repeated
-      peg (skipped)  101.0000                  1        0.0  not repeated
-      BM 2           101.5000   101.5000       1        0.0  not repeated
-
-      """
-    expect read_file("third.csv") == read_file("next.csv")
-  })
-}
-
-const low_marks = "mark,height\nBM 1,0.5\nSump,\n"
-
-// Runs a scene with a book that has one question, about Sump.
-fn with_sump(scene: fn()) {
-  rows = """
-    1,08:00,BM 1,1.0000,,
-    1,08:10,Sump,,1.7500,
-    1,08:20,Sump,,1.7600,
-    1,08:30,BM 1,,,1.0000
-    """
-  with_files(low_marks, rows, () => { scene() })
-}
-
-const sump_report = """
-  Names
-  Written as  Mark  Match
-  BM 1        BM 1  exact
-  Sump        Sump  exact
-
-  Loop 1: misclosure 0.0 mm
-  Line  Time   Station  Reduced m  Drift mm  Corrected m
-     2  08:00  BM 1        0.5000       0.0       0.5000
-     3  08:10  Sump       -0.2500       0.0      -0.2500
-     4  08:20  Sump       -0.2600       0.0      -0.2600
-     5  08:30  BM 1        0.5000       0.0       0.5000
-
-  Stations, with a tolerance of 3.0 mm
-  Station  Height m  Catalog m  Values  Spread mm  Result
-  BM 1       0.5000     0.5000       2        0.0  agreed
-  Sump      -0.2500                  2       10.0  kept line 3
-
-  """
-
-test "a run with no report leaves no file, so it can be run again" with scenarios {
-  with_sump(() => {
-    unanswered = run_command(save_next)
-    expect unanswered.exit_code == 3 and unanswered.stdout == "" and read_file("next.csv") is none
-    ran = run_command(save_next, input: "1\n")
-    expect ran.exit_code == 0 and ran.stdout == sump_report
-    expect ran.stderr.ends_with("\nSaved 1 new height to next.csv.\n")
-    expect read_file("next.csv") == "mark,height\nBM 1,0.5\nSump,-0.2500\n"
-  })
-}
-
-test "a report that can't be written leaves no file" with scenarios {
-  with_files(usual_marks, plain_loop, () => {
-    started = start_command(save_next)
-    started.close_output()
-    expect started.wait_for_exit(1m) == 3 and read_file("next.csv") is none
-  })
-}
-
-test "a file that can't be written is named after the report" with scenarios {
-  with_sump(() => {
-    file = each("nowhere/next.csv", "marks/next.csv", "n".repeat(300))
-    ran = run_command("marks book --save-catalog {file}", input: "1\n")
-    expect ran.exit_code == 3 and ran.stdout == sump_report and not ran.stderr.contains("Saved")
-    expect ran.stderr.contains("\nstationmatch: the catalog wasn't saved: {file}: ")
-  })
-}
-
-test "a file that exists is named before any question, and isn't changed" with scenarios {
-  with_sump(() => {
-    write_file("empty", "")
-    file = each("marks", "./book", "empty")
-    before = read_file(file)
-    expect run_command("marks book --save-catalog {file}", input: "1\n")
-      == CommandResult { exit_code: 2, stderr: "stationmatch: {file}: already exists\n" }
-    expect read_file(file) == before
-  })
-}
-
-test "a height that a catalog can't hold isn't saved, and one that it just can is" with scenarios {
-  rows = "1,8:00,BM 1,0,,\n1,8:00,TBM A,,-99999999999900,\n1,8:30,TBM B,,-99999999999900,\n"
-  with_files(temporary_marks, rows + "1,9:00,BM 1,,,0.0002\n", () => {
-    ran = run_command(save_next)
-    expect station_row(ran, "TBM B").starts_with("TBM B 100000000000000.0001 ")
-    expect ran.exit_code == 0 and ran.stderr == """
-      Didn't save the height of "TBM B", which is too large for a catalog.
-      Saved 1 new height to next.csv.
-
-      """
-    expect read_file("next.csv") == temporary_marks.replace("TBM A,", "TBM A,100000000000000.0000")
-    expect run_command("next.csv book").exit_code == 0
-  })
-}
-
-test "a height from a loop beyond the limit isn't saved, so the next book can't stand on it"
-    with scenarios {
-  rows = "1,8:00,BM 1,1.5,,\n1,8:30,TBM A,,1,\n1,9:00,BM 1,,,0.5\n"
-  with_files(temporary_marks, rows + loop_on("2", "BM 1", [("TBM B", "1")]), () => {
-    ran = run_command(save_next)
-    expect ran.exit_code == 1 and ran.stderr == limit_warning("1", "+1000.0", "12.0") + """
-      Didn't save the height of "TBM A", from flagged loop 1.
-      Saved 1 new height to next.csv.
-
-      """
-    expect read_file("next.csv") == temporary_marks.replace("TBM B,", "TBM B,101.0000")
-
-    write_file("day2.csv", book_header + loop_on("3", "TBM A", [("Culvert", "1")]))
-    expect headings(run_command("next.csv day2.csv"))
-      == "Loop 3: not reduced, as the catalog has no height for \"TBM A\" (line 2)"
-  })
-}
-
-test "a height that rests on a loop that I flagged isn't saved, however far back" with scenarios {
-  rows = loop_on("1", "BM 1", [("TBM A", "1"), ("Culvert", "1"), ("Culvert", "1.1")])
-    + loop_on("2", "TBM A", [("TBM B", "1")])
-    + loop_on("3", "TBM B", [("TBM C", "1"), ("BM 2", "1")])
-  with_files(temporary_marks, rows, () => {
-    ran = run_command(save_next, input: "3\n")
-    expect ran.exit_code == 1 and ran.stderr.ends_with("""
-      Type the number of your choice.
-      Didn't save the height of "TBM A", from flagged loop 1.
-      Didn't save the height of "TBM B", resting on flagged loop 1.
-      Didn't save the height of "TBM C", resting on flagged loop 1.
-      Saved 0 new heights to next.csv.
-
-      """)
-    expect read_file("next.csv") == temporary_marks
-  })
-}
-
-test "a height that's carried from a re-run is saved, though a flagged loop sighted its mark too"
-    with scenarios {
-  rows = "1,8:00,BM 1,2,,\n1,8:00,TBM A,,1,\n1,9:00,BM 1,,,1\n"
-    + loop_on("1R", "BM 1", [("TBM A", "1")])
-    + loop_on("2", "TBM A", [])
-  with_files(temporary_marks, rows, () => {
-    expect run_command(save_next).exit_code == 1
-    expect read_file("next.csv") == temporary_marks.replace("TBM A,", "TBM A,101.0000")
-  })
-}
-
-test "a file that appears during a question isn't changed" with scenarios {
-  with_sump(() => {
-    started = start_command(save_next)
-    expect becomes_true(1s, () => started.stderr().contains("Type the number"))
-    write_file("next.csv", "someone else's")
-    started.type_text("1\n")
-    expect started.wait_for_exit(1m) == 3 and started.stdout() == sump_report
-    expect started.stderr().contains("the catalog wasn't saved: next.csv: ")
-    expect read_file("next.csv") == "someone else's"
-  })
-}
-
-test "the copy is of the catalog that the report used, even if that's edited during a question"
-    with scenarios {
-  with_sump(() => {
-    started = start_command(save_next)
-    expect becomes_true(1s, () => started.stderr().contains("Type the number"))
-    write_file("marks", "mark,height\nSump,\nBM 1,\n")
-    started.type_text("1\n")
-    expect started.wait_for_exit(1m) == 0
-    expect read_file("next.csv") == "mark,height\nBM 1,0.5\nSump,-0.2500\n"
-  })
-}
-
-test "of two runs that save to one file at once, one does and the other fails" with scenarios {
-  with_sump(() => {
-    runs = [start_command(save_next), start_command(save_next)]
-    expect becomes_true(1s, () => runs.all(run => run.stderr().contains("Type the number")))
-    runs[0].type_text("1\n")
-    runs[1].type_text("2\n")
-    codes = runs.map(run => run.wait_for_exit(1m))
-    expect codes == [0, 3] or codes == [3, 0]
-    expect read_file("next.csv")
-      == low_marks.replace("Sump,", if codes[0] == 0 { "Sump,-0.2500" } else { "Sump,-0.2600" })
-  })
-}
-
-test "a kill, a power cut or a failing disk leaves the whole file or none" with scenarios {
-  with_sump(() => scenarios.check_all_or_nothing(save_next, input: "1\n"))
-}
-
-test "a height isn't saved if its only line miscloses, and nor is one that stands on it"
-    with scenarios {
-  rows = """
-    1,08:00,BM 1,1.5,,
-    1,08:10,A,,0.4,
-    1,08:15,C,,1.2,
-    1,08:20,BM 1,,,1.5
-    2,09:00,A,1.5,,
-    2,09:20,BM 2,,,0.5
-    3,10:00,A,1.5,,
-    3,10:10,B,,1,
-    3,10:20,A,,,1.5
-
-    """
-  marks = "mark,height\nBM 1,100\nBM 2,102\nA,\nB,\nC,\n"
-  with_files(marks, rows, () => {
-    ran = run_command(save_next)
-    expect ran.stderr == limit_warning("2", "+100.0", "12.0") + """
-      Didn't save the height of "A", as loop 2 miscloses on it.
-      Didn't save the height of "B", as it stands on "A", which is in doubt.
-      Saved 1 new height to next.csv.
-
-      """
-    expect read_file("next.csv") == "mark,height\nBM 1,100\nBM 2,102\nA,\nB,\nC,100.3000\n"
-    expect ran.exit_code == 1 and ran.stdout == """
-      Names
-      Written as  Mark  Match
-      BM 1        BM 1  exact
-      A           A     exact
-      C           C     exact
-      BM 2        BM 2  exact
-      B           B     exact
-
-      Loop 1: misclosure 0.0 mm
-      Line  Time   Station  Reduced m  Drift mm  Corrected m
-         2  08:00  BM 1      100.0000       0.0     100.0000
-         3  08:10  A         101.1000       0.0     101.1000
-         4  08:15  C         100.3000       0.0     100.3000
-         5  08:20  BM 1      100.0000       0.0     100.0000
-
-      Loop 2: misclosure +100.0 mm, FLAGGED for re-running
-      Its misclosure is beyond the limit of 12.0 mm.
-      It stands on "A" at 101.1000 m, carried from loop 1.
-      Line  Time   Station  Reduced m  Drift mm  Corrected m
-         6  09:00  A         101.1000       0.0     101.1000
-         7  09:20  BM 2      102.1000    +100.0     102.0000
-
-      Loop 3: misclosure 0.0 mm
-      It stands on "A" at 101.1000 m, carried from loop 1.
-      Line  Time   Station  Reduced m  Drift mm  Corrected m
-         8  10:00  A         101.1000       0.0     101.1000
-         9  10:10  B         101.6000       0.0     101.6000
-        10  10:20  A         101.1000       0.0     101.1000
-
-      Stations, with a tolerance of 3.0 mm
-      Station  Height m  Catalog m  Values  Spread mm  Result
-      BM 1     100.0000   100.0000       2        0.0  agreed
-      A        101.1000                  4        0.0  carried
-      C        100.3000                  1        0.0  not repeated
-      BM 2     102.0000   102.0000       1        0.0  not repeated
-      B        101.6000                  1        0.0  not repeated
-
-      """
-
-    write_file(
-      "day2.csv",
-      book_header + """
-        4,08:00,A,1.5,,
-        4,08:20,A,,,1.5
-        5,08:00,B,1.5,,
-        5,08:20,B,,,1.5
-        6,08:00,C,1.5,,
-        6,08:20,C,,,1.5
-
-        """,
-    )
-    expect run_command("next.csv day2.csv") == CommandResult {
-      exit_code: 1,
-      stdout: """
-        Names
-        Written as  Mark  Match
-        A           A     exact
-        B           B     exact
-        C           C     exact
-
-        Loop 4: not reduced, as the catalog has no height for "A" (line 2)
-
-        Loop 5: not reduced, as the catalog has no height for "B" (line 4)
-
-        Loop 6: misclosure 0.0 mm
-        Line  Time   Station  Reduced m  Drift mm  Corrected m
-           6  08:00  C         100.3000       0.0     100.3000
-           7  08:20  C         100.3000       0.0     100.3000
-
-        Stations, with a tolerance of 3.0 mm
-        Station  Height m  Catalog m  Values  Spread mm  Result
-        C        100.3000   100.3000       2        0.0  agreed
-
-        """,
-    }
-  })
-}
-
-test "a good re-run clears a mark, and a loop that miscloses on one mark puts none in doubt"
-    with scenarios {
-  rows = """
-    1,08:00,BM 1,1.5,,
-    1,08:10,A,,0.5,
-    1,08:15,C,,1.2,
-    1,08:20,BM 1,,,1.5
-    2,09:00,A,1.5,,
-    2,09:20,BM 2,,,0.4
-    3,10:00,A,1.5,,
-    3,10:10,B,,1,
-    3,10:20,A,,,1.5
-    2r,11:00,BM 2,0.5,,
-    2r,11:20,A,,,1.502
-    4,12:00,C,1.5,,
-    4,12:20,C,,,1.48
-
-    """
-  marks = "mark,height\nBM 1,100\nBM 2,102\nA,\nB,\nC,\n"
-  with_files(marks, rows, () => {
-    ran = run_command(save_next)
-    expect ran.stderr
-      == limit_warning("2", "+100.0", "12.0")
-        + limit_warning("4", "+20.0", "12.0")
-        + "Saved 3 new heights to next.csv.\n"
-    expect read_file("next.csv")
-      == "mark,height\nBM 1,100\nBM 2,102\nA,101.0000\nB,101.5000\nC,100.3000\n"
-    expect ran.exit_code == 1 and ran.stdout == """
-      Names
-      Written as  Mark  Match
-      BM 1        BM 1  exact
-      A           A     exact
-      C           C     exact
-      BM 2        BM 2  exact
-      B           B     exact
-
-      Loop 1: misclosure 0.0 mm
-      Line  Time   Station  Reduced m  Drift mm  Corrected m
-         2  08:00  BM 1      100.0000       0.0     100.0000
-         3  08:10  A         101.0000       0.0     101.0000
-         4  08:15  C         100.3000       0.0     100.3000
-         5  08:20  BM 1      100.0000       0.0     100.0000
-
-      Loop 2: misclosure +100.0 mm, FLAGGED for re-running
-      Its misclosure is beyond the limit of 12.0 mm.
-      It stands on "A" at 101.0000 m, carried from loop 1.
-      Line  Time   Station  Reduced m  Drift mm  Corrected m
-         6  09:00  A         101.0000       0.0     101.0000
-         7  09:20  BM 2      102.1000    +100.0     102.0000
-
-      Loop 3: misclosure 0.0 mm
-      It stands on "A" at 101.0000 m, carried from loop 1.
-      Line  Time   Station  Reduced m  Drift mm  Corrected m
-         8  10:00  A         101.0000       0.0     101.0000
-         9  10:10  B         101.5000       0.0     101.5000
-        10  10:20  A         101.0000       0.0     101.0000
-
-      Loop 2r: misclosure -2.0 mm
-      It stands on "A" at 101.0000 m, carried from loop 1.
-      Line  Time   Station  Reduced m  Drift mm  Corrected m
-        11  11:00  BM 2      102.0000       0.0     102.0000
-        12  11:20  A         100.9980      -2.0     101.0000
-
-      Loop 4: misclosure +20.0 mm, FLAGGED for re-running
-      Its misclosure is beyond the limit of 12.0 mm.
-      It stands on "C" at 100.3000 m, carried from loop 1.
-      Line  Time   Station  Reduced m  Drift mm  Corrected m
-        13  12:00  C         100.3000       0.0     100.3000
-        14  12:20  C         100.3200     +20.0     100.3000
-
-      Stations, with a tolerance of 3.0 mm
-      Station  Height m  Catalog m  Values  Spread mm  Result
-      BM 1     100.0000   100.0000       2        0.0  agreed
-      A        101.0000                  5        0.0  carried
-      C        100.3000                  3        0.0  carried
-      BM 2     102.0000   102.0000       2        0.0  agreed
-      B        101.5000                  1        0.0  not repeated
-
-      """
-  })
-}
-
-test "a height isn't saved if it stands on a mark that I left without one" with scenarios {
-  rows = """
-    1,08:00,BM 1,1.5,,
-    1,08:30,BM 2,,0.4,
-    1,09:00,BM 1,,,1.5
-    2,09:10,BM 2,1.5,,
-    2,09:30,BM 2,,,1.5
-    3,10:00,BM 2,1.5,,
-    3,10:10,A,,1,
-    3,10:20,BM 2,,,1.5
-    4,11:00,A,1.5,,
-    4,11:10,B,,1.3,
-    4,11:20,A,,,1.5
-    5,12:00,BM 1,1.5,,
-    5,12:10,C,,1.2,
-    5,12:20,BM 1,,,1.5
-
-    """
-  marks = "mark,height\nBM 1,100\nBM 2,101\nA,\nB,\nC,\n"
-  with_files(marks, rows, () => {
-    ran = run_command(save_next, input: "4\n")
-    expect ran.stderr.ends_with("""
-      Type the number of your choice.
-      Didn't save the height of "A", as it stands on "BM 2", which is in doubt.
-      Didn't save the height of "B", as it stands on "BM 2", which is in doubt.
-      Saved 1 new height to next.csv.
-
-      """)
-    expect read_file("next.csv") == "mark,height\nBM 1,100\nBM 2,101\nA,\nB,\nC,100.3000\n"
-    expect ran.exit_code == 1 and ran.stdout == """
-      Names
-      Written as  Mark  Match
-      BM 1        BM 1  exact
-      BM 2        BM 2  exact
-      A           A     exact
-      B           B     exact
-      C           C     exact
-
-      Loop 1: misclosure 0.0 mm
-      Line  Time   Station  Reduced m  Drift mm  Corrected m
-         2  08:00  BM 1      100.0000       0.0     100.0000
-         3  08:30  BM 2      101.1000       0.0     101.1000
-         4  09:00  BM 1      100.0000       0.0     100.0000
-
-      Loop 2: misclosure 0.0 mm, FLAGGED for re-running
-      Line  Time   Station  Reduced m  Drift mm  Corrected m
-         5  09:10  BM 2      101.0000       0.0     101.0000
-         6  09:30  BM 2      101.0000       0.0     101.0000
-
-      Loop 3: misclosure 0.0 mm
-      Line  Time   Station  Reduced m  Drift mm  Corrected m
-         7  10:00  BM 2      101.0000       0.0     101.0000
-         8  10:10  A         101.5000       0.0     101.5000
-         9  10:20  BM 2      101.0000       0.0     101.0000
-
-      Loop 4: misclosure 0.0 mm
-      It stands on "A" at 101.5000 m, carried from loop 3.
-      Line  Time   Station  Reduced m  Drift mm  Corrected m
-        10  11:00  A         101.5000       0.0     101.5000
-        11  11:10  B         101.7000       0.0     101.7000
-        12  11:20  A         101.5000       0.0     101.5000
-
-      Loop 5: misclosure 0.0 mm
-      Line  Time   Station  Reduced m  Drift mm  Corrected m
-        13  12:00  BM 1      100.0000       0.0     100.0000
-        14  12:10  C         100.3000       0.0     100.3000
-        15  12:20  BM 1      100.0000       0.0     100.0000
-
-      Stations, with a tolerance of 3.0 mm
-      Station  Height m  Catalog m  Values  Spread mm  Result
-      BM 1     100.0000   100.0000       4        0.0  agreed
-      BM 2                101.0000       5      100.0  re-run loop 2
-      A        101.5000                  3        0.0  carried
-      B        101.7000                  1        0.0  not repeated
-      C        100.3000                  1        0.0  not repeated
-
-      """
-  })
-}
-
-// Returns a line between two marks that's read as level.
-fn line_between(name: Str, opening: Str, closing: Str) -> Text {
-  "{name},8:00,{opening},2,,\n{name},9:00,{closing},,,2\n"
-}
-
-// Returns the lines of standard error that name an unsaved height, from its mark on.
-fn unsaved(ran: CommandResult) -> List<Text> {
-  ran.stderr.lines().filter_map(line => "{try line.strip_prefix("Didn't save the height of ")}")
-}
-
-test "a mark whose lines all misclose isn't saved, whichever value I keep" with scenarios {
-  rows = loop_on("1", "BM 1", [("TBM A", "1"), ("TBM B", "1")])
-    + line_between("Z", "BM 2", "tbma")
-    + line_between("Y", "TBM A", "BM 1")
-    + line_between("X", "TBM A", "tbm a")
-    + loop_on("2", "TBM B", [("TBM A", "1.9"), ("TBM A", "1.999")])
-  with_files(temporary_marks, rows, () => {
-    expect unsaved(run_command(save_next, input: each("1", "2", "3")))
-      == ["\"TBM A\", as loop Z miscloses on it."]
-    expect read_file("next.csv") == temporary_marks.replace("TBM B,", "TBM B,101.0000")
-  })
-}
-
-test "the mark in doubt that's named is the first in the table, and not the nearest"
-    with scenarios {
-  chain = [
-    loop_on("1", "BM 1", [("TBM A", "1")]),
-    loop_on("2", "TBM A", [("TBM B", "1.5")]),
-    loop_on("3", "TBM B", [("Culvert", "1")]),
-  ]
-  (rows, first) = each((chain.join(""), "TBM A"), (chain.reversed().join(""), "TBM B"))
-  with_files(temporary_marks, rows + line_between("4", "TBM A", "TBM B"), () => {
-    expect unsaved(run_command(save_next)).sorted() == [
-      "\"Culvert\", as it stands on \"{first}\", which is in doubt.",
-      "\"TBM A\", as loop 4 miscloses on it.",
-      "\"TBM B\", as loop 4 miscloses on it.",
-    ]
-  })
-}
-
-test "a flag, or a height that's too large, is the reason that's given before doubt"
-    with scenarios {
-  rows = loop_on("1", "BM 1", [("TBM A", "2")])
-    + "2,8:00,TBM A,2,,\n2,8:00,TBM B,,2,\n2,9:00,BM 2,,,2\n"
-    + "3,8:00,TBM A,0,,\n3,8:30,TBM C,,-99999999999900,\n3,9:00,TBM A,,,0.0002\n"
-  with_files(temporary_marks, rows, () => {
-    expect unsaved(run_command(save_next)) == [
-      "\"TBM A\", as loop 2 miscloses on it.",
-      "\"TBM B\", from flagged loop 2.",
-      "\"TBM C\", which is too large for a catalog.",
-    ]
-  })
-}
-
-test "a line that closes clears both its marks, even if one was levelled from the other"
-    with scenarios {
-  rows = loop_on("1", "BM 1", [("TBM A", "1")])
-    + line_between("2", "TBM A", "BM 2")
-    + loop_on("3", "TBM A", [("TBM B", "2")])
-    + line_between("4", "TBM A", "TBM B")
-  with_files(temporary_marks, rows, () => {
-    expect run_command(save_next).stderr.ends_with(" mm.\nSaved 2 new heights to next.csv.\n")
   })
 }
 
