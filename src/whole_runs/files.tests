@@ -16,6 +16,19 @@ test "a file that's missing or wrong is named" with scenarios {
   })
 }
 
+test "a loop that passes midnight without dates is refused" with scenarios {
+  marks = "mark,height\nBM 1,100\n"
+  rows = """
+    1,23:50,BM 1,1.5,,
+    1,00:10,BM 1,,,1.5
+    """
+  with_files(marks, rows, () => {
+    ran = run_command("marks book")
+    expect ran.stderr.contains("book: line 3: the time is before the row above's")
+    expect ran.exit_code == 2 and ran.stdout == ""
+  })
+}
+
 // ## Quotes
 
 const open_quote = "a quote (\") is still open at the end of the line"

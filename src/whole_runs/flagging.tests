@@ -129,6 +129,77 @@ test "flagging all the loops flags each that visited the station, and no other" 
   })
 }
 
+test "a mean says which of its loops were flagged for another station" with scenarios {
+  marks = "mark,height\nBM 1,100\nA,\nB,\n"
+  rows = """
+    1,08:00,BM 1,2,,
+    1,08:30,A,,1,
+    1,09:00,BM 1,,,2
+    2,08:00,BM 1,2,,
+    2,08:30,A,,1,
+    2,08:30,B,,1.5,
+    2,09:00,BM 1,,,2
+    3,08:00,BM 1,2,,
+    3,08:30,B,,1.4995,
+    3,09:00,BM 1,,,2
+    4,08:00,BM 1,2,,
+    4,08:30,A,,0.9994,
+    4,09:00,BM 1,,,2
+    5,08:00,BM 1,2,,
+    5,08:30,A,,1,
+    5,09:00,BM 1,,,2
+    """
+  with_files(marks, rows, () => {
+    ran = run_command("marks book --tolerance 0.5", input: "7\n")
+    expect ran.stderr.contains("7  Flag all 4 loops for re-running")
+    expect ran.exit_code == 1 and ran.stdout == """
+      Names
+      Written as  Mark  Match
+      BM 1        BM 1  exact
+      A           A     exact
+      B           B     exact
+
+      Loop 1: misclosure 0.0 mm, FLAGGED for re-running
+      Line  Time   Station  Reduced m  Drift mm  Corrected m
+         2  08:00  BM 1      100.0000       0.0     100.0000
+         3  08:30  A         101.0000       0.0     101.0000
+         4  09:00  BM 1      100.0000       0.0     100.0000
+
+      Loop 2: misclosure 0.0 mm, FLAGGED for re-running
+      Line  Time   Station  Reduced m  Drift mm  Corrected m
+         5  08:00  BM 1      100.0000       0.0     100.0000
+         6  08:30  A         101.0000       0.0     101.0000
+         7  08:30  B         100.5000       0.0     100.5000
+         8  09:00  BM 1      100.0000       0.0     100.0000
+
+      Loop 3: misclosure 0.0 mm
+      Line  Time   Station  Reduced m  Drift mm  Corrected m
+         9  08:00  BM 1      100.0000       0.0     100.0000
+        10  08:30  B         100.5005       0.0     100.5005
+        11  09:00  BM 1      100.0000       0.0     100.0000
+
+      Loop 4: misclosure 0.0 mm, FLAGGED for re-running
+      Line  Time   Station  Reduced m  Drift mm  Corrected m
+        12  08:00  BM 1      100.0000       0.0     100.0000
+        13  08:30  A         101.0006       0.0     101.0006
+        14  09:00  BM 1      100.0000       0.0     100.0000
+
+      Loop 5: misclosure 0.0 mm, FLAGGED for re-running
+      Line  Time   Station  Reduced m  Drift mm  Corrected m
+        15  08:00  BM 1      100.0000       0.0     100.0000
+        16  08:30  A         101.0000       0.0     101.0000
+        17  09:00  BM 1      100.0000       0.0     100.0000
+
+      Stations, with a tolerance of 0.5 mm
+      Station  Height m  Catalog m  Values  Spread mm  Result
+      BM 1     100.0000   100.0000      10        0.0  agreed
+      A                                  4        0.6  re-run loops 1, 2, 4 and 1 more
+      B        100.5002                  2        0.5  agreed, from flagged loop 2
+
+      """
+  })
+}
+
 test "flagging a loop doesn't spare its other repeats their questions" with scenarios {
   with_files(usual_marks, two_loops, () => {
     ran = run_command("marks book -t 0.9", input: "4\n2\n")

@@ -53,6 +53,69 @@ test "a height that rests on a loop that I flagged isn't saved, however far back
   })
 }
 
+test "a loop that I flagged holds back what rests on it, and not another loop's heights"
+    with scenarios {
+  marks = "mark,height\nBM 1,100\nBM 2,102\nA,\nB,\nC,\nD,\n"
+  rows = """
+    1,08:00,BM 1,2,,
+    1,08:30,A,,1,
+    1,08:30,C,,1,
+    1,08:30,C,,1.1,
+    1,09:00,BM 1,,,2
+    2,08:00,A,2,,
+    2,08:30,B,,1.5,
+    2,09:00,A,,,2
+    3,08:00,BM 1,2,,
+    3,08:30,D,,2.5,
+    3,09:00,BM 1,,,2
+    """
+  with_files(marks, rows, () => {
+    ran = run_command(save_next, input: "3\n")
+    expect unsaved(ran) == ["\"A\", from flagged loop 1.", "\"B\", resting on flagged loop 1."]
+    expect read_file("next.csv") == marks.replace("D,", "D,99.5000")
+    expect ran.exit_code == 1 and ran.stdout == """
+      Names
+      Written as  Mark  Match
+      BM 1        BM 1  exact
+      A           A     exact
+      C           C     exact
+      B           B     exact
+      D           D     exact
+
+      Loop 1: misclosure 0.0 mm, FLAGGED for re-running
+      Line  Time   Station  Reduced m  Drift mm  Corrected m
+         2  08:00  BM 1      100.0000       0.0     100.0000
+         3  08:30  A         101.0000       0.0     101.0000
+         4  08:30  C         101.0000       0.0     101.0000
+         5  08:30  C         100.9000       0.0     100.9000
+         6  09:00  BM 1      100.0000       0.0     100.0000
+
+      Loop 2: misclosure 0.0 mm
+      It stands on "A" at 101.0000 m, carried from loop 1.
+      It rests on flagged loop 1.
+      Line  Time   Station  Reduced m  Drift mm  Corrected m
+         7  08:00  A         101.0000       0.0     101.0000
+         8  08:30  B         101.5000       0.0     101.5000
+         9  09:00  A         101.0000       0.0     101.0000
+
+      Loop 3: misclosure 0.0 mm
+      Line  Time   Station  Reduced m  Drift mm  Corrected m
+        10  08:00  BM 1      100.0000       0.0     100.0000
+        11  08:30  D          99.5000       0.0      99.5000
+        12  09:00  BM 1      100.0000       0.0     100.0000
+
+      Stations, with a tolerance of 3.0 mm
+      Station  Height m  Catalog m  Values  Spread mm  Result
+      BM 1     100.0000   100.0000       4        0.0  agreed
+      A        101.0000                  3        0.0  carried, from flagged loop 1
+      C                                  2      100.0  re-run loop 1
+      B        101.5000                  1        0.0  not repeated, resting on flagged loop 1
+      D         99.5000                  1        0.0  not repeated
+
+      """
+  })
+}
+
 test "a height that's carried from a re-run is saved, though a flagged loop sighted its mark too"
     with scenarios {
   rows = "1,8:00,BM 1,2,,\n1,8:00,TBM A,,1,\n1,9:00,BM 1,,,1\n"
@@ -359,6 +422,76 @@ test "a mark whose lines all misclose isn't saved, whichever value I keep" with 
   })
 }
 
+test "a line that miscloses between two carried marks puts both in doubt" with scenarios {
+  marks = "mark,height\nBM 1,100\nBM 2,102\nA,\nB,\nC,\n"
+  rows = """
+    3,08:00,B,2,,
+    3,08:30,C,,1,
+    3,09:00,B,,,2
+    2,08:00,A,2,,
+    2,08:30,B,,1.5,
+    2,09:00,A,,,2
+    1,08:00,BM 1,2,,
+    1,08:30,A,,1,
+    1,09:00,BM 1,,,2
+    4,10:00,A,2,,
+    4,11:00,B,,,1.4
+    """
+  with_files(marks, rows, () => {
+    ran = run_command(save_next)
+    expect unsaved(ran) == [
+      "\"B\", as loop 4 miscloses on it.",
+      "\"C\", as it stands on \"B\", which is in doubt.",
+      "\"A\", as loop 4 miscloses on it.",
+    ]
+    expect read_file("next.csv") == marks
+    expect ran.exit_code == 1 and ran.stdout == """
+      Names
+      Written as  Mark  Match
+      B           B     exact
+      C           C     exact
+      A           A     exact
+      BM 1        BM 1  exact
+
+      Loop 3: misclosure 0.0 mm
+      It stands on "B" at 101.5000 m, carried from loop 2.
+      Line  Time   Station  Reduced m  Drift mm  Corrected m
+         2  08:00  B         101.5000       0.0     101.5000
+         3  08:30  C         102.5000       0.0     102.5000
+         4  09:00  B         101.5000       0.0     101.5000
+
+      Loop 2: misclosure 0.0 mm
+      It stands on "A" at 101.0000 m, carried from loop 1.
+      Line  Time   Station  Reduced m  Drift mm  Corrected m
+         5  08:00  A         101.0000       0.0     101.0000
+         6  08:30  B         101.5000       0.0     101.5000
+         7  09:00  A         101.0000       0.0     101.0000
+
+      Loop 1: misclosure 0.0 mm
+      Line  Time   Station  Reduced m  Drift mm  Corrected m
+         8  08:00  BM 1      100.0000       0.0     100.0000
+         9  08:30  A         101.0000       0.0     101.0000
+        10  09:00  BM 1      100.0000       0.0     100.0000
+
+      Loop 4: misclosure +100.0 mm, FLAGGED for re-running
+      Its misclosure is beyond the limit of 12.0 mm.
+      It stands on "A" at 101.0000 m, carried from loop 1.
+      It stands on "B" at 101.5000 m, carried from loop 2.
+      Line  Time   Station  Reduced m  Drift mm  Corrected m
+        11  10:00  A         101.0000       0.0     101.0000
+        12  11:00  B         101.6000    +100.0     101.5000
+
+      Stations, with a tolerance of 3.0 mm
+      Station  Height m  Catalog m  Values  Spread mm  Result
+      B        101.5000                  4        0.0  carried
+      C        102.5000                  1        0.0  not repeated
+      A        101.0000                  4        0.0  carried
+      BM 1     100.0000   100.0000       2        0.0  agreed
+
+      """
+  })
+}
+
 test "the mark in doubt that's named is the first in the table, and not the nearest"
     with scenarios {
   chain = [
@@ -398,5 +531,69 @@ test "a line that closes clears both its marks, even if one was levelled from th
     + line_between("4", "TBM A", "TBM B")
   with_files(temporary_marks, rows, () => {
     expect run_command(save_next).stderr.ends_with(" mm.\nSaved 2 new heights to next.csv.\n")
+  })
+}
+
+test "a misread height is saved if a line closes on a mark that shares its error" with scenarios {
+  marks = "mark,height\nBM 1,100\nBM 2,102\nA,\nB,\nC,\n"
+  rows = """
+    1,08:00,BM 1,2,,
+    1,08:30,A,,0.9,
+    1,09:00,BM 1,,,2
+    2,10:00,A,2,,
+    2,11:00,BM 2,,,1
+    3,08:00,A,2,,
+    3,08:30,B,,1.5,
+    3,09:00,A,,,2
+    4,10:00,A,2,,
+    4,11:00,B,,,1.5
+    """
+  with_files(marks, rows, () => {
+    ran = run_command(save_next)
+    expect ran.stderr.ends_with(" mm.\nSaved 2 new heights to next.csv.\n")
+    expect read_file("next.csv") == marks.replace("A,\nB,", "A,101.1000\nB,101.6000")
+    expect ran.exit_code == 1 and ran.stdout == """
+      Names
+      Written as  Mark  Match
+      BM 1        BM 1  exact
+      A           A     exact
+      BM 2        BM 2  exact
+      B           B     exact
+
+      Loop 1: misclosure 0.0 mm
+      Line  Time   Station  Reduced m  Drift mm  Corrected m
+         2  08:00  BM 1      100.0000       0.0     100.0000
+         3  08:30  A         101.1000       0.0     101.1000
+         4  09:00  BM 1      100.0000       0.0     100.0000
+
+      Loop 2: misclosure +100.0 mm, FLAGGED for re-running
+      Its misclosure is beyond the limit of 12.0 mm.
+      It stands on "A" at 101.1000 m, carried from loop 1.
+      Line  Time   Station  Reduced m  Drift mm  Corrected m
+         5  10:00  A         101.1000       0.0     101.1000
+         6  11:00  BM 2      102.1000    +100.0     102.0000
+
+      Loop 3: misclosure 0.0 mm
+      It stands on "A" at 101.1000 m, carried from loop 1.
+      Line  Time   Station  Reduced m  Drift mm  Corrected m
+         7  08:00  A         101.1000       0.0     101.1000
+         8  08:30  B         101.6000       0.0     101.6000
+         9  09:00  A         101.1000       0.0     101.1000
+
+      Loop 4: misclosure 0.0 mm
+      It stands on "A" at 101.1000 m, carried from loop 1.
+      It stands on "B" at 101.6000 m, carried from loop 3.
+      Line  Time   Station  Reduced m  Drift mm  Corrected m
+        10  10:00  A         101.1000       0.0     101.1000
+        11  11:00  B         101.6000       0.0     101.6000
+
+      Stations, with a tolerance of 3.0 mm
+      Station  Height m  Catalog m  Values  Spread mm  Result
+      BM 1     100.0000   100.0000       2        0.0  agreed
+      A        101.1000                  5        0.0  carried
+      BM 2     102.0000   102.0000       1        0.0  not repeated
+      B        101.6000                  2        0.0  carried
+
+      """
   })
 }

@@ -29,6 +29,33 @@ test "another mark is picked from the list, or from a search" with scenarios {
   })
 }
 
+test "a mark that isn't on the list is only confirmed after a search" with scenarios {
+  marks = "mark,height\nBM 1,100\nBM 2,101\nBM 3,102\nBM 4,103\nBM 5,104\nMill Bridge,97.25\n"
+  rows = """
+    1,08:00,BM 6,1.5,,
+    1,09:00,BM 6,,,1.498
+    """
+  with_files(marks, rows, () => {
+    ran = run_command("marks book", input: "\n6\nMill Bridge\n/mill\n1\n")
+    expect ran.stderr.count(name_hint) == 5 and ran.stderr.contains("1  Mill Bridge (97.2500 m)")
+    expect ran.exit_code == 0 and ran.stdout == """
+      Names
+      Written as  Mark         Match
+      BM 6        Mill Bridge  confirmed
+
+      Loop 1: misclosure +2.0 mm
+      Line  Time   Station  Reduced m  Drift mm  Corrected m
+         2  08:00  BM 6       97.2500       0.0      97.2500
+         3  09:00  BM 6       97.2520      +2.0      97.2500
+
+      Stations, with a tolerance of 3.0 mm
+      Station      Height m  Catalog m  Values  Spread mm  Result
+      Mill Bridge   97.2500    97.2500       2        0.0  agreed
+
+      """
+  })
+}
+
 test "a name that's shortened and punctuated is offered its mark first, and so is a search"
     with scenarios {
   marks = "mark,height\nBenchmark 12,100\nTP 1,\nTP 2,\nTP 3,\nTP 4,\nTP 5,\n"
@@ -72,6 +99,34 @@ test "a mark that's punctuated is offered first for its name in full, and is sti
       Stations, with a tolerance of 3.0 mm
       Station  Height m  Catalog m  Values  Spread mm  Result
       BM-12A   100.0000   100.0000       2        0.0  agreed
+
+      """
+  })
+}
+
+test "a name that folds like two marks is asked about, even if it's spelled like one"
+    with scenarios {
+  marks = "mark,height\nBM 1 23,100\nBM 12 3,105\n"
+  rows = """
+    1,08:00,BM 1 23,1.5,,
+    1,09:00,BM 1 23,,,1.5
+    """
+  with_files(marks, rows, () => {
+    ran = run_command("marks book", input: "2\n")
+    expect ran.stderr.contains("2  BM 12 3 (105.0000 m)")
+    expect ran.exit_code == 0 and ran.stdout == """
+      Names
+      Written as  Mark     Match
+      BM 1 23     BM 12 3  confirmed
+
+      Loop 1: misclosure 0.0 mm
+      Line  Time   Station  Reduced m  Drift mm  Corrected m
+         2  08:00  BM 1 23   105.0000       0.0     105.0000
+         3  09:00  BM 1 23   105.0000       0.0     105.0000
+
+      Stations, with a tolerance of 3.0 mm
+      Station  Height m  Catalog m  Values  Spread mm  Result
+      BM 12 3  105.0000   105.0000       2        0.0  agreed
 
       """
   })

@@ -16,6 +16,43 @@ test "a line from one known mark to another is reduced from the one that it open
   })
 }
 
+test "drift is spread across midnight by the dates, to the second" with scenarios {
+  marks = "mark,height\nBM 1,100\nA,\nB,\n"
+  rows = """
+    1,2027-01-05 23:59:00,BM 1,1.5,,
+    1,2027-01-05 23:59:30,A,,0.5,
+    1,2027-01-06 00:00:00,,1.2,,0.9
+    1,2027-01-06 00:00:30,B,,1,
+    1,2027-01-06 00:01:00,BM 1,,,1.799
+    """
+  with_files(marks, rows, () => {
+    ran = run_command("marks book")
+    expect ran.stderr == ""
+    expect ran.exit_code == 0 and ran.stdout == """
+      Names
+      Written as  Mark  Match
+      BM 1        BM 1  exact
+      A           A     exact
+      B           B     exact
+
+      Loop 1: misclosure +1.0 mm
+      Line  Time                 Station  Reduced m  Drift mm  Corrected m
+         2  2027-01-05 23:59:00  BM 1      100.0000       0.0     100.0000
+         3  2027-01-05 23:59:30  A         101.0000      +0.2     100.9998
+         4  2027-01-06 00:00:00            100.6000      +0.5     100.5995
+         5  2027-01-06 00:00:30  B         100.8000      +0.8     100.7992
+         6  2027-01-06 00:01:00  BM 1      100.0010      +1.0     100.0000
+
+      Stations, with a tolerance of 3.0 mm
+      Station  Height m  Catalog m  Values  Spread mm  Result
+      BM 1     100.0000   100.0000       2        0.0  agreed
+      A        100.9998                  1        0.0  not repeated
+      B        100.7992                  1        0.0  not repeated
+
+      """
+  })
+}
+
 test "a loop with a check of unknown height isn't reduced, and the others are" with scenarios {
   with_files(usual_marks, "0,07:00,BM 12A,1,,\n0,07:30,Mill Bridge,,,1\n{plain_loop}", () => {
     ran = run_command("marks book")
