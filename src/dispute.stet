@@ -19,7 +19,7 @@ pub fn ask(values: [Value], gap: Str, tolerance: Tolerance) -> Decision {
 
   // The harm would be a known height being put down to a loop that only saw the same.
   claim if succeeds and result is :keep(kept) | :overrule(kept) {
-    kept.is_known() == is_known_height(kept, values)
+    kept.is_known() == equals_a_known_value(kept, values)
   }
 
   claim if succeeds and result is :rerun(loops) { loops.size > 0 }
@@ -84,7 +84,7 @@ pub spec fn contradicts_check(kept: Value, values: [Value], tolerance: Tolerance
     and not -tolerance.units <= kept.height.units - check.height.units <= tolerance.units
 }
 
-spec fn is_known_height(kept: Value, values: [Value]) -> Bool {
+spec fn equals_a_known_value(kept: Value, values: [Value]) -> Bool {
   values.any(one => one.is_known() and one.height == kept.height)
 }
 
@@ -106,7 +106,7 @@ fn keep_choices(values: [Value], tolerance: Tolerance) -> List<Choice> {
     choice.decision is :keep(kept) | :overrule(kept)
       and values.has(kept)
       and is_label_for(choice.label, choice.decision, values)
-      and kept.is_known() == is_known_height(kept, values)
+      and kept.is_known() == equals_a_known_value(kept, values)
       and (choice.decision is :overrule(_)) == contradicts_check(kept, values, tolerance)
   }
 
@@ -136,11 +136,11 @@ fn keep_label(kept: Value, equal: [Value]) -> Text {
     ""
   }
 
-  "Keep {kept.height} m{known}{sources(equal)}"
+  "Keep {kept.height} m{known}{loops_and_lines(equal)}"
 }
 
 // Returns the loops and lines that these values came from, in brackets, if any is from the book.
-fn sources(values: [Value]) -> Text {
+fn loops_and_lines(values: [Value]) -> Text {
   lines = values.filter_map(one => one.occupation.map(source => "{source.line}"))
   if lines.is_empty() { return "" }
   " ({display.numbered("loop", loops_of(values))}; {display.numbered("line", lines)})"

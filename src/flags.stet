@@ -12,7 +12,7 @@ pub fn flagged_loops(loops: [Levelled], findings: [Finding], limit: Tolerance) -
     == (not loops.any(levelled => miscloses(levelled, limit))
       and not findings.any(finding => finding.flags_any()))
 
-  var flagged = repeats.flagged_loops(findings)
+  var flagged = repeats.loops_flagged_by_choice(findings)
   for levelled in loops {
     if is_beyond_limit(levelled, limit) { flagged.add(levelled.run.name) }
   }
@@ -41,7 +41,7 @@ pub fn is_beyond_limit(levelled: Levelled, limit: Tolerance) -> Bool {
   levelled.outcome is :reduced(reduction) and reduction.misclosure.units.abs() > limit.units
 }
 
-// Tells the operator of each loop that's beyond the limit, so that they can doubt its values.
+// Tells the operator of each loop that's beyond the limit, so that they can distrust its values.
 pub fn warn_of_misclosures(loops: [Levelled], limit: Tolerance) {
   claim operator.say.calls.size == loops.count(levelled => miscloses(levelled, limit))
 

@@ -81,7 +81,7 @@ fn process(options: Options) -> Bool {
       and last flags.warn_of_misclosures(warned_of, warned_at) returned _
       and warned_of == reduced.loops
       and warned_at == misclosure
-      and is_levelled(reduced, known, settled, options)
+      and is_whole_book(reduced, known, settled, options)
       and last repeats.compare(values, limit) returned compared
       and values == survey.values_to_compare(reduced.loops, known, settled)
       and limit == tolerance
@@ -144,7 +144,7 @@ fn process(options: Options) -> Bool {
   (source, known) = load(options.catalog_file, text => (copy text, catalog.parse(text)))
   loops = load(options.book_file, text => book.parse(text))
   settled = names.settle(known, names.spellings(loops))
-  reduced = network.level(loops, known, settled, options.tolerance, options.misclosure)
+  reduced = network.level_book(loops, known, settled, options.tolerance, options.misclosure)
   levelled = reduced.loops
   flags.warn_of_misclosures(levelled, options.misclosure)
   values = survey.values_to_compare(levelled, known, settled)
@@ -152,7 +152,7 @@ fn process(options: Options) -> Bool {
   // These steps and the next show that each mark's known values are its catalog or carried height.
   prove every one in levelled { survey.is_anchored(one, known, settled, reduced.carried) }
   prove every one in values {
-    if one.is_known() { survey.is_known_height(one, known, reduced.carried) }
+    if one.is_known() { survey.is_at_its_marks_height(one, known, reduced.carried) }
   }
 
   findings = repeats.compare(values, options.tolerance)
@@ -190,7 +190,7 @@ fn process(options: Options) -> Bool {
 }
 
 // Whether these are all of the book's loops, levelled with the names that the operator settled.
-spec fn is_levelled(
+spec fn is_whole_book(
   reduced: Network,
   known: catalog.Catalog,
   settled: names.Names,
@@ -202,7 +202,7 @@ spec fn is_levelled(
     and last book.parse returned loops
     and identical(
       reduced,
-      network.level(loops, known, settled, options.tolerance, options.misclosure),
+      network.level_book(loops, known, settled, options.tolerance, options.misclosure),
     )
 }
 

@@ -31,7 +31,7 @@ pub spec fn rank(carried: Map<Station, Carried>, mark: Station) -> Int {
 }
 
 // A round only looks at the loops that the one before it freed, so a long chain takes linear time.
-pub fn level(
+pub fn level_book(
   runs: [Loop],
   known: Catalog,
   settled: Names,
@@ -42,7 +42,7 @@ pub fn level(
 
   none_yet = Map<Station, Carried>()
   var network = Network {
-    loops: runs.map(run => survey.level(run, known, settled, none_yet)),
+    loops: runs.map(run => survey.level_loop(run, known, settled, none_yet)),
     carried: none_yet,
   }
 
@@ -107,7 +107,7 @@ pub spec fn Network.is_sound(
 ) -> Bool {
   @loops.size == runs.size
     and (every at, run in runs { @loops[at].run == run })
-    and @is_levelled(known, settled)
+    and @uses_every_height(known, settled)
     and every mark, one in @carried {
       mark is :mark(_)
         and survey.height_in_catalog(mark, known) is none
@@ -119,7 +119,7 @@ pub spec fn Network.is_sound(
 
 // Whether each loop is levelled with all of the heights, so that none is left that could be
 // reduced.
-pub spec fn Network.is_levelled(self, known: Catalog, settled: Names) -> Bool {
+pub spec fn Network.uses_every_height(self, known: Catalog, settled: Names) -> Bool {
   every levelled in @loops { is_up_to_date(levelled, known, settled, @carried) }
 }
 
@@ -129,7 +129,7 @@ spec fn is_up_to_date(
   settled: Names,
   carried: Map<Station, Carried>,
 ) -> Bool {
-  survey.is_levelled(levelled, known, settled, carried)
+  survey.has_right_outcome(levelled, known, settled, carried)
     and survey.is_anchored(levelled, known, settled, carried)
     and survey.has_its_footing(levelled, known, settled)
 }
@@ -217,7 +217,8 @@ fn Network.carry(
   known: Catalog,
   settled: Names,
 ) -> List<Size> {
-  proved require @is_levelled(known, settled) and survey.height_of(mark, known, @carried) is none
+  proved require @uses_every_height(known, settled)
+    and survey.height_of(mark, known, @carried) is none
   proved require every at in held_up {
     at < @loops.size and survey.is_checked_on(@loops[at].run, mark, settled)
   }
@@ -230,7 +231,7 @@ fn Network.carry(
     one.occupation is some(source) and @loops.get(source.loop_at)?.outcome is some(:reduced(_))
   }
 
-  claim @is_levelled(known, settled)
+  claim @uses_every_height(known, settled)
   claim every other: Station {
     @carried.get(other) == if other == mark { some(old height) } else { (old @carried).get(other) }
   }
@@ -258,7 +259,7 @@ fn Network.carry(
 
     invariant every other in reduced { other < @loops.size }
 
-    @loops[at] = survey.level(@loops[at].run, known, settled, @carried)
+    @loops[at] = survey.level_loop(@loops[at].run, known, settled, @carried)
     if @loops[at].outcome is :reduced(_) { reduced.push(at) }
   }
 

@@ -132,7 +132,7 @@ pub fn Finding.height(self) -> Metres? {
 }
 
 // Returns the names of the loops that the operator flagged for re-running.
-pub fn flagged_loops(findings: [Finding]) -> Set<Text> {
+pub fn loops_flagged_by_choice(findings: [Finding]) -> Set<Text> {
   claim every name: Text {
     result.has(name) == any finding in findings { finding.flags(name) }
   }

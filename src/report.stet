@@ -303,7 +303,9 @@ pub spec fn is_under_flag(finding: Finding, reduced: Network, flagged: Set<Text>
   (any one in sights {
     one.occupation is some(source) and flagged.has(source.loop_name)
   })
-    or any other in 0..reduced.loops.size { resting.is_doubted_by(other, sights, reduced, flagged) }
+    or any other in 0..reduced.loops.size {
+      resting.rests_on_flagged(other, sights, reduced, flagged)
+    }
 }
 
 // Returns the sights that a station's height comes from. The catalog's height comes from none.
@@ -349,20 +351,25 @@ fn warning(sights: [Value], reduced: Network, flagged: Set<Text>, under_loops: [
   claim if is_from_flagged { result.starts_with(", from flagged ") }
   claim if not is_from_flagged {
     if any other in 0..reduced.loops.size {
-      resting.is_doubted_by(other, sights, reduced, flagged)
+      resting.rests_on_flagged(other, sights, reduced, flagged)
     } {
       any first, levelled in reduced.loops {
         result == ", resting on flagged loop {levelled.run.name}"
-          and resting.is_doubted_by(first, sights, reduced, flagged)
-          and every other in 0..first { not resting.is_doubted_by(other, sights, reduced, flagged) }
+          and resting.rests_on_flagged(first, sights, reduced, flagged)
+          and every other in 0..first {
+            not resting.rests_on_flagged(other, sights, reduced, flagged)
+          }
       }
     } else {
       result == ""
     }
   }
 
-  doubted = dispute.loops_of(sights).filter(name => flagged.has(name))
-  if not doubted.is_empty() { return ", from flagged {display.numbered("loop", doubted)}" }
+  flagged_sources = dispute.loops_of(sights).filter(name => flagged.has(name))
+  if not flagged_sources.is_empty() {
+    return ", from flagged {display.numbered("loop", flagged_sources)}"
+  }
+
   at = resting.under_values(sights, under_loops) else return ""
   ", resting on flagged loop {reduced.loops[at].run.name}"
 }

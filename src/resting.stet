@@ -89,10 +89,10 @@ spec fn is_first_under_loop(
   flagged: Set<Text>,
 ) -> Bool {
   (if first is some(at) {
-    is_flagged(at, reduced, flagged) and rests_on(reduced, levelled, at)
+    has_flag_at(at, reduced, flagged) and rests_on(reduced, levelled, at)
   })
     and every other in 0..reduced.loops.size {
-      if is_flagged(other, reduced, flagged) and rests_on(reduced, levelled, other) {
+      if has_flag_at(other, reduced, flagged) and rests_on(reduced, levelled, other) {
         first is some(at) and at <= other
       }
     }
@@ -132,7 +132,7 @@ spec fn is_no_later(least: Size?, label: Size?) -> Bool {
   if label is some(other) { least is some(one) and one <= other } else { true }
 }
 
-spec fn is_flagged(at: Int, reduced: Network, flagged: Set<Text>) -> Bool {
+spec fn has_flag_at(at: Int, reduced: Network, flagged: Set<Text>) -> Bool {
   reduced.loops.get(at) is some(levelled) and flagged.has(levelled.run.name)
 }
 
@@ -179,13 +179,13 @@ fn under_mark(
 }
 
 // Whether the loop at `other` is flagged, and the loop of one of these values rests on it.
-pub spec fn is_doubted_by(
+pub spec fn rests_on_flagged(
   other: Int,
   values: [Value],
   reduced: Network,
   flagged: Set<Text>,
 ) -> Bool {
-  is_flagged(other, reduced, flagged) and any one in values {
+  has_flag_at(other, reduced, flagged) and any one in values {
     one.occupation is some(source)
       and reduced.loops.get(source.loop_at) is some(levelled)
       and rests_on(reduced, levelled, other)

@@ -10,7 +10,7 @@ pub data Mistake { line: Int, message: Text }
 pub type Row { pub readonly line: Int, cells: List<Text>, columns: [Str] }
 
 pub fn Row.text(self, column: Str) -> Text {
-  @cells[@columns.find(column) else panic("only the columns given to `read` are asked for")]
+  @cells[@columns.find(column) else panic("only the columns given to `read_rows` are asked for")]
 }
 
 // Returns none if the cell is empty.

@@ -17,13 +17,13 @@ pub data Levelled { run: Loop, outcome: Outcome, stands_on: List<Station> = [] }
 // The height of a mark that the catalog has none for, and the values that it's the mean of.
 pub data Carried { height: Level, values: List<Value> }
 
-pub fn level(
+pub fn level_loop(
   run: Loop,
   known: Catalog,
   settled: Names,
   carried: Map<Station, Carried>,
 ) -> Levelled {
-  claim result.run == run and is_levelled(result, known, settled, carried)
+  claim result.run == run and has_right_outcome(result, known, settled, carried)
   claim has_its_footing(result, known, settled)
 
   // The harm would be a check that comes out at any height but its own mark's.
@@ -40,7 +40,7 @@ pub fn level(
 }
 
 // Whether a loop was reduced between its checks' heights, or else has a true reason why not.
-pub spec fn is_levelled(
+pub spec fn has_right_outcome(
   levelled: Levelled,
   known: Catalog,
   settled: Names,
@@ -175,7 +175,7 @@ pub fn values_to_compare(loops: [Levelled], known: Catalog, settled: Names) -> L
   claim every carried: Map<Station, Carried> {
     if every levelled in loops { is_anchored(levelled, known, settled, carried) } {
       every one in result {
-        if one.is_known() { is_known_height(one, known, carried) }
+        if one.is_known() { is_at_its_marks_height(one, known, carried) }
       }
     }
   }
@@ -369,6 +369,10 @@ spec fn is_catalog_value(one: Value, known: Catalog) -> Bool {
     and one.height.units == height.units
 }
 
-pub spec fn is_known_height(one: Value, known: Catalog, carried: Map<Station, Carried>) -> Bool {
+pub spec fn is_at_its_marks_height(
+  one: Value,
+  known: Catalog,
+  carried: Map<Station, Carried>,
+) -> Bool {
   height_of(one.station, known, carried) is some(height) and one.height.units == height.units
 }
