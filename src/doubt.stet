@@ -4,7 +4,6 @@ import ./lengths { Tolerance }
 import ./names { Names }
 import ./network { Network }
 import ./repeats { Finding }
-import ./report
 import ./resting
 import ./survey { Levelled, Station, Value }
 
@@ -30,7 +29,7 @@ pub fn reasons(
   under_loops = resting.least_under(reduced, at_checks)
   findings.map(finding => {
     if failed.get(finding.values[0].station) is some(line) { return some(Reason.misclosed(line)) }
-    sights = report.sources(finding, reduced.carried)
+    sights = finding.sources(reduced.carried)
     resting.least_behind(sights, reduced, at_checks, under_loops).map(row => Reason.stands_on(row))
   })
 }
@@ -45,12 +44,7 @@ pub spec fn is_doubtful(
 ) -> Bool {
   is_in_doubt(finding, reduced, settled, limit) or any other in findings {
     is_in_doubt(other, reduced, settled, limit)
-      and stands_on(
-        report.sources(finding, reduced.carried),
-        other.values[0].station,
-        reduced,
-        settled,
-      )
+      and stands_on(finding.sources(reduced.carried), other.values[0].station, reduced, settled)
   }
 }
 

@@ -2,7 +2,7 @@
 import ./display
 import ./dispute { Decision }
 import ./lengths { Metres, Tolerance }
-import ./survey { Station, Value }
+import ./survey { Carried, Station, Value }
 
 pub type Verdict = agreed | decided(Decision)
 
@@ -131,6 +131,39 @@ pub fn Finding.height(self) -> Metres? {
   }
 }
 
+// Returns the sights that the station's height comes from. The catalog's height comes from none.
+pub fn Finding.sources(self, carried: Map<Station, Carried>) -> List<Value> {
+  claim match @verdict {
+    :agreed => if @values.first_where(one => one.is_known()) is some(known) {
+      is_source_of(result, known, carried)
+    } else {
+      result == @values
+    }
+    :decided(:keep(kept) | :overrule(kept)) => is_source_of(result, kept, carried)
+    :decided(:rerun(_)) => result.is_empty()
+  }
+
+  chosen: List<Value> = match @verdict {
+    :agreed => basis(@values)
+    :decided(:keep(kept) | :overrule(kept)) => [kept]
+    :decided(:rerun(_)) => []
+  }
+
+  if chosen is [only] and only.is_known() {
+    return if only.is_carried() { carried[only.station].values } else { [] }
+  }
+
+  chosen
+}
+
+spec fn is_source_of(sights: [Value], kept: Value, carried: Map<Station, Carried>) -> Bool {
+  match kept.occupation?.role {
+    some(:sight) => sights == [kept]
+    some(:carried_check) => carried.get(kept.station) is some(one) and sights == one.values
+    some(:catalog_check) | none => sights.size == 0
+  }
+}
+
 // Returns the names of the loops that the operator flagged for re-running.
 pub fn loops_flagged_by_choice(findings: [Finding]) -> Set<Text> {
   claim every name: Text {
@@ -201,7 +234,7 @@ pub spec fn disagree(a: Value, b: Value, tolerance: Tolerance) -> Bool {
 
 // Returns the values that make a station's height when all of them agree. A mark stays at its known
 // height.
-pub fn basis(values: [Value]) -> List<Value> {
+fn basis(values: [Value]) -> List<Value> {
   if values.first_where(one => one.is_known()) is some(known) { [known] } else { values }
 }
 

@@ -235,7 +235,7 @@ fn stations_section(
       rows.get(at + 1) is some([_, _, _, _, _, shown])
         and shown
           == result_of(finding)
-            + warning(sources(finding, reduced.carried), reduced, flagged, under_loops)
+            + warning(finding.sources(reduced.carried), reduced, flagged, under_loops)
     }
   }
 
@@ -294,51 +294,18 @@ pub fn flag_note(
   proved require resting.are_first_flagged(under_loops, reduced, flagged)
   claim (result != "") == is_under_flag(finding, reduced, flagged)
 
-  warning(sources(finding, reduced.carried), reduced, flagged, under_loops)
+  warning(finding.sources(reduced.carried), reduced, flagged, under_loops)
 }
 
 // Whether a station's height comes from a flagged loop, or from one that rests on a flagged loop.
 pub spec fn is_under_flag(finding: Finding, reduced: Network, flagged: Set<Text>) -> Bool {
-  sights = sources(finding, reduced.carried)
+  sights = finding.sources(reduced.carried)
   (any one in sights {
     one.occupation is some(source) and flagged.has(source.loop_name)
   })
     or any other in 0..reduced.loops.size {
       resting.rests_on_flagged(other, sights, reduced, flagged)
     }
-}
-
-// Returns the sights that a station's height comes from. The catalog's height comes from none.
-pub fn sources(finding: Finding, carried: Map<Station, Carried>) -> List<Value> {
-  claim match finding.verdict {
-    :agreed => if finding.values.first_where(one => one.is_known()) is some(known) {
-      is_source_of(result, known, carried)
-    } else {
-      result == finding.values
-    }
-    :decided(:keep(kept) | :overrule(kept)) => is_source_of(result, kept, carried)
-    :decided(:rerun(_)) => result.is_empty()
-  }
-
-  basis: List<Value> = match finding.verdict {
-    :agreed => repeats.basis(finding.values)
-    :decided(:keep(kept) | :overrule(kept)) => [kept]
-    :decided(:rerun(_)) => []
-  }
-
-  if basis is [only] and only.is_known() {
-    return if only.is_carried() { carried[only.station].values } else { [] }
-  }
-
-  basis
-}
-
-spec fn is_source_of(sights: [Value], kept: Value, carried: Map<Station, Carried>) -> Bool {
-  match kept.occupation?.role {
-    some(:sight) => sights == [kept]
-    some(:carried_check) => carried.get(kept.station) is some(one) and sights == one.values
-    some(:catalog_check) | none => sights.size == 0
-  }
 }
 
 // Says so if a height comes from a loop that's flagged, or else from one that rests on such a loop.
