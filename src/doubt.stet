@@ -5,6 +5,7 @@ import ./names { Names }
 import ./network { Network }
 import ./repeats { Finding }
 import ./resting
+import ./results { Results }
 import ./survey { Levelled, Station, Value }
 
 // Why a height can't be trusted. It holds the position of a line in the book, or of a mark in the
@@ -12,45 +13,38 @@ import ./survey { Levelled, Station, Value }
 pub type Reason = misclosed(Size) | stands_on(Size)
 
 // Returns the reason for each finding, if it has one.
-pub fn reasons(
-  findings: [Finding],
-  reduced: Network,
-  settled: Names,
-  limit: Tolerance,
-) -> List<Reason?> {
-  claim result.size == findings.size and every at, finding in findings {
-    if finding.height() is not none {
-      (result[at] is not none) == is_doubtful(finding, findings, reduced, settled, limit)
-    }
+pub fn reasons(results: Results) -> List<Reason?> {
+  claim result.size == results.findings.size and every at, finding in results.findings {
+    if finding.height() is not none { (result[at] is not none) == is_doubtful(finding, results) }
   }
 
-  failed = failed_lines(reduced, settled, limit)
-  at_checks = first_doubted_checks(findings, failed, reduced, settled)
-  under_loops = resting.least_under(reduced, at_checks)
-  findings.map(finding => {
+  network = results.network
+  failed = failed_lines(network, results.settled, results.limit)
+  at_checks = first_doubted_checks(results.findings, failed, network, results.settled)
+  under_loops = resting.least_under(network, at_checks)
+  results.findings.map(finding => {
     if failed.get(finding.values[0].station) is some(line) { return some(Reason.misclosed(line)) }
-    sights = finding.sources(reduced.carried)
-    resting.least_behind(sights, reduced, at_checks, under_loops).map(row => Reason.stands_on(row))
+    sights = finding.sources(network.carried)
+    resting.least_behind(sights, network, at_checks, under_loops).map(row => Reason.stands_on(row))
   })
 }
 
 // Whether a station is in doubt, or its height stands on one that is.
-pub spec fn is_doubtful(
-  finding: Finding,
-  findings: [Finding],
-  reduced: Network,
-  settled: Names,
-  limit: Tolerance,
-) -> Bool {
-  is_in_doubt(finding, reduced, settled, limit) or any other in findings {
-    is_in_doubt(other, reduced, settled, limit)
-      and stands_on(finding.sources(reduced.carried), other.values[0].station, reduced, settled)
+pub spec fn is_doubtful(finding: Finding, results: Results) -> Bool {
+  is_in_doubt(finding, results) or any other in results.findings {
+    is_in_doubt(other, results)
+      and stands_on(
+        finding.sources(results.network.carried),
+        other.values[0].station,
+        results.network,
+        results.settled,
+      )
   }
 }
 
-spec fn is_in_doubt(finding: Finding, reduced: Network, settled: Names, limit: Tolerance) -> Bool {
+spec fn is_in_doubt(finding: Finding, results: Results) -> Bool {
   finding.verdict is :decided(:rerun(_))
-    or fails_its_lines(finding.values[0].station, reduced, settled, limit)
+    or fails_its_lines(finding.values[0].station, results.network, results.settled, results.limit)
 }
 
 // Whether a mark's carried height has lines checked on it, and they're all beyond the limit.

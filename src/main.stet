@@ -12,6 +12,7 @@ import ./network { Network }
 import ./operator { NoAnswer }
 import ./repeats
 import ./report
+import ./results { Results }
 import ./saving
 import ./sheet { Mistake }
 import ./survey
@@ -75,40 +76,41 @@ fn process(options: Options) -> Bool {
       and identical(written, names.spellings(loops))
   }
 
-  claim before report.render(known, settled, reduced, findings, tolerance, misclosure) {
-    tolerance == options.tolerance
-      and misclosure == options.misclosure
+  claim before report.render(results) {
+    results.tolerance == options.tolerance
+      and results.limit == options.misclosure
       and last flags.warn_of_misclosures(warned_of, warned_at) returned _
-      and warned_of == reduced.loops
-      and warned_at == misclosure
-      and is_whole_book(reduced, known, settled, options)
-      and last repeats.compare(values, limit) returned compared
-      and values == survey.values_to_compare(reduced.loops, known, settled)
-      and limit == tolerance
-      and compared == findings
+      and warned_of == results.network.loops
+      and warned_at == results.limit
+      and is_whole_book(results.network, results.catalog, results.settled, options)
+      and last repeats.compare(values, tolerance) returned compared
+      and values
+        == survey.values_to_compare(results.network.loops, results.catalog, results.settled)
+      and tolerance == results.tolerance
+      and compared == results.findings
   }
 
   // The harm would be a mark that loses its catalog height when the operator wasn't asked, or loops
   // that stand unflagged on a height that the operator rejected.
-  claim before report.render(known, _, _, findings, tolerance, _) {
-    every finding in findings {
-      if survey.height_in_catalog(finding.values[0].station, known) is some(listed) {
+  claim before report.render(results) {
+    every finding in results.findings {
+      if survey.height_in_catalog(finding.values[0].station, results.catalog) is some(listed) {
         finding.values.any(one => one.height.units == listed.units)
           and (finding.verdict is :decided(_)
             or finding.height() is some(height) and height.units == listed.units)
-          and overrules_when_far(finding, listed, tolerance)
+          and overrules_when_far(finding, listed, results.tolerance)
       }
     }
   }
 
   // The same harms, for a carried height that a reduced loop was checked on.
-  claim before report.render(_, _, reduced, findings, tolerance, _) {
-    every finding in findings {
+  claim before report.render(results) {
+    every finding in results.findings {
       if finding.values.any(one => one.is_check())
-          and reduced.carried.get(finding.values[0].station) is some(carried) {
+          and results.network.carried.get(finding.values[0].station) is some(carried) {
         (finding.verdict is :decided(_)
             or finding.height() is some(height) and height.units == carried.height.units)
-          and overrules_when_far(finding, carried.height, tolerance)
+          and overrules_when_far(finding, carried.height, results.tolerance)
       }
     }
   }
@@ -122,22 +124,19 @@ fn process(options: Options) -> Bool {
     (saving.save returned _) == (options.save_catalog is not none)
   }
 
-  claim before saving.save(_, _, known, settled, reduced, findings, limit) {
+  claim before saving.save(_, _, results) {
     options.save_catalog is not none
       and io.write_stdout returned _
-      and last report.render(marks, matches, levelled, found, _, misclosure) returned _
-      and identical(marks, known)
-      and identical(matches, settled)
-      and identical(levelled, reduced)
-      and found == findings
-      and misclosure == limit
+      and last report.render(reported) returned _
+      and identical(reported, results)
   }
 
   claim if succeeds {
-    last report.render(_, _, reduced, findings, _, limit) returned _
+    last report.render(reported) returned _
       and result
-        == (reduced.loops.all(one => one.outcome is :reduced(_) and not flags.miscloses(one, limit))
-          and not findings.any(one => one.verdict is :decided(:rerun(_) | :overrule(_))))
+        == (reported.network.loops.all(
+          one => one.outcome is :reduced(_) and not flags.miscloses(one, reported.limit)
+        ) and not reported.findings.any(one => one.verdict is :decided(:rerun(_) | :overrule(_))))
   }
 
   if options.save_catalog is some(file) { refuse_if_taken(file) }
@@ -174,19 +173,19 @@ fn process(options: Options) -> Bool {
     }
   }
 
-  page = report.render(known, settled, reduced, findings, options.tolerance, options.misclosure)
+  results = Results(known, settled, reduced, findings, options.tolerance, options.misclosure)
+  page = report.render(results)
   io.write_stdout(page) catch e {
     fail Failure.lost_output("the report is incomplete: {e.unquoted()}")
   }
 
   if options.save_catalog is some(file) {
-    saving.save(file, source, known, settled, reduced, findings, options.misclosure) catch e {
+    saving.save(file, source, results) catch e {
       fail Failure.lost_output("the catalog wasn't saved: {e.unquoted()}")
     }
   }
 
-  levelled.all(one => one.outcome is :reduced(_))
-    and flags.flagged_loops(levelled, findings, options.misclosure).is_empty()
+  results.is_finished()
 }
 
 // Whether these are all of the book's loops, levelled with the names that the operator settled.

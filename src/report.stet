@@ -8,66 +8,46 @@ import ./drift { Reduction }
 import ./flags
 import ./lengths { Tolerance }
 import ./names { Names }
-import ./network { Network }
 import ./repeats { Finding }
-import ./resting
+import ./results { Results }
 import ./survey { Carried, Levelled, Obstacle, Station, Value }
 
-pub fn render(
-  known: Catalog,
-  settled: Names,
-  reduced: Network,
-  findings: [Finding],
-  tolerance: Tolerance,
-  limit: Tolerance,
-) -> Text {
+pub fn render(results: Results) -> Text {
   // Each section is made from the results that were given, and each loop has one, in order.
-  claim before names_section(marks, matches) {
-    identical(marks, known) and identical(matches, settled)
+  claim before names_section(catalog, settled) {
+    identical(catalog, results.catalog) and identical(settled, results.settled)
   }
 
-  claim loop_section.calls.size == reduced.loops.size
-  claim before loop_section(levelled, shown, reasons, _, _) {
-    reduced.loops.get(loop_section.calls.size) == levelled
-      and shown == flags.flagged_loops(reduced.loops, findings, limit)
+  claim loop_section.calls.size == results.network.loops.size
+  claim before loop_section(levelled, flagged, reasons, _, _) {
+    results.network.loops.get(loop_section.calls.size) == levelled
+      and flagged == results.flagged
       and reasons
-        == limit_reason(levelled, limit)
-          + check_reasons(levelled.run, known, settled, repeats.overruled_marks(findings))
-          + origins_of(levelled, origin_lines(reduced.carried))
+        == limit_reason(levelled, results.limit)
+          + check_reasons(levelled.run, results, repeats.overruled_marks(results.findings))
+          + origins_of(levelled, origin_lines(results.network.carried))
           + resting_line(
-            resting.first_flagged(reduced, shown)[loop_section.calls.size],
-            reduced.loops,
+            results.first_flagged_under(loop_section.calls.size),
+            results.network.loops,
           )
   }
 
-  claim findings.is_empty() or stations_section called
-  claim before stations_section(marks, levelled, found, shown, under, given) {
-    identical(levelled, reduced)
-      and identical(marks, known)
-      and found == findings
-      and shown == flags.flagged_loops(reduced.loops, findings, limit)
-      and under == resting.first_flagged(reduced, shown)
-      and given == tolerance
-  }
+  claim results.findings.is_empty() or stations_section called
+  claim before stations_section(shown) { identical(shown, results) }
 
-  flagged = flags.flagged_loops(reduced.loops, findings, limit)
-  overruled = repeats.overruled_marks(findings)
-  compared = Set.of(findings.map(finding => finding.values[0].station))
-  origins = origin_lines(reduced.carried)
-  under_loops = resting.first_flagged(reduced, flagged)
-  var sections: List<Text> = [names_section(known, settled)]
-  for at, levelled in reduced.loops {
-    reasons = limit_reason(levelled, limit)
-      + check_reasons(levelled.run, known, settled, overruled)
+  overruled = repeats.overruled_marks(results.findings)
+  compared = Set.of(results.findings.map(finding => finding.values[0].station))
+  origins = origin_lines(results.network.carried)
+  var sections: List<Text> = [names_section(results.catalog, results.settled)]
+  for at, levelled in results.network.loops {
+    reasons = limit_reason(levelled, results.limit)
+      + check_reasons(levelled.run, results, overruled)
       + origins_of(levelled, origins)
-      + resting_line(under_loops[at], reduced.loops)
-    sections.push(loop_section(levelled, flagged, reasons, settled, compared))
+      + resting_line(results.first_flagged_under(at), results.network.loops)
+    sections.push(loop_section(levelled, results.flagged, reasons, results.settled, compared))
   }
 
-  if not findings.is_empty() {
-    sections.push(stations_section(known, reduced, findings, flagged, under_loops, tolerance))
-  }
-
+  if not results.findings.is_empty() { sections.push(stations_section(results)) }
   sections.join("\n")
 }
 
@@ -147,11 +127,11 @@ fn limit_reason(levelled: Levelled, limit: Tolerance) -> Text {
   }
 }
 
-fn check_reasons(run: Loop, known: Catalog, settled: Names, overruled: Set<Station>) -> Text {
-  survey.checked_marks(run, settled)
+fn check_reasons(run: Loop, results: Results, overruled: Set<Station>) -> Text {
+  survey.checked_marks(run, results.settled)
     .filter(at => overruled.has(:mark(at)))
     .map(at => {
-      mark = known.marks[at]
+      mark = results.catalog.marks[at]
       kind = if mark.height is none { "carried" } else { "catalog" }
       display.line("It was checked on \"{mark.name}\", whose {kind} height wasn't kept.")
     })
@@ -221,26 +201,20 @@ fn loop_table(levelled: Levelled, reduction: Reduction) -> Text {
   unicode.format_table(rows, [:right, :left, :left, :right, :right, :right])
 }
 
-fn stations_section(
-  known: Catalog,
-  reduced: Network,
-  findings: [Finding],
-  flagged: Set<Text>,
-  under_loops: [Size?],
-  tolerance: Tolerance,
-) -> Text {
-  proved require resting.are_first_flagged(under_loops, reduced, flagged)
+fn stations_section(results: Results) -> Text {
   claim before unicode.format_table(rows, _) {
-    every at, finding in findings {
+    every at, finding in results.findings {
       rows.get(at + 1) is some([_, _, _, _, _, shown])
-        and shown
-          == result_of(finding)
-            + warning(finding.sources(reduced.carried), reduced, flagged, under_loops)
+        and if results.flag_note(finding) is some(note) {
+          shown == "{result_of(finding)}, {note.words()}"
+        } else {
+          shown == result_of(finding)
+        }
     }
   }
 
   claim before unicode.format_table(rows, _) {
-    rows.size == findings.size + 1 and every at, finding in findings {
+    rows.size == results.findings.size + 1 and every at, finding in results.findings {
       rows[at + 1] is [station, shown, ..]
         and station == match finding.values[0].station {
           :mark(_) => finding.values[0].name
@@ -253,20 +227,21 @@ fn stations_section(
   var rows: List<List<Text>> = [
     ["Station", "Height m", "Catalog m", "Values", "Spread mm", "Result"],
   ]
-  for finding in findings {
+  for finding in results.findings {
     first = finding.values[0]
-    mark = if first.station is :mark(index) { some(known.marks[index]) } else { none }
+    mark = if first.station is :mark(index) { some(results.catalog.marks[index]) } else { none }
+    outcome = result_of(finding)
     rows.push([
       if mark is none { "{first.name} (skipped)" } else { first.name },
       if finding.height() is some(height) { "{height}" } else { "" },
       if mark?.height is some(height) { "{height}" } else { "" },
       "{finding.values.size}",
       display.millimetres(repeats.spread(finding.values)),
-      result_of(finding) + flag_note(finding, reduced, flagged, under_loops),
+      if results.flag_note(finding) is some(note) { "{outcome}, {note.words()}" } else { outcome },
     ])
   }
 
-  "Stations, with a tolerance of {tolerance} mm\n"
+  "Stations, with a tolerance of {results.tolerance} mm\n"
     + unicode.format_table(rows, [:left, :right, :right, :right, :right])
 }
 
@@ -282,61 +257,4 @@ fn result_of(finding: Finding) -> Text {
 fn describe_kept(kept: Value) -> Text {
   source = kept.occupation else return "kept the catalog's height"
   if kept.is_carried() { "kept the carried height" } else { "kept line {source.line}" }
-}
-
-// Returns what a station's Result says of flagged loops, which is nothing if its height is sound.
-pub fn flag_note(
-  finding: Finding,
-  reduced: Network,
-  flagged: Set<Text>,
-  under_loops: [Size?],
-) -> Text {
-  proved require resting.are_first_flagged(under_loops, reduced, flagged)
-  claim (result != "") == is_under_flag(finding, reduced, flagged)
-
-  warning(finding.sources(reduced.carried), reduced, flagged, under_loops)
-}
-
-// Whether a station's height comes from a flagged loop, or from one that rests on a flagged loop.
-pub spec fn is_under_flag(finding: Finding, reduced: Network, flagged: Set<Text>) -> Bool {
-  sights = finding.sources(reduced.carried)
-  (any one in sights {
-    one.occupation is some(source) and flagged.has(source.loop_name)
-  })
-    or any other in 0..reduced.loops.size {
-      resting.rests_on_flagged(other, sights, reduced, flagged)
-    }
-}
-
-// Says so if a height comes from a loop that's flagged, or else from one that rests on such a loop.
-fn warning(sights: [Value], reduced: Network, flagged: Set<Text>, under_loops: [Size?]) -> Text {
-  proved require resting.are_first_flagged(under_loops, reduced, flagged)
-  spec is_from_flagged = any one in sights {
-    one.occupation is some(source) and flagged.has(source.loop_name)
-  }
-
-  claim if is_from_flagged { result.starts_with(", from flagged ") }
-  claim if not is_from_flagged {
-    if any other in 0..reduced.loops.size {
-      resting.rests_on_flagged(other, sights, reduced, flagged)
-    } {
-      any first, levelled in reduced.loops {
-        result == ", resting on flagged loop {levelled.run.name}"
-          and resting.rests_on_flagged(first, sights, reduced, flagged)
-          and every other in 0..first {
-            not resting.rests_on_flagged(other, sights, reduced, flagged)
-          }
-      }
-    } else {
-      result == ""
-    }
-  }
-
-  flagged_sources = dispute.loops_of(sights).filter(name => flagged.has(name))
-  if not flagged_sources.is_empty() {
-    return ", from flagged {display.numbered("loop", flagged_sources)}"
-  }
-
-  at = resting.under_values(sights, under_loops) else return ""
-  ", resting on flagged loop {reduced.loops[at].run.name}"
 }
