@@ -6,7 +6,14 @@ import ./doubt
 import ./lengths { Level }
 import ./operator
 import ./repeats { Finding }
-import ./results { Results }
+import ./results { FlagNote, Results }
+
+// The new heights, and those that are left out, in the order of the Stations table. A mark is given
+// by its position in the catalog.
+data Selection { heights: Map<Size, Level>, held_back: List<(Size, Reason)> }
+
+// Why a height is left out. If several apply, the first of them is given.
+type Reason = flagged(FlagNote) | too_large | doubtful(doubt.Reason)
 
 // `source` is the text that the catalog was read from.
 pub fn save(file: cli.File, source: Str, results: Results) {
@@ -39,7 +46,12 @@ pub fn save(file: cli.File, source: Str, results: Results) {
     }
   }
 
-  heights = new_heights(results)
+  Selection { heights, held_back } = select_heights(results)
+  for (at, reason) in held_back {
+    name = results.catalog.marks[at].name
+    operator.say("Didn't save the height of \"{name}\", {explain(reason, results)}.")
+  }
+
   text = catalog.with_heights(source, heights) catch _ { panic("the catalog has been read") }
 
   // A slip here would spoil every later book, so the copy is read back as the next run would read
@@ -72,10 +84,10 @@ fn filled_marks(known: Catalog, heights: Map<Size, Level>) -> List<Mark> {
   })
 }
 
-// Returns the heights to save, by their marks' positions in the catalog. One with a flag or a doubt
-// on it is left out, since the next run would take it as good.
-fn new_heights(results: Results) -> Map<Size, Level> {
-  claim every at, height in result {
+// Picks the heights to save. One with a flag or a doubt on it is left out, since the next run would
+// take it as good.
+fn select_heights(results: Results) -> Selection {
+  claim every at, height in result.heights {
     at < results.catalog.marks.size
       and results.catalog.marks[at].height is none
       and any finding in results.findings { gives(finding, at, height, results) }
@@ -84,38 +96,42 @@ fn new_heights(results: Results) -> Map<Size, Level> {
   claim every finding in results.findings {
     every at, mark in results.catalog.marks {
       every height: Level {
-        if mark.height is none and gives(finding, at, height, results) { result.has(at) }
+        if mark.height is none and gives(finding, at, height, results) { result.heights.has(at) }
       }
     }
   }
 
   doubts = doubt.reasons(results)
-  var heights = Map<Size, Level>()
+  var heights = Map<Size, Level>(), held_back = List<(Size, Reason)>()
   for row, finding in results.findings {
     :mark(at) = finding.values[0].station else continue
     height = finding.height() else continue
-    mark = results.catalog.marks[at]
-    if mark.height is not none { continue }
-    unsaved = "Didn't save the height of \"{mark.name}\""
+    if results.catalog.marks[at].height is not none { continue }
     if results.flag_note(finding) is some(note) {
-      operator.say("{unsaved}, {note.words()}.")
+      held_back.push((at, :flagged(note)))
       continue
     }
 
     level = Level.of(height) else {
-      operator.say("{unsaved}, which is too large for a catalog.")
+      held_back.push((at, :too_large))
       continue
     }
 
     match doubts[row] {
       none => heights[at] = level
-      some(:misclosed(line)) =>
-        operator.say("{unsaved}, as loop {results.network.loops[line].run.name} miscloses on it.")
-      some(:stands_on(other)) => operator.say(
-        "{unsaved}, as it stands on \"{results.findings[other].values[0].name}\", which is in doubt."
-      )
+      some(reason) => held_back.push((at, :doubtful(reason)))
     }
   }
 
-  heights
+  Selection { heights, held_back }
+}
+
+fn explain(reason: Reason, results: Results) -> Text {
+  match reason {
+    :flagged(note) => note.words()
+    :too_large => "which is too large for a catalog"
+    :doubtful(:misclosed(line)) => "as loop {results.network.loops[line].run.name} miscloses on it"
+    :doubtful(:stands_on(row)) =>
+      "as it stands on \"{results.findings[row].values[0].name}\", which is in doubt"
+  }
 }
