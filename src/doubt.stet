@@ -20,12 +20,14 @@ pub fn reasons(results: Results) -> List<Reason?> {
 
   network = results.network
   failed = failed_lines(network, results.settled, results.limit)
-  at_checks = first_doubted_checks(results.findings, failed, network, results.settled)
-  under_loops = resting.least_under(network, at_checks)
+  doubts = resting.follow(
+    network,
+    first_doubted_checks(results.findings, failed, network, results.settled),
+  )
   results.findings.map(finding => {
     if failed.get(finding.values[0].station) is some(line) { return some(Reason.misclosed(line)) }
     sights = finding.sources(network.carried)
-    resting.least_behind(sights, network, at_checks, under_loops).map(row => Reason.stands_on(row))
+    doubts.own_or_inherited_by_sights(sights, network).map(row => Reason.stands_on(row))
   })
 }
 

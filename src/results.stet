@@ -8,7 +8,7 @@ import ./lengths { Tolerance }
 import ./names { Names }
 import ./network { Network }
 import ./repeats { Finding }
-import ./resting
+import ./resting { Trace }
 
 pub type Results {
   pub readonly catalog: Catalog,
@@ -18,10 +18,12 @@ pub type Results {
   pub readonly tolerance: Tolerance,
   pub readonly limit: Tolerance,    // This is the limit on a misclosure.
   pub readonly flagged: Set<Text>,  // These are the names of the loops that have to be run again.
-  under_loops: List<Size?>,
+  flag_trace: Trace,                // A flagged loop's fault is its own position in the book.
 }
   claim @flagged == flags.flagged_loops(@network.loops, @findings, @limit)
-  claim resting.are_first_flagged(@under_loops, @network, @flagged)
+  claim @flag_trace.is_right_for(@network) and every at, levelled in @network.loops {
+    @flag_trace.own[at] == if @flagged.has(levelled.run.name) { some(at) } else { none }
+  }
 
 pub fn Results.new(
   take catalog: Catalog,
@@ -32,8 +34,12 @@ pub fn Results.new(
   limit: Tolerance,
 ) -> Results {
   flagged = flags.flagged_loops(network.loops, findings, limit)
-  under_loops = resting.first_flagged(network, flagged)
-  Results { catalog, settled, network, findings, tolerance, limit, flagged, under_loops }
+  own: List<Size?> = List.filled_by(network.loops.size, at => {
+    if flagged.has(network.loops[at].run.name) { some(at) } else { none }
+  })
+
+  flag_trace = resting.follow(network, own)
+  Results { catalog, settled, network, findings, tolerance, limit, flagged, flag_trace }
 }
 
 // Whether the book is finished with, which is when every loop was reduced and none was flagged.
@@ -42,7 +48,24 @@ pub fn Results.is_finished(self) -> Bool {
 }
 
 // Returns the position of the first flagged loop in the book that the loop at `at` rests on.
-pub fn Results.first_flagged_under(self, at: Size) -> Size? { @under_loops[at] }
+pub fn Results.first_flagged_under(self, at: Size) -> Size? {
+  require at < @network.loops.size
+  claim if result is some(first) {
+    @has_flag_at(first) and resting.rests_on(@network, @network.loops[at], first)
+  }
+
+  claim every other in 0..@network.loops.size {
+    if @has_flag_at(other) and resting.rests_on(@network, @network.loops[at], other) {
+      result is some(first) and first <= other
+    }
+  }
+
+  @flag_trace.inherited[at]
+}
+
+spec fn Results.has_flag_at(self, at: Int) -> Bool {
+  @network.loops.get(at) is some(levelled) and @flagged.has(levelled.run.name)
+}
 
 // The flagged loops that a height comes from, or else the first that it rests on, by name.
 pub type FlagNote = from_flagged(List<Text>) | resting_on_flagged(Text)
@@ -75,7 +98,7 @@ pub fn Results.flag_note(self, finding: Finding) -> FlagNote? {
   sights = finding.sources(@network.carried)
   flagged = dispute.loops_of(sights).filter(name => @flagged.has(name))
   if not flagged.is_empty() { return :from_flagged(flagged) }
-  first = try resting.under_values(sights, @under_loops)
+  first = try @flag_trace.inherited_by_sights(sights)
   :resting_on_flagged(@network.loops[first].run.name)
 }
 
@@ -91,6 +114,12 @@ spec fn Results.is_from_flagged(self, finding: Finding) -> Bool {
   }
 }
 
+// Whether the loop at `other` is flagged, and a loop that the station's height comes from rests on
+// it.
 spec fn Results.rests_on_flagged(self, finding: Finding, other: Int) -> Bool {
-  resting.rests_on_flagged(other, finding.sources(@network.carried), @network, @flagged)
+  @has_flag_at(other) and any one in finding.sources(@network.carried) {
+    one.occupation is some(source)
+      and @network.loops.get(source.loop_at) is some(levelled)
+      and resting.rests_on(@network, levelled, other)
+  }
 }
