@@ -3,18 +3,19 @@ import cli
 import io
 import system
 import ./book
-import ./catalog
+import ./catalog { Catalog }
 import ./dispute
 import ./flags
-import ./lengths { Level, Tolerance }
+import ./lengths { Tolerance }
 import ./names
-import ./network { Network }
+import ./network { level_book }
 import ./operator { NoAnswer }
 import ./repeats
 import ./report
 import ./results { Results }
 import ./saving
 import ./sheet { Mistake }
+import ./stations
 import ./survey
 
 // Matches a field book's station names to the survey catalog, reduces its loops and compares
@@ -50,177 +51,6 @@ claim never uses saving.save except [process]
 // Why there's no report, or no saved catalog. Each case holds the message for the operator.
 type Failure = bad_input(Text) | lost_output(Text)
 
-fn load<T: Owned>(file: cli.File, parse: fn(Str) -> T fails Mistake) -> T {
-  text = io.read_text(file.path()) catch e { fail Failure.bad_input(e.unquoted()) }
-  parse(text) catch e {
-    fail Failure.bad_input("{file.setting()}: line {e.line}: {e.message}")
-  }
-}
-
-fn refuse_if_taken(file: cli.File) {
-  // A name that can't be looked up can't be written either, and the save says so after the report.
-  is_taken = io.exists(file.path()) catch _ { false }
-  if is_taken { fail Failure.bad_input("{file.setting()}: already exists") }
-}
-
-// Returns whether the book is finished with, which is when every loop was reduced and none was
-// flagged.
-fn process(options: Options) -> Bool {
-  claim names.settle.calls.size <= 1 and repeats.compare.calls.size <= 1
-
-  // Each step is given all that the steps before it found, and nothing else.
-  claim before names.settle(known, written) {
-    last catalog.parse returned parsed
-      and identical(known, parsed)
-      and last book.parse returned loops
-      and identical(written, names.spellings(loops))
-  }
-
-  claim before report.render(results) {
-    results.tolerance == options.tolerance
-      and results.limit == options.misclosure
-      and last flags.warn_of_misclosures(warned_of, warned_at) returned _
-      and warned_of == results.network.loops
-      and warned_at == results.limit
-      and is_whole_book(results.network, results.catalog, results.settled, options)
-      and last repeats.compare(values, tolerance) returned compared
-      and values
-        == survey.values_to_compare(results.network.loops, results.catalog, results.settled)
-      and tolerance == results.tolerance
-      and compared == results.findings
-  }
-
-  // The harm would be a mark that loses its catalog height when the operator wasn't asked, or loops
-  // that stand unflagged on a height that the operator rejected.
-  claim before report.render(results) {
-    every finding in results.findings {
-      if survey.height_in_catalog(finding.values[0].station, results.catalog) is some(listed) {
-        finding.values.any(one => one.height.units == listed.units)
-          and (finding.verdict is :decided(_)
-            or finding.height() is some(height) and height.units == listed.units)
-          and overrules_when_far(finding, listed, results.tolerance)
-      }
-    }
-  }
-
-  // The same harms, for a carried height that a reduced loop was checked on.
-  claim before report.render(results) {
-    every finding in results.findings {
-      if finding.values.any(one => one.is_check())
-          and results.network.carried.get(finding.values[0].station) is some(carried) {
-        (finding.verdict is :decided(_)
-            or finding.height() is some(height) and height.units == carried.height.units)
-          and overrules_when_far(finding, carried.height, results.tolerance)
-      }
-    }
-  }
-
-  claim before repeats.compare(_, _) { flags.warn_of_misclosures returned _ }
-  claim before io.write_stdout(bytes) { last report.render returned text and bytes == text.bytes }
-  claim if succeeds { io.write_stdout returned _ }
-
-  // A catalog is saved just when it's asked for, after the whole report, and from the same results.
-  claim if succeeds {
-    (saving.save returned _) == (options.save_catalog is not none)
-  }
-
-  claim before saving.save(_, _, results) {
-    options.save_catalog is not none
-      and io.write_stdout returned _
-      and last report.render(reported) returned _
-      and identical(reported, results)
-  }
-
-  claim if succeeds {
-    last report.render(reported) returned _
-      and result
-        == (reported.network.loops.all(
-          one => one.outcome is :reduced(_) and not flags.miscloses(one, reported.limit)
-        ) and not reported.findings.any(one => one.verdict is :decided(:rerun(_) | :overrule(_))))
-  }
-
-  if options.save_catalog is some(file) { refuse_if_taken(file) }
-  (source, known) = load(options.catalog_file, text => (copy text, catalog.parse(text)))
-  loops = load(options.book_file, text => book.parse(text))
-  settled = names.settle(known, names.spellings(loops))
-  reduced = network.level_book(loops, known, settled, options.tolerance, options.misclosure)
-  levelled = reduced.loops
-  flags.warn_of_misclosures(levelled, options.misclosure)
-  values = survey.values_to_compare(levelled, known, settled)
-
-  // These steps and the next show that each mark's known values are its catalog or carried height.
-  prove every one in levelled { survey.is_anchored(one, known, settled, reduced.carried) }
-  prove every one in values {
-    if one.is_known() { survey.is_at_its_marks_height(one, known, reduced.carried) }
-  }
-
-  findings = repeats.compare(values, options.tolerance)
-  prove every finding in findings {
-    every one in finding.values { one.station == finding.values[0].station and values.has(one) }
-  }
-
-  prove every finding in findings {
-    if survey.height_in_catalog(finding.values[0].station, known) is not none {
-      finding.values.any(one => one.is_known())
-    }
-  }
-
-  prove every finding in findings {
-    if survey.height_of(finding.values[0].station, known, reduced.carried) is some(listed) {
-      every one in finding.values {
-        if one.is_known() { one.height.units == listed.units }
-      }
-    }
-  }
-
-  results = Results(known, settled, reduced, findings, options.tolerance, options.misclosure)
-  page = report.render(results)
-  io.write_stdout(page) catch e {
-    fail Failure.lost_output("the report is incomplete: {e.unquoted()}")
-  }
-
-  if options.save_catalog is some(file) {
-    saving.save(file, source, results) catch e {
-      fail Failure.lost_output("the catalog wasn't saved: {e.unquoted()}")
-    }
-  }
-
-  results.is_finished()
-}
-
-// Whether these are all of the book's loops, levelled with the names that the operator settled.
-spec fn is_whole_book(
-  reduced: Network,
-  known: catalog.Catalog,
-  settled: names.Names,
-  options: Options,
-) -> Bool {
-  last names.settle(marks, _) returned answered
-    and identical(marks, known)
-    and identical(answered, settled)
-    and last book.parse returned loops
-    and identical(
-      reduced,
-      network.level_book(loops, known, settled, options.tolerance, options.misclosure),
-    )
-}
-
-// Whether a mark's checks are overruled just when the value that's kept is beyond tolerance of its
-// known height.
-spec fn overrules_when_far(finding: repeats.Finding, listed: Level, tolerance: Tolerance) -> Bool {
-  match finding.verdict {
-    :decided(:keep(kept)) => -tolerance.units <= kept.height.units - listed.units <= tolerance.units
-      or not finding.values.any(one => one.is_check())
-    :decided(:overrule(kept)) =>
-      not -tolerance.units <= kept.height.units - listed.units <= tolerance.units
-    :agreed | :decided(:rerun(_)) => true
-  }
-}
-
-fn stop(exit_code: u8, message: Str) -> u8 {
-  io.report(exit_code, "stationmatch: {system.unquoted_line(message)}")
-}
-
 fn main() -> u8 {
   claim process.calls.size == if cli.read<Options> returned _ { 1 } else { 0 }
   claim before process(options) {
@@ -240,4 +70,126 @@ fn main() -> u8 {
   }
 
   if is_finished { 0 } else { 1 }
+}
+
+// Takes a book from its files to its report, and returns whether it's finished with.
+fn process(options: Options) -> Bool {
+  // Each step is taken once, in order, and is given all that the steps before it found.
+  claim names.settle.calls.size <= 1 and repeats.compare.calls.size <= 1
+  claim before names.settle(marks, written) { are_from_files(marks, written) }
+  claim before repeats.compare(_, _) { flags.warn_of_misclosures returned _ }
+  claim before report.render(found) { is_levelled_book(found, options) and is_compared_book(found) }
+  claim before io.write_stdout(bytes) { last report.render returned text and bytes == text.bytes }
+  claim if succeeds { io.write_stdout returned _ }
+  claim if succeeds { report.render returned _ and result == was_all_clear() }
+
+  // A catalog is saved just when it's asked for, after the whole report, and from the same results.
+  claim if succeeds {
+    (saving.save returned _) == (options.save_catalog is not none)
+  }
+
+  claim before saving.save(_, _, found) { options.save_catalog is not none and was_reported(found) }
+
+  if options.save_catalog is some(file) { refuse_if_taken(file) }
+  (source, catalog) = load_catalog(options.catalog_file)
+  loops = load(options.book_file, text => book.parse(text))
+
+  settled = names.settle(catalog, names.spellings(loops))
+  network = level_book(loops, catalog, settled, options.tolerance, options.misclosure)
+  flags.warn_of_misclosures(network.loops, options.misclosure)
+  findings = stations.settle(network, catalog, settled, options.tolerance)
+  results = Results(catalog, settled, network, findings, options.tolerance, options.misclosure)
+
+  print_report(results)
+  if options.save_catalog is some(file) { save_catalog(file, source, results) }
+  results.is_finished()
+}
+
+fn refuse_if_taken(file: cli.File) {
+  // A name that can't be looked up can't be written either, and the save says so after the report.
+  is_taken = io.exists(file.path()) catch _ { false }
+  if is_taken { fail Failure.bad_input("{file.setting()}: already exists") }
+}
+
+fn load<T: Owned>(file: cli.File, parse: fn(Str) -> T fails Mistake) -> T {
+  text = io.read_text(file.path()) catch e { fail Failure.bad_input(e.unquoted()) }
+  parse(text) catch e {
+    fail Failure.bad_input("{file.setting()}: line {e.line}: {e.message}")
+  }
+}
+
+// Returns the catalog's text too, since a saved copy is made from that.
+fn load_catalog(file: cli.File) -> (Text, Catalog) {
+  load(file, text => (copy text, catalog.parse(text)))
+}
+
+fn print_report(results: Results) {
+  page = report.render(results)
+  io.write_stdout(page) catch e {
+    fail Failure.lost_output("the report is incomplete: {e.unquoted()}")
+  }
+}
+
+fn save_catalog(file: cli.File, source: Str, results: Results) {
+  saving.save(file, source, results) catch e {
+    fail Failure.lost_output("the catalog wasn't saved: {e.unquoted()}")
+  }
+}
+
+fn stop(exit_code: u8, message: Str) -> u8 {
+  io.report(exit_code, "stationmatch: {system.unquoted_line(message)}")
+}
+
+// ## The terms of the claims about a run
+
+// Whether these are the catalog that was read, and all the names of the book that was read.
+spec fn are_from_files(marks: Catalog, written: Map<Text, List<Int>>) -> Bool {
+  last catalog.parse returned parsed
+    and identical(marks, parsed)
+    and last book.parse returned loops
+    and identical(written, names.spellings(loops))
+}
+
+// Whether the results have all of the book's loops, levelled with the options that were given and
+// the names that the operator settled, and whether the operator was warned of those very loops.
+spec fn is_levelled_book(results: Results, options: Options) -> Bool {
+  results.tolerance == options.tolerance
+    and results.limit == options.misclosure
+    and last names.settle(marks, _) returned answered
+    and identical(marks, results.catalog)
+    and identical(answered, results.settled)
+    and last book.parse returned loops
+    and identical(
+      results.network,
+      level_book(loops, results.catalog, results.settled, options.tolerance, options.misclosure),
+    )
+    and last flags.warn_of_misclosures(warned_of, warned_at) returned _
+    and warned_of == results.network.loops
+    and warned_at == results.limit
+}
+
+// Whether the findings come from comparing all the values of those loops, and lose no known height.
+spec fn is_compared_book(results: Results) -> Bool {
+  last repeats.compare(values, tolerance) returned compared
+    and values == survey.values_to_compare(results.network.loops, results.catalog, results.settled)
+    and tolerance == results.tolerance
+    and compared == results.findings
+    and stations.respect_known_heights(
+      results.findings, results.catalog, results.network, tolerance,
+    )
+}
+
+spec fn was_reported(results: Results) -> Bool {
+  io.write_stdout returned _
+    and last report.render(reported) returned _
+    and identical(reported, results)
+}
+
+// Whether every loop in the report was reduced within the limit, and no answer flagged one.
+spec fn was_all_clear() -> Bool {
+  last report.render(reported) returned _
+    and reported.network.loops.all(
+      one => one.outcome is :reduced(_) and not flags.miscloses(one, reported.limit)
+    )
+    and not reported.findings.any(one => one.verdict is :decided(:rerun(_) | :overrule(_)))
 }
