@@ -50,9 +50,9 @@ spec fn is_in_doubt(finding: Finding, results: Results) -> Bool {
 }
 
 // Whether a mark's carried height has lines checked on it, and they're all beyond the limit.
-spec fn fails_its_lines(mark: Station, reduced: Network, settled: Names, limit: Tolerance) -> Bool {
-  (any levelled in reduced.loops { is_line_on(levelled, mark, settled) })
-    and every levelled in reduced.loops {
+spec fn fails_its_lines(mark: Station, network: Network, settled: Names, limit: Tolerance) -> Bool {
+  (any levelled in network.loops { is_line_on(levelled, mark, settled) })
+    and every levelled in network.loops {
       if is_line_on(levelled, mark, settled) { flags.miscloses(levelled, limit) }
     }
 }
@@ -67,29 +67,29 @@ spec fn is_line_on(levelled: Levelled, mark: Station, settled: Names) -> Bool {
 }
 
 // Whether a mark is a check of these sights' loops, or of any that those rest on.
-spec fn stands_on(sights: [Value], mark: Station, reduced: Network, settled: Names) -> Bool {
-  any at, levelled in reduced.loops {
+spec fn stands_on(sights: [Value], mark: Station, network: Network, settled: Names) -> Bool {
+  any at, levelled in network.loops {
     survey.is_checked_on(levelled.run, mark, settled)
-      and any one in sights { resting.owes(one, at, reduced) }
+      and any one in sights { resting.owes(one, at, network) }
   }
 }
 
 // Returns the first line on each carried mark whose lines are all beyond the limit.
-fn failed_lines(reduced: Network, settled: Names, limit: Tolerance) -> Map<Station, Size> {
+fn failed_lines(network: Network, settled: Names, limit: Tolerance) -> Map<Station, Size> {
   claim every mark: Station {
-    result.has(mark) == fails_its_lines(mark, reduced, settled, limit)
+    result.has(mark) == fails_its_lines(mark, network, settled, limit)
   }
 
   var failed = Map<Station, Size>(), cleared = Set<Station>()
-  for at, levelled in reduced.loops {
+  for at, levelled in network.loops {
     invariant every mark: Station {
-      failed.has(mark) == any done in reduced.loops[..at] {
+      failed.has(mark) == any done in network.loops[..at] {
         is_line_on(done, mark, settled) and flags.miscloses(done, limit)
       }
     }
 
     invariant every mark: Station {
-      cleared.has(mark) == any done in reduced.loops[..at] {
+      cleared.has(mark) == any done in network.loops[..at] {
         is_line_on(done, mark, settled) and not flags.miscloses(done, limit)
       }
     }
@@ -120,10 +120,10 @@ fn tested_marks(levelled: Levelled, settled: Names) -> List<Station> {
 fn first_doubted_checks(
   findings: [Finding],
   failed: Map<Station, Size>,
-  reduced: Network,
+  network: Network,
   settled: Names,
 ) -> List<Size?> {
-  claim result.size == reduced.loops.size and every at, levelled in reduced.loops {
+  claim result.size == network.loops.size and every at, levelled in network.loops {
     (result[at] is not none) == any finding in findings {
       (failed.has(finding.values[0].station) or finding.verdict is :decided(:rerun(_)))
         and survey.is_checked_on(levelled.run, finding.values[0].station, settled)
@@ -142,7 +142,7 @@ fn first_doubted_checks(
     if failed.has(station) or finding.height() is none { rows[station] = row }
   }
 
-  reduced.loops.map(levelled => {
+  network.loops.map(levelled => {
     survey.checked_marks(levelled.run, settled).filter_map(at => rows.get(:mark(at))).min()
   })
 }

@@ -39,20 +39,20 @@ pub fn spellings(loops: [Loop]) -> Map<Text, List<Int>> {
   lines
 }
 
-pub fn settle(known: Catalog, written: Map<Text, List<Int>>) -> Names {
+pub fn settle(catalog: Catalog, written: Map<Text, List<Int>>) -> Names {
   claim if succeeds {
     every name, _ in written { result.matches.has(name) }
   }
 
   claim if succeeds {
-    every name, found in result.matches { is_justified(known, name, found) }
+    every name, found in result.matches { is_justified(catalog, name, found) }
   }
 
   var matches = Map<Text, Match>()
   for name, lines in written {
-    matches[name] = if known.exact_match(name) is some(index) {
+    matches[name] = if catalog.exact_match(name) is some(index) {
       :exact(index)
-    } else if ask_for_mark(known, name, lines) is some(index) {
+    } else if ask_for_mark(catalog, name, lines) is some(index) {
       :confirmed(index)
     } else {
       :skipped
@@ -63,9 +63,9 @@ pub fn settle(known: Catalog, written: Map<Text, List<Int>>) -> Names {
 }
 
 // Whether a match is exact, or else is what the operator answered when asked about this very name.
-spec fn is_justified(known: Catalog, name: Str, found: Match) -> Bool {
+spec fn is_justified(catalog: Catalog, name: Str, found: Match) -> Bool {
   match found {
-    :exact(index) => index < known.marks.size and known.is_only_match(index, name)
+    :exact(index) => index < catalog.marks.size and catalog.is_only_match(index, name)
     :confirmed(index) => any ask_for_mark(_, asked, _) returned answer {
       asked == name and answer == index
     }
@@ -75,7 +75,7 @@ spec fn is_justified(known: Catalog, name: Str, found: Match) -> Bool {
 
 // Returns the mark that the operator confirms, or none if they skip the name. No answer is a
 // default, so a stray Enter confirms nothing.
-fn ask_for_mark(known: Catalog, name: Str, lines: [Int]) -> Size? {
+fn ask_for_mark(catalog: Catalog, name: Str, lines: [Int]) -> Size? {
   claim before operator.list(_) {
     any operator.say(line) returned _ { line.starts_with("Which mark is \"{name}\" (") }
   }
@@ -87,7 +87,7 @@ fn ask_for_mark(known: Catalog, name: Str, lines: [Int]) -> Size? {
 
   claim if succeeds {
     if result is some(index) {
-      index < known.marks.size and operator.was_picked(describe(known.marks[index]))
+      index < catalog.marks.size and operator.was_picked(describe(catalog.marks[index]))
     } else {
       last operator.ask returned answer and answer.lower_ascii() is "s" | "skip"
     }
@@ -97,34 +97,34 @@ fn ask_for_mark(known: Catalog, name: Str, lines: [Int]) -> Size? {
   operator.say(
     "Which mark is \"{name}\" ({display.numbered("line", lines.map(line => "{line}"))})?"
   )
-  var offered = offer(known, name)
+  var offered = offer(catalog, name)
   loop {
-    invariant is_on_show(known, offered)
+    invariant is_on_show(catalog, offered)
 
     answer = operator.ask("Type a number to confirm it, /NAME to look for another, or s to skip.")
     if operator.chosen(answer, offered.size) is some(choice) { return offered[choice] }
     if answer.lower_ascii() is "s" | "skip" { return none }
     if answer.strip_prefix("/") is some(search) {
-      offered = offer(known, if search.is_blank() { name } else { search })
+      offered = offer(catalog, if search.is_blank() { name } else { search })
     }
   }
 }
 
 // Shows the marks that are closest to a name, and returns them in that order.
-fn offer(known: Catalog, name: Str) -> List<Size> {
-  claim is_on_show(known, result)
+fn offer(catalog: Catalog, name: Str) -> List<Size> {
+  claim is_on_show(catalog, result)
 
-  offered = ranking.closest(known, name)
-  operator.list(offered.map(index => describe(known.marks[index])))
+  offered = ranking.closest(catalog, name)
+  operator.list(offered.map(index => describe(catalog.marks[index])))
   offered
 }
 
 // Whether the latest list was of these marks, in this order.
-spec fn is_on_show(known: Catalog, offered: [Size]) -> Bool {
+spec fn is_on_show(catalog: Catalog, offered: [Size]) -> Bool {
   last operator.list(labels) returned _
     and labels.size == offered.size
     and every at, index in offered {
-      index < known.marks.size and labels[at] == describe(known.marks[index])
+      index < catalog.marks.size and labels[at] == describe(catalog.marks[index])
     }
 }
 

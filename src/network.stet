@@ -33,60 +33,62 @@ pub spec fn rank(carried: Map<Station, Carried>, mark: Station) -> Int {
 // A round only looks at the loops that the one before it freed, so a long chain takes linear time.
 pub fn level_book(
   runs: [Loop],
-  known: Catalog,
+  catalog: Catalog,
   settled: Names,
   tolerance: Tolerance,
   limit: Tolerance,
 ) -> Network {
-  claim result.is_sound(runs, known, settled, tolerance, limit)
+  claim result.is_sound(runs, catalog, settled, tolerance, limit)
 
   none_yet = Map<Station, Carried>()
   var network = Network {
-    loops: runs.map(run => survey.level_loop(run, known, settled, none_yet)),
+    loops: runs.map(run => survey.level_loop(run, catalog, settled, none_yet)),
     carried: none_yet,
   }
 
   // This is the first round, which is all that a book needs if it only uses the catalog's heights.
   prove every at, run in runs {
     network.loops[at].run == run
-      and is_up_to_date(network.loops[at], known, settled, network.carried)
+      and is_up_to_date(network.loops[at], catalog, settled, network.carried)
   }
 
-  prove network.is_sound(runs, known, settled, tolerance, limit)
+  prove network.is_sound(runs, catalog, settled, tolerance, limit)
   if network.loops.all(levelled => levelled.outcome is :reduced(_)) { return network }
 
-  var waiting = waiting_loops(runs, known, settled)
+  var waiting = waiting_loops(runs, catalog, settled)
   var round = survey.all_positions(network.loops)
   while not round.is_empty() and not waiting.is_empty() {
-    invariant network.is_sound(runs, known, settled, tolerance, limit)
-    invariant are_waiting(waiting, runs, known, settled, network.carried)
+    invariant network.is_sound(runs, catalog, settled, tolerance, limit)
+    invariant are_waiting(waiting, runs, catalog, settled, network.carried)
     invariant every at in round { at < runs.size }
 
-    found = values_to_carry(network.loops, round, waiting, known, settled, limit)
+    found = values_to_carry(network.loops, round, waiting, catalog, settled, limit)
     round = []
     for mark, values in found {
-      invariant network.is_sound(runs, known, settled, tolerance, limit)
-      invariant are_waiting(waiting, runs, known, settled, network.carried)
+      invariant network.is_sound(runs, catalog, settled, tolerance, limit)
+      invariant are_waiting(waiting, runs, catalog, settled, network.carried)
       invariant every at in round { at < runs.size }
-      invariant every _, group in found { are_trusted(group, network.loops, known, settled, limit) }
+      invariant every _, group in found {
+        are_trusted(group, network.loops, catalog, settled, limit)
+      }
 
       // A mark's first values decide, since more of them can't make those agree.
       held_up = waiting.swap_remove(mark) else panic("the mark was waited for")
       height = height_to_carry(values, tolerance) else continue
       spec before = network
-      round.append(network.carry(mark, Carried { height, values }, held_up, known, settled))
+      round.append(network.carry(mark, Carried { height, values }, held_up, catalog, settled))
 
       // No loop that gave a value has changed.
       prove every _, group in found {
-        are_trusted(group, network.loops, known, settled, limit)
+        are_trusted(group, network.loops, catalog, settled, limit)
       } by {
-        stays_trusted(group, before.loops, network.loops, known, settled, limit)
+        stays_trusted(group, before.loops, network.loops, catalog, settled, limit)
       }
 
       prove every _, earlier in before.carried {
-        are_trusted(earlier.values, network.loops, known, settled, limit)
+        are_trusted(earlier.values, network.loops, catalog, settled, limit)
       } by {
-        stays_trusted(earlier.values, before.loops, network.loops, known, settled, limit)
+        stays_trusted(earlier.values, before.loops, network.loops, catalog, settled, limit)
       }
     }
 
@@ -100,38 +102,38 @@ pub fn level_book(
 pub spec fn Network.is_sound(
   self,
   runs: [Loop],
-  known: Catalog,
+  catalog: Catalog,
   settled: Names,
   tolerance: Tolerance,
   limit: Tolerance,
 ) -> Bool {
   @loops.size == runs.size
     and (every at, run in runs { @loops[at].run == run })
-    and @uses_every_height(known, settled)
+    and @uses_every_height(catalog, settled)
     and every mark, one in @carried {
       mark is :mark(_)
-        and survey.height_in_catalog(mark, known) is none
+        and survey.height_in_catalog(mark, catalog) is none
         and one.values.all(value => value.station == mark)
         and is_agreed_mean(one.height, one.values, tolerance)
-        and are_trusted(one.values, @loops, known, settled, limit)
+        and are_trusted(one.values, @loops, catalog, settled, limit)
     }
 }
 
 // Whether each loop is levelled with all of the heights, so that none is left that could be
 // reduced.
-pub spec fn Network.uses_every_height(self, known: Catalog, settled: Names) -> Bool {
-  every levelled in @loops { is_up_to_date(levelled, known, settled, @carried) }
+pub spec fn Network.uses_every_height(self, catalog: Catalog, settled: Names) -> Bool {
+  every levelled in @loops { is_up_to_date(levelled, catalog, settled, @carried) }
 }
 
 spec fn is_up_to_date(
   levelled: Levelled,
-  known: Catalog,
+  catalog: Catalog,
   settled: Names,
   carried: Map<Station, Carried>,
 ) -> Bool {
-  survey.has_right_outcome(levelled, known, settled, carried)
-    and survey.is_anchored(levelled, known, settled, carried)
-    and survey.has_its_footing(levelled, known, settled)
+  survey.has_right_outcome(levelled, catalog, settled, carried)
+    and survey.is_anchored(levelled, catalog, settled, carried)
+    and survey.has_its_footing(levelled, catalog, settled)
 }
 
 spec fn is_agreed_mean(height: Level, values: [Value], tolerance: Tolerance) -> Bool {
@@ -144,28 +146,28 @@ spec fn is_agreed_mean(height: Level, values: [Value], tolerance: Tolerance) -> 
 spec fn are_trusted(
   values: [Value],
   loops: [Levelled],
-  known: Catalog,
+  catalog: Catalog,
   settled: Names,
   limit: Tolerance,
 ) -> Bool {
   every one in values {
     one.occupation is some(source)
       and source.loop_at < loops.size
-      and is_trusted(one, loops[source.loop_at], known, settled, limit)
+      and is_trusted(one, loops[source.loop_at], catalog, settled, limit)
   }
 }
 
 spec fn is_trusted(
   one: Value,
   levelled: Levelled,
-  known: Catalog,
+  catalog: Catalog,
   settled: Names,
   limit: Tolerance,
 ) -> Bool {
   levelled.outcome is :reduced(_)
     and not flags.miscloses(levelled, limit)
     and any index in 0..levelled.run.entries.size {
-      survey.is_value_of(one, levelled, index, known, settled)
+      survey.is_value_of(one, levelled, index, catalog, settled)
     }
 }
 
@@ -173,12 +175,12 @@ proof fn stays_trusted(
   values: [Value],
   before: [Levelled],
   after: [Levelled],
-  known: Catalog,
+  catalog: Catalog,
   settled: Names,
   limit: Tolerance,
 ) {
-  require are_trusted(values, before, known, settled, limit) and keeps_reduced(before, after)
-  claim are_trusted(values, after, known, settled, limit)
+  require are_trusted(values, before, catalog, settled, limit) and keeps_reduced(before, after)
+  claim are_trusted(values, after, catalog, settled, limit)
 }
 
 // Returns the values that a round gave to the marks that are waited for.
@@ -186,7 +188,7 @@ fn values_to_carry(
   loops: [Levelled],
   round: [Size],
   waiting: Map<Station, List<Size>>,
-  known: Catalog,
+  catalog: Catalog,
   settled: Names,
   limit: Tolerance,
 ) -> Map<Station, List<Value>> {
@@ -194,12 +196,12 @@ fn values_to_carry(
   claim every mark, values in result {
     values.size > 0
       and values.all(one => one.station == mark)
-      and are_trusted(values, loops, known, settled, limit)
+      and are_trusted(values, loops, catalog, settled, limit)
   }
 
   within_limit = round.filter(at => not flags.is_beyond_limit(loops[at], limit))
   prove every at in within_limit { at < loops.size and not flags.miscloses(loops[at], limit) }
-  found = survey.values_in(loops, within_limit, known, settled)
+  found = survey.values_in(loops, within_limit, catalog, settled)
   groups = found.filter(one => waiting.has(one.station)).group_by(one => one.station)
   prove every _, values in groups {
     every one in values { found.has(one) }
@@ -214,11 +216,11 @@ fn Network.carry(
   mark: Station,
   take height: Carried,
   held_up: [Size],
-  known: Catalog,
+  catalog: Catalog,
   settled: Names,
 ) -> List<Size> {
-  proved require @uses_every_height(known, settled)
-    and survey.height_of(mark, known, @carried) is none
+  proved require @uses_every_height(catalog, settled)
+    and survey.height_of(mark, catalog, @carried) is none
   proved require every at in held_up {
     at < @loops.size and survey.is_checked_on(@loops[at].run, mark, settled)
   }
@@ -231,7 +233,7 @@ fn Network.carry(
     one.occupation is some(source) and @loops.get(source.loop_at)?.outcome is some(:reduced(_))
   }
 
-  claim @uses_every_height(known, settled)
+  claim @uses_every_height(catalog, settled)
   claim every other: Station {
     @carried.get(other) == if other == mark { some(old height) } else { (old @carried).get(other) }
   }
@@ -245,7 +247,7 @@ fn Network.carry(
   // The new height only matters to the loops that it held up, and none of those was reduced.
   prove every levelled in @loops {
     if not survey.is_checked_on(levelled.run, mark, settled) {
-      is_up_to_date(levelled, known, settled, @carried)
+      is_up_to_date(levelled, catalog, settled, @carried)
     }
   }
 
@@ -254,12 +256,12 @@ fn Network.carry(
   for index, at in held_up {
     invariant keeps_reduced(before.loops, @loops)
     invariant every other, levelled in @loops {
-      held_up[index..].has(other) or is_up_to_date(levelled, known, settled, @carried)
+      held_up[index..].has(other) or is_up_to_date(levelled, catalog, settled, @carried)
     }
 
     invariant every other in reduced { other < @loops.size }
 
-    @loops[at] = survey.level_loop(@loops[at].run, known, settled, @carried)
+    @loops[at] = survey.level_loop(@loops[at].run, catalog, settled, @carried)
     if @loops[at].outcome is :reduced(_) { reduced.push(at) }
   }
 
@@ -293,16 +295,16 @@ spec fn keeps_reduced(before: [Levelled], after: [Levelled]) -> Bool {
 
 // Returns the positions of the loops that are checked on each mark that has no catalog height. Only
 // these marks are given carried heights, since no other's would be used or shown.
-fn waiting_loops(runs: [Loop], known: Catalog, settled: Names) -> Map<Station, List<Size>> {
-  claim are_waiting(result, runs, known, settled, Map())
+fn waiting_loops(runs: [Loop], catalog: Catalog, settled: Names) -> Map<Station, List<Size>> {
+  claim are_waiting(result, runs, catalog, settled, Map())
 
   var waiting = Map<Station, List<Size>>()
   for at, run in runs {
-    invariant are_waiting(waiting, runs[..at], known, settled, Map())
+    invariant are_waiting(waiting, runs[..at], catalog, settled, Map())
     invariant every mark: Station {
       every other in runs[..at] {
         if survey.is_checked_on(other, mark, settled)
-            and survey.height_in_catalog(mark, known) is none {
+            and survey.height_in_catalog(mark, catalog) is none {
           waiting.has(mark)
         }
       }
@@ -314,7 +316,7 @@ fn waiting_loops(runs: [Loop], known: Catalog, settled: Names) -> Map<Station, L
       invariant every station: Station {
         if station is :mark(done)
             and marks[..index].has(done)
-            and survey.height_in_catalog(station, known) is none {
+            and survey.height_in_catalog(station, catalog) is none {
           waiting.get(station) is some(held_up) and every other: Size {
             held_up.has(other)
               == (other == at or before.get(station) is some(earlier) and earlier.has(other))
@@ -324,7 +326,7 @@ fn waiting_loops(runs: [Loop], known: Catalog, settled: Names) -> Map<Station, L
         }
       }
 
-      if known.marks[mark].height is none { waiting.get_or_insert(:mark(mark), []).push(at) }
+      if catalog.marks[mark].height is none { waiting.get_or_insert(:mark(mark), []).push(at) }
     }
   }
 
@@ -335,13 +337,13 @@ fn waiting_loops(runs: [Loop], known: Catalog, settled: Names) -> Map<Station, L
 spec fn are_waiting(
   waiting: Map<Station, List<Size>>,
   runs: [Loop],
-  known: Catalog,
+  catalog: Catalog,
   settled: Names,
   carried: Map<Station, Carried>,
 ) -> Bool {
   every mark, held_up in waiting {
     mark is :mark(_)
-      and survey.height_of(mark, known, carried) is none
+      and survey.height_of(mark, catalog, carried) is none
       and (every at in held_up {
         at < runs.size and survey.is_checked_on(runs[at], mark, settled)
       })

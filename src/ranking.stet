@@ -2,7 +2,7 @@
 // nothing here attaches a name.
 import unicode
 import extra/fuzzy
-import ./catalog { Catalog }
+import ./catalog { Catalog, fold }
 
 const shortlist_size = 5
 
@@ -36,16 +36,16 @@ fn Name.parted(key: Str) -> Name {
 // Returns the positions of the closest marks, best first. Every mark with the same folded name,
 // punctuation aside, is among them, however many there are, so that searching for a mark's name
 // always finds it.
-pub fn closest(known: Catalog, name: Str) -> List<Size> {
-  claim every index in result { index < known.marks.size }
+pub fn closest(catalog: Catalog, name: Str) -> List<Size> {
+  claim every index in result { index < catalog.marks.size }
 
-  key = catalog.fold(name)
+  key = fold(name)
   (joined, parted) = (Name.joined(key), Name.parted(key))
   (joined_query, parted_query) = (fuzzy.query(joined.short), fuzzy.query(parted.short))
   parted_digits = digits(parted.short)
-  var candidates = List.filled_by(known.keys.size, index => {
+  var candidates = List.filled_by(catalog.keys.size, index => {
     // Punctuation parts a number only where that gives the two names the same digits.
-    mark_key = known.keys[index]
+    mark_key = catalog.keys[index]
     if digits(unpadded(mark_key)) == parted_digits {
       compare(parted, parted_query, index, Name.parted(mark_key))
     } else {
@@ -60,7 +60,7 @@ pub fn closest(known: Catalog, name: Str) -> List<Size> {
   written = unpadded(key).char_list()
   candidates.first_items(count)
     .sorted_by(
-      one => (one.distance(), slips_between(written, unpadded(known.keys[one.index]).char_list()))
+      one => (one.distance(), slips_between(written, unpadded(catalog.keys[one.index]).char_list()))
     )
     .map(one => one.index)
 }

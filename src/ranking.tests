@@ -1,8 +1,10 @@
+import ./catalog { Mark, parse }
+
 const district = "BM 1;BM 2;BM 2A;BM 12;BM 12B;BM 12A;BM 112A;TBM 12A;BM 14;Benchmark 7;Church Street Bolt 3;Mill Bridge"
 
 fn offered(marks: Str, name: Str) -> List<Text> {
-  known = catalog.parse("mark,height\n{marks.replace(";", ",\n")},")
-  closest(known, name).map(index => known.marks[index].name)
+  catalog = parse("mark,height\n{marks.replace(";", ",\n")},")
+  closest(catalog, name).map(index => catalog.marks[index].name)
 }
 
 test "a name that's spelled out or punctuated finds its mark" {
@@ -71,7 +73,7 @@ fn punctuated(name: Str, strokes: [(u8, u8)]) -> Text {
 }
 
 fn catalog_of(names: [Text]) -> Catalog {
-  Catalog.new(names.map(name => catalog.Mark { name, height: none }))
+  Catalog.new(names.map(name => Mark { name, height: none }))
 }
 
 // There are no zeros, since punctuation can make one a leading zero. The next test has those.
@@ -118,7 +120,7 @@ test "a name that's only punctuation isn't taken for a short form of every other
 test "five marks are offered, or all that there are" {
   expect offered(district, each("BM", "zzz", "")).size == 5
   expect offered("A;B", "zzz") == ["A", "B"]
-  expect closest(catalog.parse("mark,height"), "A").is_empty()
+  expect closest(parse("mark,height"), "A").is_empty()
 }
 
 test "every mark that folds the same is offered" {
@@ -147,9 +149,6 @@ test "slips are counted" {
 }
 
 test "a search for any mark's own name puts it first" (name: Text) {
-  known = Catalog.new([
-    catalog.Mark { name: "{name}x", height: none },
-    catalog.Mark { name, height: none },
-  ])
-  expect closest(known, name) == [1, 0]
+  catalog = Catalog.new([Mark { name: "{name}x", height: none }, Mark { name, height: none }])
+  expect closest(catalog, name) == [1, 0]
 }

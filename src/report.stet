@@ -51,12 +51,12 @@ pub fn render(results: Results) -> Text {
   sections.join("\n")
 }
 
-fn names_section(known: Catalog, settled: Names) -> Text {
+fn names_section(catalog: Catalog, settled: Names) -> Text {
   claim before unicode.format_table(rows, _) {
     rows.size == settled.matches.size + 1 and every at, entry in settled.matches.entry_list() {
       rows[at + 1] is [written, mark, _] and written == entry.key and match entry.value {
         :exact(index) | :confirmed(index) =>
-          index < known.marks.size and mark == known.marks[index].name
+          index < catalog.marks.size and mark == catalog.marks[index].name
         :skipped => mark == ""
       }
     }
@@ -65,8 +65,8 @@ fn names_section(known: Catalog, settled: Names) -> Text {
   var rows: List<List<Text>> = [["Written as", "Mark", "Match"]]
   for name, found in settled.matches {
     rows.push(match found {
-      :exact(index) => [name, known.marks[index].name, "exact"]
-      :confirmed(index) => [name, known.marks[index].name, "confirmed"]
+      :exact(index) => [name, catalog.marks[index].name, "exact"]
+      :confirmed(index) => [name, catalog.marks[index].name, "confirmed"]
       :skipped => [name, "", "skipped"]
     })
   }

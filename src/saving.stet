@@ -77,10 +77,10 @@ spec fn gives(finding: Finding, at: Int, height: Level, results: Results) -> Boo
     and not doubt.is_doubtful(finding, results)
 }
 
-fn filled_marks(known: Catalog, heights: Map<Size, Level>) -> List<Mark> {
-  List.filled_by(known.marks.size, at => Mark {
-    name: known.marks[at].name,
-    height: known.marks[at].height else heights.get(at),
+fn filled_marks(catalog: Catalog, heights: Map<Size, Level>) -> List<Mark> {
+  List.filled_by(catalog.marks.size, at => Mark {
+    name: catalog.marks[at].name,
+    height: catalog.marks[at].height else heights.get(at),
   })
 }
 

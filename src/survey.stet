@@ -1,6 +1,6 @@
 // Ties the book's loops to known heights, once the names are settled.
 import ./book { Entry, Loop }
-import ./catalog { Catalog }
+import ./catalog { Catalog, fold }
 import ./drift { Reduction }
 import ./lengths { Level, Metres }
 import ./names { Names }
@@ -19,22 +19,22 @@ pub data Carried { height: Level, values: List<Value> }
 
 pub fn level_loop(
   run: Loop,
-  known: Catalog,
+  catalog: Catalog,
   settled: Names,
   carried: Map<Station, Carried>,
 ) -> Levelled {
-  claim result.run == run and has_right_outcome(result, known, settled, carried)
-  claim has_its_footing(result, known, settled)
+  claim result.run == run and has_right_outcome(result, catalog, settled, carried)
+  claim has_its_footing(result, catalog, settled)
 
   // The harm would be a check that comes out at any height but its own mark's.
-  claim is_anchored(result, known, settled, carried)
+  claim is_anchored(result, catalog, settled, carried)
 
-  reduction = reduce(run, known, settled, carried) catch obstacle {
+  reduction = reduce(run, catalog, settled, carried) catch obstacle {
     return Levelled { run, outcome: :not_reduced(obstacle) }
   }
 
   stands_on = checked_marks(run, settled)
-    .filter(at => known.marks[at].height is none)
+    .filter(at => catalog.marks[at].height is none)
     .map(at => Station.mark(at))
   Levelled { run, outcome: :reduced(reduction), stands_on }
 }
@@ -42,13 +42,13 @@ pub fn level_loop(
 // Whether a loop was reduced between its checks' heights, or else has a true reason why not.
 pub spec fn has_right_outcome(
   levelled: Levelled,
-  known: Catalog,
+  catalog: Catalog,
   settled: Names,
   carried: Map<Station, Carried>,
 ) -> Bool {
   run = levelled.run
-  opening = check_height(run.entries[0], known, settled, carried)
-  closing = check_height(run.entries[run.entries.size - 1], known, settled, carried)
+  opening = check_height(run.entries[0], catalog, settled, carried)
+  closing = check_height(run.entries[run.entries.size - 1], catalog, settled, carried)
   match levelled.outcome {
     :reduced(found) =>
       opening is some(from) and closing is some(to) and drift.reduce(run, from, to) == found
@@ -56,18 +56,18 @@ pub spec fn has_right_outcome(
       is_check_of(run, check) and attached_mark(check, settled) is none
     :not_reduced(:no_known_height(check)) => is_check_of(run, check)
       and attached_mark(check, settled) is not none
-      and check_height(check, known, settled, carried) is none
+      and check_height(check, catalog, settled, carried) is none
     :not_reduced(:too_large) => opening is some(from) and not drift.fits(run.entries, from)
   }
 }
 
 // Whether a reduced loop stands on just those of its checks' marks that have no catalog height.
-pub spec fn has_its_footing(levelled: Levelled, known: Catalog, settled: Names) -> Bool {
+pub spec fn has_its_footing(levelled: Levelled, catalog: Catalog, settled: Names) -> Bool {
   every mark: Station {
     levelled.stands_on.has(mark)
       == (levelled.outcome is :reduced(_)
         and is_checked_on(levelled.run, mark, settled)
-        and height_in_catalog(mark, known) is none)
+        and height_in_catalog(mark, catalog) is none)
   }
 }
 
@@ -77,20 +77,25 @@ pub spec fn is_checked_on(run: Loop, station: Station, settled: Names) -> Bool {
       or attached_mark(run.entries[run.entries.size - 1], settled) == at)
 }
 
-fn reduce(run: Loop, known: Catalog, settled: Names, carried: Map<Station, Carried>) -> Reduction {
-  opening = known_height(run.opening(), known, settled, carried)
-  closing = known_height(run.closing(), known, settled, carried)
+fn reduce(
+  run: Loop,
+  catalog: Catalog,
+  settled: Names,
+  carried: Map<Station, Carried>,
+) -> Reduction {
+  opening = known_height(run.opening(), catalog, settled, carried)
+  closing = known_height(run.closing(), catalog, settled, carried)
   drift.reduce(run, opening, closing) else fail Obstacle.too_large
 }
 
 fn known_height(
   check: Entry,
-  known: Catalog,
+  catalog: Catalog,
   settled: Names,
   carried: Map<Station, Carried>,
 ) -> Level {
   mark = settled.mark_for(check.station) else fail Obstacle.skipped_check(check)
-  known.marks[mark].height
+  catalog.marks[mark].height
     else carried.get(:mark(mark))?.height
     else fail Obstacle.no_known_height(check)
 }
@@ -111,30 +116,34 @@ spec fn attached_mark(entry: Entry, settled: Names) -> Size? {
 
 spec fn check_height(
   entry: Entry,
-  known: Catalog,
+  catalog: Catalog,
   settled: Names,
   carried: Map<Station, Carried>,
 ) -> Level? {
-  height_of(:mark(try attached_mark(entry, settled)), known, carried)
+  height_of(:mark(try attached_mark(entry, settled)), catalog, carried)
 }
 
 // A station's height in the catalog, or else the one that was carried to it.
-pub spec fn height_of(station: Station, known: Catalog, carried: Map<Station, Carried>) -> Level? {
-  height_in_catalog(station, known) else carried.get(station)?.height
+pub spec fn height_of(
+  station: Station,
+  catalog: Catalog,
+  carried: Map<Station, Carried>,
+) -> Level? {
+  height_in_catalog(station, catalog) else carried.get(station)?.height
 }
 
 // Whether both checks of a reduced loop come out at their own marks' heights.
 pub spec fn is_anchored(
   levelled: Levelled,
-  known: Catalog,
+  catalog: Catalog,
   settled: Names,
   carried: Map<Station, Carried>,
 ) -> Bool {
   :reduced(found) = levelled.outcome else return true
   entries = levelled.run.entries
   last = entries.size - 1
-  check_height(entries[0], known, settled, carried) == found.points[0].corrected()
-    and check_height(entries[last], known, settled, carried) == found.points[last].corrected()
+  check_height(entries[0], catalog, settled, carried) == found.points[0].corrected()
+    and check_height(entries[last], catalog, settled, carried) == found.points[last].corrected()
 }
 
 spec fn is_check_of(run: Loop, entry: Entry) -> Bool {
@@ -168,26 +177,26 @@ pub spec fn Value.is_from(self, at: Int) -> Bool {
 }
 
 // Returns the book's values, and then the catalog's.
-pub fn values_to_compare(loops: [Levelled], known: Catalog, settled: Names) -> List<Value> {
-  spec from_book = values_in(loops, all_positions(loops), known, settled)
-  claim result == from_book + catalog_values(from_book, known)
+pub fn values_to_compare(loops: [Levelled], catalog: Catalog, settled: Names) -> List<Value> {
+  spec from_book = values_in(loops, all_positions(loops), catalog, settled)
+  claim result == from_book + catalog_values(from_book, catalog)
 
   claim every carried: Map<Station, Carried> {
-    if every levelled in loops { is_anchored(levelled, known, settled, carried) } {
+    if every levelled in loops { is_anchored(levelled, catalog, settled, carried) } {
       every one in result {
-        if one.is_known() { is_at_its_marks_height(one, known, carried) }
+        if one.is_known() { is_at_its_marks_height(one, catalog, carried) }
       }
     }
   }
 
   claim every one in result {
-    if height_in_catalog(one.station, known) is not none {
+    if height_in_catalog(one.station, catalog) is not none {
       any other in result { other.station == one.station and other.is_known() }
     }
   }
 
-  booked = values_in(loops, all_positions(loops), known, settled)
-  added = catalog_values(booked, known)
+  booked = values_in(loops, all_positions(loops), catalog, settled)
+  added = catalog_values(booked, catalog)
   booked + added
 }
 
@@ -201,7 +210,7 @@ pub fn all_positions(loops: [Levelled]) -> List<Size> {
 pub fn values_in(
   loops: [Levelled],
   positions: [Size],
-  known: Catalog,
+  catalog: Catalog,
   settled: Names,
 ) -> List<Value> {
   proved require every at in positions { at < loops.size }
@@ -211,7 +220,7 @@ pub fn values_in(
     every index in 0..loops[at].run.entries.size {
       if has_value(loops[at], index) {
         any one in result {
-          one.is_from(at) and is_value_of(one, loops[at], index, known, settled)
+          one.is_from(at) and is_value_of(one, loops[at], index, catalog, settled)
         }
       }
     }
@@ -221,7 +230,7 @@ pub fn values_in(
   claim every one in result {
     any at in positions {
       one.is_from(at) and any index in 0..loops[at].run.entries.size {
-        is_value_of(one, loops[at], index, known, settled)
+        is_value_of(one, loops[at], index, catalog, settled)
       }
     }
   }
@@ -237,12 +246,8 @@ pub fn values_in(
       if entry.station.is_empty() { continue }
       mark = settled.mark_for(entry.station)
       found.push(Value {
-        station: if mark is some(at) {
-          :mark(at)
-        } else {
-          :unattached(catalog.fold(entry.station))
-        },
-        name: if mark is some(at) { known.marks[at].name } else { entry.station },
+        station: if mark is some(at) { :mark(at) } else { :unattached(fold(entry.station)) },
+        name: if mark is some(at) { catalog.marks[at].name } else { entry.station },
         height: reduction.points[index].corrected(),
         occupation: Occupation {
           loop_name: levelled.run.name,
@@ -250,7 +255,7 @@ pub fn values_in(
           line: entry.line,
           role: if 0 < index < entries.size - 1 {
             :sight
-          } else if mark is some(at) and known.marks[at].height is none {
+          } else if mark is some(at) and catalog.marks[at].height is none {
             :carried_check
           } else {
             :catalog_check
@@ -283,7 +288,7 @@ pub spec fn is_value_of(
   one: Value,
   levelled: Levelled,
   index: Int,
-  known: Catalog,
+  catalog: Catalog,
   settled: Names,
 ) -> Bool {
   :reduced(found) = levelled.outcome else return false
@@ -291,7 +296,7 @@ pub spec fn is_value_of(
   source = one.occupation else return false
   point = found.points[index]
   entry.station != ""
-    and is_station_of(one, entry, known, settled)
+    and is_station_of(one, entry, catalog, settled)
     and source.loop_name == levelled.run.name
     and source.line == entry.line
     and one.height.units == point.reduced.units - point.correction.units
@@ -299,31 +304,31 @@ pub spec fn is_value_of(
     and one.is_carried()
       == (one.is_check()
         and one.station is :mark(_)
-        and height_in_catalog(one.station, known) is none)
+        and height_in_catalog(one.station, catalog) is none)
 }
 
-spec fn is_station_of(one: Value, entry: Entry, known: Catalog, settled: Names) -> Bool {
+spec fn is_station_of(one: Value, entry: Entry, catalog: Catalog, settled: Names) -> Bool {
   match one.station {
     :mark(at) => attached_mark(entry, settled) == at
-      and at < known.marks.size
-      and one.name == known.marks[at].name
+      and at < catalog.marks.size
+      and one.name == catalog.marks[at].name
     :unattached(key) => attached_mark(entry, settled) is none
-      and key == catalog.fold(entry.station)
+      and key == fold(entry.station)
       and one.name == entry.station
   }
 }
 
 // Returns the catalog's height for each mark that the book has values for, but no check on. A check
 // already brings that height into the comparison.
-fn catalog_values(booked: [Value], known: Catalog) -> List<Value> {
+fn catalog_values(booked: [Value], catalog: Catalog) -> List<Value> {
   claim every one in booked {
-    if height_in_catalog(one.station, known) is not none and not has_check(one.station, booked) {
+    if height_in_catalog(one.station, catalog) is not none and not has_check(one.station, booked) {
       any added in result { added.station == one.station }
     }
   }
 
   claim every added in result {
-    is_catalog_value(added, known)
+    is_catalog_value(added, catalog)
       and not has_check(added.station, booked)
       and any one in booked { one.station == added.station }
   }
@@ -339,11 +344,11 @@ fn catalog_values(booked: [Value], known: Catalog) -> List<Value> {
     }
 
     :mark(at) = one.station else continue
-    height = known.marks[at].height else continue
+    height = catalog.marks[at].height else continue
     if covered.add(one.station) {
       found.push(Value {
         station: one.station,
-        name: known.marks[at].name,
+        name: catalog.marks[at].name,
         height,
         occupation: none,
       })
@@ -353,9 +358,9 @@ fn catalog_values(booked: [Value], known: Catalog) -> List<Value> {
   found
 }
 
-pub spec fn height_in_catalog(station: Station, known: Catalog) -> Level? {
+pub spec fn height_in_catalog(station: Station, catalog: Catalog) -> Level? {
   :mark(at) = station else return none
-  mark = try known.marks.get(at)
+  mark = try catalog.marks.get(at)
   mark.height
 }
 
@@ -363,16 +368,16 @@ spec fn has_check(station: Station, values: [Value]) -> Bool {
   any one in values { one.station == station and one.is_check() }
 }
 
-spec fn is_catalog_value(one: Value, known: Catalog) -> Bool {
+spec fn is_catalog_value(one: Value, catalog: Catalog) -> Bool {
   one.occupation is none
-    and height_in_catalog(one.station, known) is some(height)
+    and height_in_catalog(one.station, catalog) is some(height)
     and one.height.units == height.units
 }
 
 pub spec fn is_at_its_marks_height(
   one: Value,
-  known: Catalog,
+  catalog: Catalog,
   carried: Map<Station, Carried>,
 ) -> Bool {
-  height_of(one.station, known, carried) is some(height) and one.height.units == height.units
+  height_of(one.station, catalog, carried) is some(height) and one.height.units == height.units
 }
