@@ -17,7 +17,25 @@ type Likeness =
   | partial       // One has the other's letters in order.
   | distant
 
-data Candidate { index: Size, likeness: Likeness, score: Int, slips: Int, has_other_digits: Bool }
+// How far a mark is from the name. Each field only breaks the ties of those above it.
+data Distance {
+  // This is a Likeness's position. It comes first, since a fuzzy score can favour a mark with
+  // another number, and gives nothing to a name with a slip.
+  likeness: Int,
+
+  // This is the fuzzy score, negated. It tells a likely short form from an unlikely one.
+  looseness: Int,
+
+  // Marks that have no score, such as the distant ones, go by how much would have to be retyped.
+  slips: Int,
+
+  // A mark with the name's own number is the likelier of two that are otherwise as close.
+  has_other_digits: Bool,
+}
+
+Distance is Ordered
+
+data Candidate { index: Size, distance: Distance }
 
 // A folded name. `plain` has no punctuation, and `short` has no leading zeros either.
 data Name { key: Str, plain: Text, short: Text }
@@ -33,6 +51,14 @@ fn Name.parted(key: Str) -> Name {
   Name { key, plain: unpunctuated(key), short: unpunctuated(unpadded(key)) }
 }
 
+// The name that was written, read both ways, with what each comparison needs worked out once.
+data Written { joined: Reading, parted: Reading }
+data Reading { name: Name, query: fuzzy.Query, digits: List<u8> }
+
+fn Reading.new(take name: Name) -> Reading {
+  Reading { query: fuzzy.query(name.short), digits: digits(name.short), name }
+}
+
 // Returns the positions of the closest marks, best first. Every mark with the same folded name,
 // punctuation aside, is among them, however many there are, so that searching for a mark's name
 // always finds it.
@@ -40,47 +66,52 @@ pub fn closest(catalog: Catalog, name: Str) -> List<Size> {
   claim every index in result { index < catalog.marks.size }
 
   key = fold(name)
-  (joined, parted) = (Name.joined(key), Name.parted(key))
-  (joined_query, parted_query) = (fuzzy.query(joined.short), fuzzy.query(parted.short))
-  parted_digits = digits(parted.short)
-  var candidates = List.filled_by(catalog.keys.size, index => {
-    // Punctuation parts a number only where that gives the two names the same digits.
-    mark_key = catalog.keys[index]
-    if digits(unpadded(mark_key)) == parted_digits {
-      compare(parted, parted_query, index, Name.parted(mark_key))
-    } else {
-      compare(joined, joined_query, index, Name.joined(mark_key))
-    }
+  written = Written { joined: Reading(Name.joined(key)), parted: Reading(Name.parted(key)) }
+  candidates = List.filled_by(catalog.keys.size, index => Candidate {
+    index,
+    distance: written.distance_to(catalog.keys[index]),
   })
 
-  candidates.sort_by(one => one.distance())
-  count = max(shortlist_size, candidates.count(one => one.likeness is :same | :repunctuated))
+  in_order_shown(shortlist(candidates), key, catalog)
+}
 
-  // Punctuation breaks ties only once the marks are picked, so that it can't hide one.
-  written = unpadded(key).char_list()
-  candidates.first_items(count)
+// Picks the marks to offer. Their distances leave out punctuation, so that it can't hide one.
+fn shortlist(take candidates: List<Candidate>) -> List<Candidate> {
+  candidates.sort_by(one => one.distance)
+  alike = candidates.count(one => one.distance.likeness <= Int(Likeness.repunctuated))
+  candidates.truncate(max(shortlist_size, alike))
+  candidates
+}
+
+// Of marks that are as close, the one that's punctuated more like the name is shown first.
+fn in_order_shown(picked: [Candidate], key: Str, catalog: Catalog) -> List<Size> {
+  letters = unpadded(key).char_list()
+  picked
     .sorted_by(
-      one => (one.distance(), slips_between(written, unpadded(catalog.keys[one.index]).char_list()))
+      one => (one.distance, slips_between(letters, unpadded(catalog.keys[one.index]).char_list()))
     )
     .map(one => one.index)
 }
 
-fn Candidate.distance(self) -> (Int, Int, Int, Bool) {
-  (Int(@likeness), -@score, @slips, @has_other_digits)
+// Punctuation parts a number only where that gives the two names the same digits.
+fn Written.distance_to(self, mark_key: Str) -> Distance {
+  if digits(unpadded(mark_key)) == @parted.digits {
+    @parted.distance_to(Name.parted(mark_key))
+  } else {
+    @joined.distance_to(Name.joined(mark_key))
+  }
 }
 
-fn compare(written: Name, query: fuzzy.Query, index: Size, mark: Name) -> Candidate {
-  claim result.index == index
-
+fn Reading.distance_to(self, mark: Name) -> Distance {
   // Crews both shorten names and spell them out, so either name may be the one inside the other.
-  score = query.score(mark.short) else fuzzy.query(mark.short).score(written.short)
-  slips = slips_between(written.short.char_list(), mark.short.char_list())
-  has_other_digits = digits(written.short) != digits(mark.short)
-  likeness: Likeness = if written.key == mark.key {
+  score = @query.score(mark.short) else fuzzy.query(mark.short).score(@name.short)
+  slips = slips_between(@name.short.char_list(), mark.short.char_list())
+  has_other_digits = @digits != digits(mark.short)
+  likeness: Likeness = if @name.key == mark.key {
     :same
-  } else if written.plain == mark.plain {
+  } else if @name.plain == mark.plain {
     :repunctuated
-  } else if written.short == mark.short or shapes(written.plain) == shapes(mark.plain) {
+  } else if @name.short == mark.short or shapes(@name.plain) == shapes(mark.plain) {
     :look_alike
   } else if score is not none and not has_other_digits {
     :abbreviated
@@ -93,13 +124,8 @@ fn compare(written: Name, query: fuzzy.Query, index: Size, mark: Name) -> Candid
   }
 
   // A slip that leaves the letters in order is no likelier than one that doesn't.
-  Candidate {
-    index,
-    likeness,
-    score: if likeness == :one_slip { 0 } else { score else 0 },
-    slips,
-    has_other_digits,
-  }
+  looseness = if likeness == :one_slip { 0 } else { -(score else 0) }
+  Distance { likeness: Int(likeness), looseness, slips, has_other_digits }
 }
 
 // A name that's all punctuation keeps it, since an empty one would be inside every other.
