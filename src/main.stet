@@ -97,7 +97,7 @@ fn process(options: Options) -> Bool {
   settled = names.settle(catalog, names.spellings(loops))
   network = level_book(loops, catalog, settled, options.tolerance, options.misclosure)
   flags.warn_of_misclosures(network.loops, options.misclosure)
-  findings = stations.settle(network, catalog, settled, options.tolerance)
+  findings = stations.compare_all(network, catalog, settled, options.tolerance)
   results = Results(catalog, settled, network, findings, options.tolerance, options.misclosure)
 
   print_report(results)

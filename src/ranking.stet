@@ -52,11 +52,11 @@ fn Name.parted(key: Str) -> Name {
 }
 
 // The name that was written, read both ways, with what each comparison needs worked out once.
-data Written { joined: Reading, parted: Reading }
-data Reading { name: Name, query: fuzzy.Query, digits: List<u8> }
+data Written { joined: Search, parted: Search }
+data Search { name: Name, query: fuzzy.Query, digits: List<u8> }
 
-fn Reading.new(take name: Name) -> Reading {
-  Reading { query: fuzzy.query(name.short), digits: digits(name.short), name }
+fn Search.new(take name: Name) -> Search {
+  Search { query: fuzzy.query(name.short), digits: digits(name.short), name }
 }
 
 // Returns the positions of the closest marks, best first. Every mark with the same folded name,
@@ -66,7 +66,7 @@ pub fn closest(catalog: Catalog, name: Str) -> List<Size> {
   claim every index in result { index < catalog.marks.size }
 
   key = fold(name)
-  written = Written { joined: Reading(Name.joined(key)), parted: Reading(Name.parted(key)) }
+  written = Written { joined: Search(Name.joined(key)), parted: Search(Name.parted(key)) }
   candidates = List.filled_by(catalog.keys.size, index => Candidate {
     index,
     distance: written.distance_to(catalog.keys[index]),
@@ -102,7 +102,7 @@ fn Written.distance_to(self, mark_key: Str) -> Distance {
   }
 }
 
-fn Reading.distance_to(self, mark: Name) -> Distance {
+fn Search.distance_to(self, mark: Name) -> Distance {
   // Crews both shorten names and spell them out, so either name may be the one inside the other.
   score = @query.score(mark.short) else fuzzy.query(mark.short).score(@name.short)
   slips = slips_between(@name.short.char_list(), mark.short.char_list())

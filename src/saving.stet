@@ -10,10 +10,10 @@ import ./results { FlagNote, Results }
 
 // The new heights, and those that are left out, in the order of the Stations table. A mark is given
 // by its position in the catalog.
-data Selection { heights: Map<Size, Level>, held_back: List<(Size, Reason)> }
+data Selection { heights: Map<Size, Level>, held_back: List<(Size, Objection)> }
 
 // Why a height is left out. If several apply, the first of them is given.
-type Reason = flagged(FlagNote) | too_large | doubtful(doubt.Reason)
+type Objection = flagged(FlagNote) | too_large | doubtful(doubt.Reason)
 
 // `source` is the text that the catalog was read from.
 pub fn save(file: cli.File, source: Str, results: Results) {
@@ -47,9 +47,9 @@ pub fn save(file: cli.File, source: Str, results: Results) {
   }
 
   Selection { heights, held_back } = select_heights(results)
-  for (at, reason) in held_back {
+  for (at, objection) in held_back {
     name = results.catalog.marks[at].name
-    operator.say("Didn't save the height of \"{name}\", {explain(reason, results)}.")
+    operator.say("Didn't save the height of \"{name}\", {describe_objection(objection, results)}.")
   }
 
   text = catalog.with_heights(source, heights) catch _ { panic("the catalog has been read") }
@@ -102,7 +102,7 @@ fn select_heights(results: Results) -> Selection {
   }
 
   doubts = doubt.reasons(results)
-  var heights = Map<Size, Level>(), held_back = List<(Size, Reason)>()
+  var heights = Map<Size, Level>(), held_back = List<(Size, Objection)>()
   for row, finding in results.findings {
     :mark(at) = finding.values[0].station else continue
     height = finding.height() else continue
@@ -126,8 +126,8 @@ fn select_heights(results: Results) -> Selection {
   Selection { heights, held_back }
 }
 
-fn explain(reason: Reason, results: Results) -> Text {
-  match reason {
+fn describe_objection(objection: Objection, results: Results) -> Text {
+  match objection {
     :flagged(note) => note.words()
     :too_large => "which is too large for a catalog"
     :doubtful(:misclosed(line)) => "as loop {results.network.loops[line].run.name} miscloses on it"

@@ -1,4 +1,4 @@
-// Settles each station of a levelled book, without losing a mark's known height.
+// Compares every station of a levelled book, without losing a mark's known height.
 import ./catalog { Catalog }
 import ./lengths { Level, Tolerance }
 import ./names { Names }
@@ -7,7 +7,7 @@ import ./repeats { Finding }
 import ./survey
 
 // Compares each station's values, and asks about those that disagree.
-pub fn settle(
+pub fn compare_all(
   network: Network,
   catalog: Catalog,
   settled: Names,
@@ -30,13 +30,13 @@ pub fn settle(
   }
 
   prove every finding in findings {
-    if known_height(finding, catalog, network) is not none {
+    if height_to_respect(finding, catalog, network) is not none {
       finding.values.any(one => one.is_known())
     }
   }
 
   prove every finding in findings {
-    if known_height(finding, catalog, network) is some(known) {
+    if height_to_respect(finding, catalog, network) is some(known) {
       every one in finding.values {
         if one.is_known() { one.height.units == known.units }
       }
@@ -55,7 +55,7 @@ pub spec fn respect_known_heights(
   tolerance: Tolerance,
 ) -> Bool {
   every finding in findings {
-    if known_height(finding, catalog, network) is some(known) {
+    if height_to_respect(finding, catalog, network) is some(known) {
       finding.values.any(one => one.height.units == known.units)
         and (finding.verdict is :decided(_)
           or finding.height() is some(height) and height.units == known.units)
@@ -65,7 +65,7 @@ pub spec fn respect_known_heights(
 }
 
 // A station's height in the catalog, or else its carried height if a reduced loop is checked on it.
-spec fn known_height(finding: Finding, catalog: Catalog, network: Network) -> Level? {
+spec fn height_to_respect(finding: Finding, catalog: Catalog, network: Network) -> Level? {
   station = finding.values[0].station
   if finding.values.any(one => one.is_check()) {
     survey.height_of(station, catalog, network.carried)
